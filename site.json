@@ -1,0 +1,3 @@
+{
+  "sensors": ["deck-east", "deck-west", "basement"]
+}

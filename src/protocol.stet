@@ -1,0 +1,30 @@
+// The JSON that devices send and receive. README.md describes it.
+import json { Json }
+import ./units { Wbgt }
+
+data Reading is Json { wbgt: F64? }
+
+// Returns none if the sensor reports a fault, or sends anything but a temperature. Extra decimal
+// places are rounded up, so that rounding never makes a place seem cooler.
+pub fn parse_reading(body: Str) -> Wbgt? {
+  degrees = try (try json.try_decode<Reading>(body)).wbgt
+  Wbgt.units(try (degrees * 10.0).ceil().to_int())
+}
+
+expect parse_reading(`{"wbgt":31.2}`) == 31.2
+expect parse_reading(`{"wbgt":31.201}`) == 31.3
+expect parse_reading(each(`{"wbgt":null}`, `{"wbgt":"hot"}`, `{"wbgt":1e99}`, `{}`)) is none
+
+test "a reading in tenths of a degree is read exactly" {
+  for tenths in -500..=1_000 {
+    expect parse_reading("\{\"wbgt\":{Wbgt.units(tenths)}}") == Wbgt.units(tenths)
+  }
+}
+
+pub data Receipt { as_fault: Bool }
+
+pub type ErrorCode = unavailable
+pub data Refusal { error: ErrorCode, detail: Text }
+
+pub type Reply = recorded(Receipt) | refused(Refusal)
+pub Reply is Json { tag = :member("status") }

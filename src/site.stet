@@ -1,0 +1,5 @@
+// The safety officer's site file. The server doesn't start unless all of it makes sense.
+import json { Json }
+import ./units { Name }
+
+pub data Site is Json { sensors: Set<Name> }

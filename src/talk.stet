@@ -1,0 +1,28 @@
+// Answers one datagram. A reply is only sent once what it confirms is on disk.
+import json
+import server/rules
+import ./protocol { Receipt, Refusal, Reply }
+import ./site { Site }
+import ./state { database }
+import ./units { Name }
+
+// Returns none for a datagram that isn't from one of the site's devices. Its sender's address may
+// be forged, so a reply could be used to flood someone else.
+pub fn answer(site: Site, datagram: [u8]) -> Text? {
+  (name, body) = (try (try datagram.utf8()).strip_prefix("sensor ")).cut(' ')
+  sensor = try Name.of(name)
+  if not site.sensors.has(sensor) { return none }
+  json.encode(answer_sensor(sensor, try body))
+}
+
+fn answer_sensor(sensor: Name, body: Str) -> Reply {
+  reading = protocol.parse_reading(body)
+  database.change(rules.no_caller(), (state, tx) => {
+    state.record_reading(sensor, reading, tx.now)
+  }) catch e {
+    Log.line("can't save a change: {e}")
+    return :refused(Refusal { error: :unavailable, detail: "the server can't save" })
+  }
+
+  :recorded(Receipt { as_fault: reading is none })
+}

@@ -1,0 +1,18 @@
+// The names and quantities that every module shares.
+
+// The name of something in the site file, such as a sensor or a crew.
+pub type Name = Text where is_name(it), "must be 1 to 32 lower-case letters, digits or hyphens"
+
+fn is_name(text: Str) -> Bool {
+  1 <= text.size <= 32 and text.bytes.all(c => c is 'a'..='z' | '0'..='9' | '-')
+}
+
+// A wet-bulb globe temperature in °C, which allows for humidity, sun and wind.
+pub type Wbgt = Decimal(1)
+
+// A minute on the clock, counted from the start of 1970 in UTC.
+pub type Minute = Int
+
+pub const minute_ms = 60_000
+
+pub fn minute_of(moment: Moment) -> Minute { moment.ms().floor_div(minute_ms) }
