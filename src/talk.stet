@@ -2,17 +2,15 @@
 import json
 import server/rules
 import ./protocol { Receipt, Refusal, Reply }
-import ./site { Site }
+import ./signing { Keyring }
 import ./state { database }
 import ./units { Name }
 
 // Returns none for a datagram that isn't from one of the site's devices. Its sender's address may
 // be forged, so a reply could be used to flood someone else.
-pub fn answer(site: Site, datagram: [u8]) -> Text? {
-  (name, body) = (try (try datagram.utf8()).strip_prefix("sensor ")).cut(' ')
-  sensor = try Name.of(name)
-  if not site.sensors.has(sensor) { return none }
-  json.encode(answer_sensor(sensor, try body))
+pub fn answer(keyring: Keyring, datagram: [u8]) -> Text? {
+  request = try keyring.open(datagram)
+  request.reply_with(json.encode(answer_sensor(request.name, request.body)))
 }
 
 fn answer_sensor(sensor: Name, body: Str) -> Reply {

@@ -1,0 +1,59 @@
+// Signs and checks datagrams, since anyone can forge a sender's address.
+//
+// A request is `SIGNATURE ROLE NAME JSON`, and a reply is `SIGNATURE JSON`. Each device has its own
+// key, so a stolen one can't speak for the others.
+import codec
+import sha256
+import server/config
+import ./site { Site }
+import ./units { Name }
+
+pub type Role = sensor | crew
+
+type DeviceKey = Text where it.size > 0
+
+// Each key is filed under `ROLE NAME`.
+pub type Keyring { keys: Map<Text, DeviceKey> }
+
+// A device's key is the HMAC of `ROLE NAME` under SITE_KEY, in hex, so there's just one secret to
+// give the server.
+pub fn Keyring.load(site: Site) -> Keyring {
+  site_key = Keys.get_signing_key("SITE_KEY") else fail config.invalid("SITE_KEY", "isn't set")
+  var keys = Map<Text, DeviceKey>()
+  for device in site.sensors.map(name => "sensor {name}") {
+    :ok(key) = Keys.sign(site_key, device)
+      else fail config.invalid("SITE_KEY", "must have at least 16 bytes")
+    keys[device] = codec.hex(key)
+  }
+
+  Keyring { keys }
+}
+
+// A request from one of the site's devices. Only `Keyring.open` can make one.
+pub type Signed {
+  pub readonly role: Role,
+  pub readonly name: Name,
+  pub readonly body: Text,
+  signature: Text,
+  key: DeviceKey,
+}
+
+// Returns none unless the datagram was signed by the device that it names.
+pub fn Keyring.open(self, datagram: [u8]) -> Signed? {
+  (signature, message) = try first_word(try datagram.utf8())
+  (role, rest) = try first_word(message)
+  (name, body) = try first_word(rest)
+  key = try @keys.get("{role} {name}")
+  if not sha256.hmac(key, message).matches(try codec.from_hex(signature)) { return none }
+  Signed { role: try Role.from_name(role), name: try Name.of(name), body, signature, key }
+}
+
+fn first_word(text: Str) -> (Str, Str)? {
+  (word, rest) = text.cut(' ')
+  (word, try rest)
+}
+
+// The signature covers the request's too, so an old reply can't be passed off as this one.
+pub fn Signed.reply_with(self, body: Str) -> Text {
+  "{codec.hex(sha256.hmac(@key, "{@signature} {body}").to_send())} {body}"
+}
