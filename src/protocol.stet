@@ -2,6 +2,14 @@
 import json { Json }
 import ./units { Wbgt }
 
+data Stamp is Json { sent_at: Moment }
+
+// Every request says when it was sent, so that a recording of it is soon useless.
+pub fn parse_sent_at(body: Str) -> Moment fails Refusal {
+  stamp = json.decode<Stamp>(body) catch e { fail Refusal { error: :malformed, detail: "{e}" } }
+  stamp.sent_at
+}
+
 data Reading is Json { wbgt: F64? }
 
 // Returns none if the sensor reports a fault, or sends anything but a temperature. Extra decimal
@@ -23,7 +31,7 @@ test "a reading in tenths of a degree is read exactly" {
 
 pub data Receipt { as_fault: Bool }
 
-pub type ErrorCode = unavailable
+pub type ErrorCode = malformed | wrong_clock | superseded | unavailable
 pub data Refusal { error: ErrorCode, detail: Text }
 
 pub type Reply = recorded(Receipt) | refused(Refusal)
