@@ -1,3 +1,13 @@
 {
+  "tables": {
+    "days_to_acclimatize": 7,
+    "rows": [
+      {"up_to_wbgt": 25.0, "accustomed": [60, 60, 60, 45], "newcomers": [60, 60, 45, 30]},
+      {"up_to_wbgt": 28.0, "accustomed": [60, 60, 45, 30], "newcomers": [60, 45, 30, 15]},
+      {"up_to_wbgt": 30.0, "accustomed": [60, 45, 30, 15], "newcomers": [45, 30, 15, 0]},
+      {"up_to_wbgt": 31.5, "accustomed": [45, 30, 15, 0], "newcomers": [30, 15, 0, 0]},
+      {"up_to_wbgt": 32.5, "accustomed": [30, 15, 0, 0], "newcomers": [15, 0, 0, 0]}
+    ]
+  },
   "sensors": ["deck-east", "deck-west", "basement"]
 }

@@ -2,6 +2,7 @@
 import codec
 import json
 import sha256
+import ./example { site_file }
 import server/scenarios {
   checkpoint, move_clock, send_sigterm, set_disk_fault, start, stored_rows, udp_connect_to,
   write_bytes,
@@ -9,7 +10,6 @@ import server/scenarios {
 
 with scenarios
 
-const site_file: [u8] = embed "../site.json"
 const site_key = "0123456789abcdef0123456789abcdef"
 
 fn with_server(scenario: fn()) {

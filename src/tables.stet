@@ -1,0 +1,64 @@
+// The safety officer's work and rest tables.
+import json { Json }
+import ./units { Wbgt }
+
+// From the lightest to the heaviest, which is also the order of a table's columns.
+pub type Workload = light | moderate | heavy | very_heavy
+
+// How many minutes of each hour a crew may work.
+pub type Allowance = Int where 0 <= it <= 60
+
+type Columns = [Allowance; 4]
+  where it[0] >= it[1] >= it[2] >= it[3], "can't allow more minutes for heavier work"
+
+// A row applies to heat that's above the row before, and no more than `up_to_wbgt`.
+data Row { up_to_wbgt: Wbgt, accustomed: Columns, newcomers: Columns }
+  where allows_no_more(newcomers, accustomed), "can't allow newcomers more than others"
+
+type Rows = List<Row>
+  where is_in_order(it), "must go from cool to hot, and never allow more minutes when it's hotter"
+
+fn allows_no_more(these: Columns, those: Columns) -> Bool {
+  these[0] <= those[0] and these[1] <= those[1] and these[2] <= those[2] and these[3] <= those[3]
+}
+
+fn is_in_order(rows: [Row]) -> Bool {
+  every hot in 0..rows.size {
+    every cool in 0..hot {
+      rows[cool].up_to_wbgt < rows[hot].up_to_wbgt
+        and allows_no_more(rows[hot].accustomed, rows[cool].accustomed)
+        and allows_no_more(rows[hot].newcomers, rows[cool].newcomers)
+    }
+  }
+}
+
+pub type Tables { days_to_acclimatize: Size, rows: Rows }
+pub Tables is Json
+
+// What a crew's allowance depends on. `days_in_heat` is for its least accustomed worker.
+pub data Conditions { wbgt: Wbgt, workload: Workload, days_in_heat: Size }
+
+// Nobody may work in heat that's above the last row.
+pub fn Tables.allowance(self, conditions: Conditions) -> Allowance {
+  for row in @rows {
+    if conditions.wbgt <= row.up_to_wbgt {
+      is_accustomed = conditions.days_in_heat >= @days_to_acclimatize
+      columns = if is_accustomed { row.accustomed } else { row.newcomers }
+      return columns[Int(conditions.workload)]
+    }
+  }
+
+  0
+}
+
+pub spec fn Conditions.is_no_easier_than(self, other: Conditions) -> Bool {
+  @wbgt >= other.wbgt
+    and Int(@workload) >= Int(other.workload)
+    and @days_in_heat <= other.days_in_heat
+}
+
+pub proof fn harder_is_allowed_no_more(tables: Tables, easier: Conditions, harder: Conditions) {
+  require harder.is_no_easier_than(easier)
+
+  claim tables.allowance(harder) <= tables.allowance(easier)
+}
