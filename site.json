@@ -7,7 +7,8 @@
       {"up_to_wbgt": 30.0, "accustomed": [60, 45, 30, 15], "newcomers": [45, 30, 15, 0]},
       {"up_to_wbgt": 31.5, "accustomed": [45, 30, 15, 0], "newcomers": [30, 15, 0, 0]},
       {"up_to_wbgt": 32.5, "accustomed": [30, 15, 0, 0], "newcomers": [15, 0, 0, 0]}
-    ]
+    ],
+    "fallback": {"wbgt": 31.5, "max_age_minutes": 5, "coolest_credible_wbgt": 5.0}
   },
   "sensors": ["deck-east", "deck-west", "basement"]
 }

@@ -36,25 +36,25 @@ fn next_datagram(socket: net.Socket) -> tasks.Next<Datagram> {
 }
 
 // Returns true if it was told to stop, and false if the socket failed.
-fn serve(socket: net.Socket, keyring: Keyring) -> Bool {
+fn serve(socket: net.Socket, site: Site, keyring: Keyring) -> Bool {
   tasks.workers<Datagram>(
     max_tasks: max_datagrams_at_once,
     limits: tasks.request_limits,
     () => next_datagram(socket),
     datagram => {
-      reply = talk.answer(keyring, datagram.bytes) else return
+      reply = talk.answer(site, keyring, datagram.bytes) else return
       _ = Udp.reply(socket, datagram.sender, reply)  // If it's lost, the device asks again.
     },
   )
   tasks.is_canceled()
 }
 
-fn listen(address: net.Address, keyring: Keyring) {
+fn listen(address: net.Address, site: Site, keyring: Keyring) {
   _serving = serving.begin()
   socket = net.listen_udp(address.host, address.port)
   Console.line("ready")
   was_told_to_stop =
-    tasks.cancel_when(() => serve(socket, keyring), () => { _ = Signal.wait_for_term() })
+    tasks.cancel_when(() => serve(socket, site, keyring), () => { _ = Signal.wait_for_term() })
   if not was_told_to_stop {
     Log.line("the socket failed")
     tasks.quit(1)
@@ -69,6 +69,6 @@ fn main() {
   site = settings.json_file<Site>(options.site.path())
   keyring = Keyring.load(site)
   with saved_state.Store = database.open_in(options.data.path()) {
-    database.upkeep().run(() => listen(options.listen, keyring))
+    database.upkeep().run(() => listen(options.listen, site, keyring))
   }
 }

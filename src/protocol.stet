@@ -12,20 +12,22 @@ pub fn parse_sent_at(body: Str) -> Moment fails Refusal {
 
 data Reading is Json { wbgt: F64? }
 
-// Returns none if the sensor reports a fault, or sends anything but a temperature. Extra decimal
-// places are rounded up, so that rounding never makes a place seem cooler.
-pub fn parse_reading(body: Str) -> Wbgt? {
+// Returns none if the sensor reports a fault, or sends anything but a credible temperature. Extra
+// decimal places are rounded up, so that rounding never makes a place seem cooler.
+pub fn parse_reading(body: Str, coolest_credible: Wbgt) -> Wbgt? {
   degrees = try (try json.try_decode<Reading>(body)).wbgt
-  Wbgt.units(try (degrees * 10.0).ceil().to_int())
+  wbgt = Wbgt.units(try (degrees * 10.0).ceil().to_int())
+  if wbgt >= coolest_credible { wbgt } else { none }
 }
 
-expect parse_reading(`{"wbgt":31.2}`) == 31.2
-expect parse_reading(`{"wbgt":31.201}`) == 31.3
-expect parse_reading(each(`{"wbgt":null}`, `{"wbgt":"hot"}`, `{"wbgt":1e99}`, `{}`)) is none
+expect parse_reading(`{"wbgt":31.2}`, 5.0) == 31.2
+expect parse_reading(`{"wbgt":31.201}`, 5.0) == 31.3
+expect parse_reading(`{"wbgt":4.9}`, 5.0) is none
+expect parse_reading(each(`{"wbgt":null}`, `{"wbgt":"hot"}`, `{"wbgt":1e99}`, `{}`), 5.0) is none
 
 test "a reading in tenths of a degree is read exactly" {
   for tenths in -500..=1_000 {
-    expect parse_reading("\{\"wbgt\":{Wbgt.units(tenths)}}") == Wbgt.units(tenths)
+    expect parse_reading("\{\"wbgt\":{Wbgt.units(tenths)}}", -50.0) == Wbgt.units(tenths)
   }
 }
 

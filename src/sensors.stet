@@ -1,5 +1,6 @@
-// What each sensor has reported, minute by minute.
+// What each sensor has reported, minute by minute, and how hot that makes a location.
 import server/store
+import ./tables { Fallback }
 import ./units { Minute, Wbgt }
 
 // A sample is at least a minute after the one before, so this many cover the present minute, the
@@ -16,6 +17,11 @@ pub fn SensorLog.new() -> SensorLog { SensorLog {} }
 
 // Records a reading, or a fault if there's none.
 pub fn SensorLog.record(edit self, now: Minute, reading: Wbgt?) {
+  claim match reading {
+    some(wbgt) => @last_reading(now) is some(last) and last >= wbgt
+    none => @sample_at(now) is some(sample) and sample.has_fault
+  }
+
   // If the clock was set back, samples from the future would later pass for fresh ones.
   @samples.retain(sample => sample.minute <= now)
 
@@ -31,4 +37,51 @@ pub fn SensorLog.record(edit self, now: Minute, reading: Wbgt?) {
   wbgt = reading else @samples.last()?.wbgt
   @samples.push(Sample { minute: now, wbgt, has_fault: reading is none })
   if @samples.size > max_samples { _ = @samples.remove(0) }
+}
+
+fn SensorLog.sample_at(self, minute: Minute) -> Sample? {
+  @samples.last_where(sample => sample.minute <= minute)
+}
+
+pub fn SensorLog.last_reading(self, minute: Minute) -> Wbgt? { @sample_at(minute)?.wbgt }
+
+pub fn SensorLog.has_failed(self, minute: Minute, fallback: Fallback) -> Bool {
+  // A sensor is only trusted on the strength of a recent reading, with no fault since.
+  claim result
+    or (@sample_at(minute) is some(sample)
+      and minute - fallback.max_age_minutes <= sample.minute <= minute
+      and sample.wbgt is not none
+      and not sample.has_fault)
+
+  sample = @sample_at(minute) else return true
+  sample.has_fault or sample.wbgt is none or minute - sample.minute > fallback.max_age_minutes
+}
+
+// A failed sensor still counts as its last reading if that was hotter than the fallback. Otherwise
+// its failure would let a crew work longer.
+fn SensorLog.heat(self, minute: Minute, fallback: Fallback) -> Wbgt {
+  last = @last_reading(minute) else return fallback.wbgt
+  if @has_failed(minute, fallback) { max(last, fallback.wbgt) } else { last }
+}
+
+// The heat at a location that has these sensors, which is the hottest of them.
+pub fn heat(nearby: [SensorLog], minute: Minute, fallback: Fallback) -> Wbgt {
+  require nearby.size > 0
+
+  claim every log in nearby {
+    if log.has_failed(minute, fallback) { result >= fallback.wbgt }
+  }
+
+  claim every log in nearby {
+    if log.last_reading(minute) is some(last) { result >= last }
+  }
+
+  claim any log in nearby {
+    log.last_reading(minute) == result
+      or (log.has_failed(minute, fallback) and result == fallback.wbgt)
+  }
+
+  var hottest = nearby[0].heat(minute, fallback)
+  for log in nearby { hottest = max(hottest, log.heat(minute, fallback)) }
+  hottest
 }

@@ -23,3 +23,29 @@ test "a log keeps the last hour, and no more" {
   for minute in 0..=200 { log.record(minute, 30.0) }
   expect log.samples.size == 62 and log.samples[0].minute == 139
 }
+
+const fallback: Fallback = Fallback { wbgt: 31.5, max_age_minutes: 5, coolest_credible_wbgt: 5.0 }
+
+test "a location is as hot as its hottest sensor was at the time" {
+  nearby = [log_of([(0, 26.0), (2, 30.0)]), log_of([(0, 28.0), (3, 27.0)])]
+  expect [0, 1, 2, 3][..].map(minute => heat(nearby, minute, fallback)) == [28.0, 28.0, 30.0, 30.0]
+}
+
+test "one sensor that's silent, faulty or unheard of brings the fallback" {
+  working = log_of([(10, 24.0)])
+  expect heat([working, log_of([(5, 25.0)])], 10, fallback) == 25.0
+  expect heat([working, log_of([(4, 25.0)])], 10, fallback) == 31.5
+  expect heat([working, log_of([(9, 25.0), (10, none)])], 10, fallback) == 31.5
+  expect heat([working, log_of([(11, 25.0)])], 10, fallback) == 31.5
+  expect heat([working, SensorLog()], 10, fallback) == 31.5
+}
+
+test "a failure never makes a place seem cooler" {
+  expect heat([log_of([(0, 34.0)])], 10_000, fallback) == 34.0
+  expect heat([log_of([(0, 34.0), (1, none), (2, none)])], 2, fallback) == 34.0
+}
+
+test "a sensor is trusted again once it has a minute without a fault" {
+  expect heat([log_of([(0, none), (0, 24.0)])], 0, fallback) == 31.5
+  expect heat([log_of([(0, none), (1, 24.0)])], 1, fallback) == 24.0
+}

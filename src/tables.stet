@@ -32,7 +32,13 @@ fn is_in_order(rows: [Row]) -> Bool {
   }
 }
 
-pub type Tables { days_to_acclimatize: Size, rows: Rows }
+pub data Fallback {
+  wbgt: Wbgt,                   // A failed sensor counts as at least this hot.
+  max_age_minutes: Size,        // A sensor has failed if its last reading is older than this.
+  coolest_credible_wbgt: Wbgt,  // A reading below this is a fault.
+}
+
+pub type Tables { days_to_acclimatize: Size, rows: Rows, pub readonly fallback: Fallback }
 pub Tables is Json
 
 // What a crew's allowance depends on. `days_in_heat` is for its least accustomed worker.

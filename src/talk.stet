@@ -4,13 +4,14 @@ import json
 import server/rules
 import ./protocol { Receipt, Refusal, Reply }
 import ./signing { Keyring, Signed }
+import ./site { Site }
 import ./state { database }
 
 // Returns none for a datagram that isn't from one of the site's devices. Its sender's address may
 // be forged, so a reply could be used to flood someone else.
-pub fn answer(keyring: Keyring, datagram: [u8]) -> Text? {
+pub fn answer(site: Site, keyring: Keyring, datagram: [u8]) -> Text? {
   request = try keyring.open(datagram)
-  reply: Reply = answer_sensor(request) catch e {
+  reply: Reply = answer_sensor(site, request) catch e {
     match e {
       Refusal(refusal) => :refused(refusal)
       error.Error(failure) => {
@@ -23,9 +24,9 @@ pub fn answer(keyring: Keyring, datagram: [u8]) -> Text? {
   request.reply_with(json.encode(reply))
 }
 
-fn answer_sensor(request: Signed) -> Reply {
+fn answer_sensor(site: Site, request: Signed) -> Reply {
   sent_at = protocol.parse_sent_at(request.body)
-  reading = protocol.parse_reading(request.body)
+  reading = protocol.parse_reading(request.body, site.tables.fallback.coolest_credible_wbgt)
   database.change(rules.no_caller(), (state, tx) => {
     state.admit(request.role, request.name, sent_at, tx.now)
     state.record_reading(request.name, reading, tx.now)
