@@ -10,5 +10,16 @@
     ],
     "fallback": {"wbgt": 31.5, "max_age_minutes": 5, "coolest_credible_wbgt": 5.0}
   },
+  "no_work_hours": {
+    "utc_offset_minutes": 240,
+    "periods": [
+      {
+        "from": "12:30",
+        "until": "15:00",
+        "first_day": {"month": 6, "day": 15},
+        "last_day": {"month": 9, "day": 15}
+      }
+    ]
+  },
   "sensors": ["deck-east", "deck-west", "basement"]
 }

@@ -1,5 +1,6 @@
 // The example site, which many tests use.
 import json
+import time
 import ./site { Site }
 
 pub const site_file: [u8] = embed "../site.json"
@@ -12,4 +13,9 @@ pub fn complaint_after(original: Str, edited: Str) -> Text {
   expect text.contains(original)
   _ = json.decode_strict<Site>(text.replace(original, edited)) catch e { return "{e.reason}" }
   ""
+}
+
+// Reads a time on the site's clock, such as "2027-07-01 12:30:00".
+pub fn moment(local: Str) -> Moment {
+  time.parse("{local.replace(" ", "T")}+04:00") else panic("that isn't a time")
 }
