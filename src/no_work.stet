@@ -1,10 +1,15 @@
 // The hours in which nobody may work, such as the summer's midday break.
 import json { Json }
 import time
+import ./moving_hour { Minutes }
 import ./units { Minute, minute_ms }
 
 const day_minutes = 24 * 60
 const leap_year = 2000
+const calendar_cycle_days = 146_097  // The calendar repeats every 400 years.
+
+// Milliseconds since 1970, with room for any Moment and long after it.
+type Millis = Int where -(1 << 60) <= it <= 1 << 60
 
 data DayOfYear { month: time.Month, day: time.Day }
   where day <= time.days_in_month(leap_year, month), "must be a day of the year"
@@ -23,7 +28,7 @@ pub type NoWorkHours { utc_offset_minutes: time.Offset, periods: List<Period> }
 pub NoWorkHours is Json
 
 fn Period.is_in_season(self, day_number: Int) -> Bool {
-  date = time.Date.from_day_number(day_number)
+  date = time.Date.from_day_number(day_number.floor_mod(calendar_cycle_days))
   today = (date.month, date.day)
   first = (@first_day.month, @first_day.day)
   last = (@last_day.month, @last_day.day)
@@ -38,30 +43,43 @@ fn Period.covers(self, local: Minute) -> Bool {
     and @is_in_season((local - from).floor_div(day_minutes))
 }
 
-// Times in this module are in milliseconds since 1970.
+// `time_ms` is in milliseconds since 1970.
 pub fn NoWorkHours.covers(self, time_ms: Int) -> Bool {
   local = time_ms.floor_div(minute_ms) + @utc_offset_minutes
   @periods.any(period => period.covers(local))
 }
 
 // Whether a whole minute's work can begin at this time.
-pub fn NoWorkHours.allows_minute(self, start_ms: Int) -> Bool {
+pub fn NoWorkHours.allows_minute(self, start_ms: Millis) -> Bool {
   claim result == every time_ms in start_ms..start_ms + minute_ms { not @covers(time_ms) }
 
   not @covers(start_ms) and not @covers(start_ms + minute_ms - 1)
 }
 
 // How many of the wanted minutes can be worked before no-work hours begin.
-pub fn NoWorkHours.open_minutes(self, start_ms: Int, wanted: Size) -> Size {
+pub fn NoWorkHours.open_minutes(self, start: Moment, wanted: Minutes) -> Minutes {
   claim result <= wanted
-  claim every time_ms in start_ms..start_ms + result * minute_ms { not @covers(time_ms) }
-  claim result == wanted or not @allows_minute(start_ms + result * minute_ms)
+  claim every time_ms in start.ms()..start.ms() + result * minute_ms { not @covers(time_ms) }
+  claim every minutes in 0..result { @allows_minute(start.ms() + minutes * minute_ms) }
+  claim result == wanted or not @allows_minute(start.ms() + result * minute_ms)
 
   for minutes in 0..wanted {
-    invariant every time_ms in start_ms..start_ms + minutes * minute_ms { not @covers(time_ms) }
+    invariant every time_ms in start.ms()..start.ms() + minutes * minute_ms { not @covers(time_ms) }
+    invariant every earlier in 0..minutes { @allows_minute(start.ms() + earlier * minute_ms) }
 
-    if not @allows_minute(start_ms + minutes * minute_ms) { return minutes }
+    if not @allows_minute(start.ms() + minutes * minute_ms) { return minutes }
   }
 
   wanted
+}
+
+pub proof fn fewer_wanted_never_opens_more(
+  hours: NoWorkHours,
+  now: Moment,
+  fewer: Minutes,
+  more: Minutes,
+) {
+  require fewer <= more
+
+  claim hours.open_minutes(now, fewer) <= hours.open_minutes(now, more)
 }

@@ -38,10 +38,10 @@ test "hours can run past midnight, and a season past New Year" {
 
 test "only whole minutes before the break are open" {
   hours = example.site().no_work_hours
-  expect hours.open_minutes(moment("2027-07-01 12:20:00").ms(), 45) == 10
-  expect hours.open_minutes(moment("2027-07-01 12:20:01").ms(), 45) == 9
-  expect hours.open_minutes(moment("2027-07-01 14:59:59").ms(), 45) == 0
-  expect hours.open_minutes(moment("2027-07-01 15:00:00").ms(), 45) == 45
+  expect hours.open_minutes(moment("2027-07-01 12:20:00"), 45) == 10
+  expect hours.open_minutes(moment("2027-07-01 12:20:01"), 45) == 9
+  expect hours.open_minutes(moment("2027-07-01 14:59:59"), 45) == 0
+  expect hours.open_minutes(moment("2027-07-01 15:00:00"), 45) == 45
 }
 
 test "hours that are unclear are refused" {
