@@ -21,5 +21,11 @@
       }
     ]
   },
-  "sensors": ["deck-east", "deck-west", "basement"]
+  "tasks": {"survey": "light", "rebar": "moderate", "concrete": "heavy", "digging": "very_heavy"},
+  "crews": ["steel-1", "steel-2", "concrete-1"],
+  "sensors": ["deck-east", "deck-west", "basement"],
+  "locations": {
+    "deck": {"sensors": ["deck-east", "deck-west"]},
+    "basement": {"sensors": ["basement"]}
+  }
 }

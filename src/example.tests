@@ -19,3 +19,33 @@ pub fn complaint_after(original: Str, edited: Str) -> Text {
 pub fn moment(local: Str) -> Moment {
   time.parse("{local.replace(" ", "T")}+04:00") else panic("that isn't a time")
 }
+
+// Builds a crew's report. Its activity is on the day that it's sent, and is written as in
+// "08:00:00 rest, 09:30:00 rebar deck".
+pub fn report(
+  sent_at: Moment,
+  location: Str,
+  task: Str,
+  activity: Str,
+  workers: Int = 8,
+  days_in_heat: Int = 30,
+) -> Text {
+  var spells = List<json.Tree>()
+  for spell in activity.split(',') {
+    words = spell.words().list()
+    if words.is_empty() { continue }
+    from = moment("{time.date(sent_at + 4h)} {words[0]}")
+    var fields = json.object().put("from", from).put("task", words[1])
+    if words.get(2) is some(place) { fields = fields.put("location", place) }
+    spells.push(json.decode<json.Tree>(fields.finish()))
+  }
+
+  json.object()
+    .put("sent_at", sent_at)
+    .put("location", location)
+    .put("task", task)
+    .put("workers", workers)
+    .put("days_in_heat", days_in_heat)
+    .put("activity", spells)
+    .finish()
+}

@@ -2,11 +2,16 @@
 import json { Json }
 import ./units { Wbgt }
 
+// The message can quote the request, so it's cut short to keep the reply within one packet.
+pub fn malformed(e: json.Error) -> Refusal {
+  Refusal { error: :malformed, detail: "{e}".first_bytes(200) }
+}
+
 data Stamp is Json { sent_at: Moment }
 
 // Every request says when it was sent, so that a recording of it is soon useless.
 pub fn parse_sent_at(body: Str) -> Moment fails Refusal {
-  stamp = json.decode<Stamp>(body) catch e { fail Refusal { error: :malformed, detail: "{e}" } }
+  stamp = json.decode<Stamp>(body) catch e { fail malformed(e) }
   stamp.sent_at
 }
 
@@ -33,7 +38,15 @@ test "a reading in tenths of a degree is read exactly" {
 
 pub data Receipt { as_fault: Bool }
 
-pub type ErrorCode = malformed | wrong_clock | superseded | unavailable
+pub type ErrorCode =
+  | malformed
+  | wrong_clock
+  | superseded
+  | bad_activity
+  | unknown_location
+  | unknown_task
+  | unavailable
+
 pub data Refusal { error: ErrorCode, detail: Text }
 
 pub type Reply = recorded(Receipt) | refused(Refusal)

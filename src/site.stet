@@ -1,7 +1,26 @@
 // The safety officer's site file. The server doesn't start unless all of it makes sense.
 import json { Json }
 import ./no_work { NoWorkHours }
-import ./tables { Tables }
+import ./tables { Tables, Workload }
 import ./units { Name }
 
-pub data Site is Json { tables: Tables, no_work_hours: NoWorkHours, sensors: Set<Name> }
+// A reply names a location's failed sensors, and this keeps it within one packet.
+const max_nearby_sensors = 24
+
+pub const rest_task = "rest"
+
+pub data Location { sensors: List<Name> }
+  where 1 <= sensors.size <= max_nearby_sensors, "must have 1 to 24 sensors"
+
+type Tasks = Map<Name, Workload> where not it.has(rest_task), "can't include \"rest\""
+
+pub data Site is Json {
+  tables: Tables,
+  no_work_hours: NoWorkHours,
+  tasks: Tasks,
+  crews: Set<Name>,
+  sensors: Set<Name>,
+  locations: Map<Name, Location>,
+}
+  where locations.all((_, location) => location.sensors.all(name => sensors.has(name))),
+    "must list every sensor that a location names"
