@@ -4,8 +4,8 @@ import json
 import sha256
 import ./example { site_file }
 import server/scenarios {
-  checkpoint, move_clock, send_sigterm, set_disk_fault, start, stored_rows, udp_connect_to,
-  write_bytes,
+  checkpoint, move_clock, power_loss, send_sigterm, set_disk_fault, start, stored_rows,
+  udp_connect_to, write_bytes,
 }
 
 with scenarios
@@ -43,12 +43,16 @@ fn exchange(device: Str, datagram: [u8]) -> Text {
   write_bytes(device, datagram, 2s).bytes().utf8_lossy()
 }
 
-// Returns the JSON of the reply, having checked its signature.
+// Returns the JSON of the reply that's signed for this request, or "" if there's none. Like a real
+// device, it passes over any other, such as a late reply to an earlier request.
 fn send(device: Str, body: Str) -> Text {
   request = signed(device, body)
-  (signature, some(reply)) = exchange(device, request).cut(' ') else return ""
-  expect signature == hmac(hmac(site_key, device), "{request[..64]} {reply}")
-  reply
+  var datagram = exchange(device, request)
+  loop {
+    (signature, some(reply)) = datagram.cut(' ') else return ""
+    if signature == hmac(hmac(site_key, device), "{request[..64]} {reply}") { return reply }
+    datagram = write_bytes(device, [], 2s).bytes().utf8_lossy()
+  }
 }
 
 fn now() -> Moment { Moment.from_ms(checkpoint().at) }
@@ -78,6 +82,131 @@ test "a reading that can't be saved isn't confirmed" {
     set_disk_fault(:full)
     expect send("sensor basement", reading("24.5"))
       == `{"status":"refused","error":"unavailable","detail":"the server can't save"}`
+  })
+}
+
+// ## Crews
+
+// Moves to this time on a summer's day.
+fn set_clock(clock: Str) { move_clock(example.moment("2027-07-01 {clock}") - now()) }
+
+fn send_readings(deck: Str, basement: Str) {
+  for (sensor, wbgt) in [("deck-east", deck), ("deck-west", "20.0"), ("basement", basement)] {
+    expect outcome(send("sensor {sensor}", reading(wbgt))) == "recorded"
+  }
+}
+
+// Keeps the deck at 31° and the basement at 24° from 09:00 for this many minutes.
+fn steady_morning(minutes: Int) {
+  for minute in 0..=minutes by 5 {
+    set_clock("09:{minute.zero_pad(2)}:00")
+    send_readings(deck: "31.0", basement: "24.0")
+  }
+}
+
+fn ask(
+  location: Str,
+  task: Str,
+  activity: Str = "06:00:00 rest",
+  crew: Str = "steel-1",
+  workers: Int = 8,
+) -> Text {
+  send("crew {crew}", example.report(now(), location, task, activity, workers))
+}
+
+fn work_and_rest(reply: Str) -> (Int, Int) {
+  fields = json.parse(reply)
+  (fields.at("work_minutes").int(), fields.at("rest_minutes").int())
+}
+
+test "the deck and the basement get different advice" {
+  with_server(() => {
+    steady_morning(0)
+    expect work_and_rest(ask("basement", "rebar")) == (60, 0)
+    expect work_and_rest(ask("deck", "rebar")) == (30, 30)
+    expect work_and_rest(ask("deck", "concrete")) == (15, 45)
+    newcomers = example.report(now(), "deck", "rebar", "06:00:00 rest", days_in_heat: 2)
+    expect work_and_rest(send("crew steel-1", newcomers)) == (15, 45)
+  })
+}
+
+test "exposure follows a crew to the basement, even if its handheld forgets and the power fails" {
+  with_server(() => {
+    steady_morning(10)
+    expect work_and_rest(ask("deck", "concrete", "06:00:00 rest, 09:00:00 concrete deck"))
+      == (5, 45)
+
+    power_loss()
+    start([])
+    reply = ask("basement", "survey", "06:00:00 rest")
+    expect work_and_rest(reply).0 == 20 and reply.contains(`"exposure_percent":67`)
+    expect work_and_rest(ask("basement", "survey", crew: "steel-2")) == (60, 0)
+  })
+}
+
+test "past work is weighted by the heat at the time, though it has since cooled" {
+  with_server(() => {
+    steady_morning(10)
+    set_clock("09:15:00")
+    send_readings(deck: "22.0", basement: "22.0")
+    expect work_and_rest(ask("deck", "concrete", "06:00:00 rest, 09:00:00 concrete deck"))
+      == (0, 45)
+  })
+}
+
+test "a sensor that reports a fault or nonsense brings the fallback" {
+  with_server(() => {
+    steady_morning(0)
+    expect send("sensor basement", reading(each("null", "-40.0", `"hot"`)))
+      .contains(`"as_fault":true`)
+    reply = ask("basement", "rebar")
+    expect work_and_rest(reply) == (30, 30)
+      and reply.contains(`"wbgt":31.5,"failed_sensors":["basement"]`)
+  })
+}
+
+test "a sensor that goes silent brings the fallback" {
+  with_server(() => {
+    steady_morning(0)
+    set_clock("09:05:50")
+    expect work_and_rest(ask("basement", "rebar")) == (60, 0)
+    set_clock("09:06:00")
+    expect work_and_rest(ask("basement", "rebar")) == (30, 30)
+  })
+}
+
+test "the midday break applies even in the basement" {
+  with_server(() => {
+    set_clock("12:59:50")
+    send_readings(deck: "24.0", basement: "24.0")
+    expect ask("basement", "survey")
+      .contains(`"work_minutes":0,"rest_minutes":121,"reason":"no_work_hours"`)
+  })
+}
+
+test "a report that's wrong is refused, and changes nothing" {
+  with_server(() => {
+    steady_morning(0)
+    expect outcome(ask("moon", "rebar", "06:00:00 digging deck")) == "unknown_location"
+    expect outcome(ask("deck", "rest", "06:00:00 digging deck")) == "unknown_task"
+    expect outcome(ask("deck", "rebar", "08:30:00 digging deck")) == "bad_activity"
+    expect outcome(ask("deck", "rebar", "06:00:00 digging deck", workers: 0)) == "malformed"
+    stale = example.report(now() - 2m, "deck", "rebar", "06:00:00 digging deck")
+    expect outcome(send("crew steel-1", stale)) == "wrong_clock"
+    expect work_and_rest(ask("deck", "rebar")) == (30, 30)
+  })
+}
+
+// This runs many times, with a crash, a power loss or a bad disk at each step of the first report.
+test "whatever fails, work in a report that was answered isn't forgotten" {
+  with_server(() => {
+    steady_morning(0)
+    reply = simulate(() => ask("deck", "rebar", "06:00:00 rest, 08:50:00 rebar deck"))
+
+    // A fault may have set the clock back, and a device's times mustn't go backward.
+    set_clock("09:10:00")
+    percent = json.parse(ask("basement", "rebar")).at("exposure_percent").int()
+    expect percent == 34 or (percent == 0 and not reply.contains(`"advice"`))
   })
 }
 

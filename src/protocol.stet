@@ -1,6 +1,7 @@
 // The JSON that devices send and receive. README.md describes it.
 import json { Json }
-import ./units { Wbgt }
+import ./planning { Reason }
+import ./units { Name, Wbgt }
 
 // The message can quote the request, so it's cut short to keep the reply within one packet.
 pub fn malformed(e: json.Error) -> Refusal {
@@ -49,5 +50,14 @@ pub type ErrorCode =
 
 pub data Refusal { error: ErrorCode, detail: Text }
 
-pub type Reply = recorded(Receipt) | refused(Refusal)
+pub data Advice {
+  work_minutes: Int,
+  rest_minutes: Int,
+  reason: Reason,
+  wbgt: Wbgt,
+  failed_sensors: List<Name>,
+  exposure_percent: Int,
+}
+
+pub type Reply = recorded(Receipt) | advice(Advice) | refused(Refusal)
 pub Reply is Json { tag = :member("status") }

@@ -1,10 +1,16 @@
 // The saved data, and the changes that requests make to it.
 import server/saved_state
 import server/store
-import ./protocol { Refusal }
+import ./activity { Report }
+import ./exposure { Exposure }
+import ./moving_hour { budget }
+import ./planning
+import ./protocol { Advice, Refusal }
 import ./sensors { SensorLog }
 import ./signing { Role }
-import ./units { Name, Wbgt, minute_of }
+import ./site { Location, Site }
+import ./tables { Conditions }
+import ./units { Minute, Name, Wbgt, minute_of }
 
 // How far a request's time may be from the server's.
 const max_clock_error = 60s
@@ -13,6 +19,7 @@ const max_clock_error = 60s
 pub type State {
   last_sent_at: store.Table<(Text, Text), Moment> = store.Table(),  // by role and name
   sensor_logs: store.Table<Text, SensorLog> = store.Table(),
+  exposures: store.Table<Text, Exposure> = store.Table(),
 }
 
 pub State is store.Tables
@@ -20,7 +27,17 @@ pub State is store.Tables
 pub const database = saved_state.Database<State>.new()
 
 pub State is saved_state.Stored {
-  fn rules(_before: State, _after: State, edit _tx: saved_state.Tx) {}
+  // This runs after every change, and nothing is saved if the rule is broken.
+  fn rules(before: State, after: State, edit tx: saved_state.Tx) {
+    now = minute_of(tx.now)
+    is_kept = after.exposures.all_changes(before.exposures, (_, was, became) => {
+      every minute in now - 60..now {
+        (became?.strain_at(minute) else 0) >= (was?.strain_at(minute) else 0)
+      }
+    })
+
+    tx.guard_rule("exposure in the moving hour is never erased", is_kept)
+  }
 }
 
 // Refuses a request that's stale, or older than one that its device has already had accepted. The
@@ -39,8 +56,47 @@ pub fn State.admit(edit self, role: Role, name: Name, sent_at: Moment, now: Mome
   @last_sent_at.put((role.name, name), sent_at)
 }
 
+// ## Sensors
+
+fn State.sensor_log(self, sensor: Name) -> SensorLog { @sensor_logs.get(sensor) else SensorLog() }
+
 pub fn State.record_reading(edit self, sensor: Name, reading: Wbgt?, now: Moment) {
-  var log = @sensor_logs.get(sensor) else SensorLog()
+  var log = @sensor_log(sensor)
   log.record(minute_of(now), reading)
   @sensor_logs.put(sensor, log)
+}
+
+fn State.heat(self, site: Site, location: Location, minute: Minute) -> Wbgt {
+  sensors.heat(location.sensors.map(sensor => @sensor_log(sensor)), minute, site.tables.fallback)
+}
+
+// ## Crews
+
+// Adds a report to the crew's exposure, and plans its next break.
+pub fn State.advise(edit self, site: Site, crew: Name, report: Report, now: Moment) -> Advice
+    fails Refusal {
+  minute = minute_of(now)
+  location = activity.find_location(site, report.location)
+  conditions = Conditions {
+    wbgt: @heat(site, location, minute),
+    workload: activity.find_workload(site, report.task),
+    days_in_heat: report.days_in_heat,
+  }
+
+  reported = report.weigh(site, minute, (place, then) => @heat(site, place, then))
+  var exposure = @exposures.get(crew) else Exposure()
+  hour = exposure.merge(minute, reported)
+  @exposures.put(crew, exposure)
+
+  plan = planning.plan(site, hour, conditions, now)
+  Advice {
+    work_minutes: plan.work_minutes,
+    rest_minutes: plan.rest_minutes,
+    reason: plan.reason,
+    wbgt: conditions.wbgt,
+    failed_sensors: location.sensors.filter(
+      sensor => @sensor_log(sensor).has_failed(minute, site.tables.fallback)
+    ),
+    exposure_percent: (100 * hour.sum()).ceil_div(budget),
+  }
 }

@@ -2,6 +2,7 @@
 import error
 import json
 import server/rules
+import ./activity
 import ./protocol { Receipt, Refusal, Reply }
 import ./signing { Keyring, Signed }
 import ./site { Site }
@@ -11,7 +12,7 @@ import ./state { database }
 // be forged, so a reply could be used to flood someone else.
 pub fn answer(site: Site, keyring: Keyring, datagram: [u8]) -> Text? {
   request = try keyring.open(datagram)
-  reply: Reply = answer_sensor(site, request) catch e {
+  reply: Reply = answer_device(site, request) catch e {
     match e {
       Refusal(refusal) => :refused(refusal)
       error.Error(failure) => {
@@ -24,6 +25,13 @@ pub fn answer(site: Site, keyring: Keyring, datagram: [u8]) -> Text? {
   request.reply_with(json.encode(reply))
 }
 
+fn answer_device(site: Site, request: Signed) -> Reply {
+  match request.role {
+    :sensor => answer_sensor(site, request)
+    :crew => answer_crew(site, request)
+  }
+}
+
 fn answer_sensor(site: Site, request: Signed) -> Reply {
   sent_at = protocol.parse_sent_at(request.body)
   reading = protocol.parse_reading(request.body, site.tables.fallback.coolest_credible_wbgt)
@@ -33,4 +41,14 @@ fn answer_sensor(site: Site, request: Signed) -> Reply {
   })
 
   :recorded(Receipt { as_fault: reading is none })
+}
+
+fn answer_crew(site: Site, request: Signed) -> Reply {
+  report = activity.parse_report(request.body)
+  advice = database.change(rules.no_caller(), (state, tx) => {
+    state.admit(request.role, request.name, report.sent_at, tx.now)
+    state.advise(site, request.name, report, tx.now)
+  })
+
+  :advice(advice)
 }
