@@ -4,9 +4,7 @@ import ./moving_hour { Hour, Strain, strain_of }
 import ./protocol { Refusal }
 import ./site { Location, Site, rest_task }
 import ./tables { Conditions, Workload }
-import ./units { Minute, Name, Wbgt, minute_of }
-
-type Workers = Int where it >= 1
+import ./units { Minute, Name, Wbgt, Workers, minute_of }
 
 // A spell lasts until the next one begins. A rest needs no location.
 data Spell { from: Moment, task: Name, location: Name? }

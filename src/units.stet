@@ -10,6 +10,9 @@ fn is_name(text: Str) -> Bool {
 // A wet-bulb globe temperature in °C, which allows for humidity, sun and wind.
 pub type Wbgt = Decimal(1)
 
+// The size of a crew.
+pub type Workers = Int where it >= 1
+
 // A minute on the clock, counted from the start of 1970 in UTC.
 pub type Minute = Int
 
