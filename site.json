@@ -24,8 +24,15 @@
   "tasks": {"survey": "light", "rebar": "moderate", "concrete": "heavy", "digging": "very_heavy"},
   "crews": ["steel-1", "steel-2", "concrete-1"],
   "sensors": ["deck-east", "deck-west", "basement"],
+  "shelter_capacity": {"deck-cabin": 12, "ground-canteen": 20},
   "locations": {
-    "deck": {"sensors": ["deck-east", "deck-west"]},
-    "basement": {"sensors": ["basement"]}
+    "deck": {
+      "sensors": ["deck-east", "deck-west"],
+      "metres_to_shelter": {"deck-cabin": 25, "ground-canteen": 180}
+    },
+    "basement": {
+      "sensors": ["basement"],
+      "metres_to_shelter": {"deck-cabin": 210, "ground-canteen": 40}
+    }
   }
 }

@@ -210,6 +210,66 @@ test "whatever fails, work in a report that was answered isn't forgotten" {
   })
 }
 
+// ## Shelters
+
+fn shelter(reply: Str) -> Text {
+  expect outcome(reply) == "advice"
+  json.parse(reply).at("shelter").at("name").opt_text() else "none"
+}
+
+test "a reply has the work, the rest and the shelter" {
+  with_server(() => {
+    steady_morning(0)
+    expect ask("deck", "rebar")
+      == `{"status":"advice","work_minutes":30,"rest_minutes":30,"reason":"exposure",`
+        + `"shelter":{"name":"deck-cabin","minutes":30},"wbgt":31.0,"failed_sensors":[],"exposure_percent":0}`
+  })
+}
+
+test "a crew holds one place at a time, and it outlasts a restart" {
+  with_server(() => {
+    steady_morning(0)
+    for _ in 0..2 { expect shelter(ask("deck", "rebar")) == "deck-cabin" }
+    power_loss()
+    start([])
+    expect shelter(ask("deck", "rebar", crew: "steel-2")) == "ground-canteen"
+    expect shelter(ask("deck", "rebar", crew: "concrete-1", workers: 13)) == "none"
+
+    // With no break due, the first crew gives up its place.
+    expect shelter(ask("basement", "rebar")) == "none"
+    expect shelter(ask("deck", "rebar", crew: "steel-2")) == "deck-cabin"
+  })
+}
+
+test "a resting crew whose break is extended keeps its place for as long as it was booked" {
+  with_server(() => {
+    steady_morning(0)
+    activity = "06:00:00 rest, 08:30:00 rebar deck, 09:00:00 rest"
+    expect shelter(ask("deck", "rebar", activity)) == "deck-cabin"
+    expect shelter(ask("deck", "rebar", crew: "steel-2")) == "deck-cabin"
+    expect shelter(ask("deck", "rebar", crew: "concrete-1", workers: 20)) == "ground-canteen"
+
+    set_clock("09:05:00")
+    send_readings(deck: "34.0", basement: "24.0")
+    expect ask("deck", "rebar", activity)
+      .contains(`"rest_minutes":60,"reason":"too_hot","shelter":{"name":"deck-cabin","minutes":25}`)
+  })
+}
+
+test "crews that ask at once don't overfill a shelter" {
+  with_server(() => {
+    steady_morning(0)
+    places = simulate(only: [], () => {
+      tasks.map(
+        ["steel-1", "steel-2", "concrete-1"],
+        crew => shelter(ask("deck", "rebar", crew: crew, workers: 11)),
+      )
+    })
+
+    expect places.sorted() == ["deck-cabin", "ground-canteen", "none"]
+  })
+}
+
 // ## Strangers
 
 test "a datagram that its device didn't sign gets no reply, and changes nothing" {

@@ -50,10 +50,14 @@ pub type ErrorCode =
 
 pub data Refusal { error: ErrorCode, detail: Text }
 
+// A place in a shelter, which is held for this many minutes from the start of the break.
+pub data Place { name: Name, minutes: Int }
+
 pub data Advice {
   work_minutes: Int,
   rest_minutes: Int,
   reason: Reason,
+  shelter: Place?,
   wbgt: Wbgt,
   failed_sensors: List<Name>,
   exposure_percent: Int,

@@ -1,6 +1,7 @@
 // The safety officer's site file. The server doesn't start unless all of it makes sense.
 import json { Json }
 import ./no_work { NoWorkHours }
+import ./shelters { Shelter }
 import ./tables { Tables, Workload }
 import ./units { Name }
 
@@ -9,7 +10,8 @@ const max_nearby_sensors = 24
 
 pub const rest_task = "rest"
 
-pub data Location { sensors: List<Name> }
+// A shelter that isn't listed is out of reach.
+pub data Location { sensors: List<Name>, metres_to_shelter: Map<Name, Size> }
   where 1 <= sensors.size <= max_nearby_sensors, "must have 1 to 24 sensors"
 
 type Tasks = Map<Name, Workload> where not it.has(rest_task), "can't include \"rest\""
@@ -20,7 +22,19 @@ pub data Site is Json {
   tasks: Tasks,
   crews: Set<Name>,
   sensors: Set<Name>,
+  shelter_capacity: Map<Name, Size>,
   locations: Map<Name, Location>,
 }
   where locations.all((_, location) => location.sensors.all(name => sensors.has(name))),
-    "must list every sensor that a location names"
+    "must list every sensor that a location names",
+    locations.all(
+      (_, location) => location.metres_to_shelter.all((name, _) => shelter_capacity.has(name))
+    ), "must give a capacity for every shelter that a location names"
+
+pub fn Site.shelters_near(self, location: Location) -> List<Shelter> {
+  location.metres_to_shelter.map((name, walk_metres) => {
+    capacity =
+      @shelter_capacity.get(name) else panic("the site has every shelter that a location names")
+    Shelter { name, capacity, walk_metres }
+  })
+}

@@ -9,3 +9,7 @@ test "a location needs sensors that the site has" {
 test "resting can't be a task" {
   expect complaint_after(`"survey"`, `"rest"`).contains("can't include")
 }
+
+test "a location's shelters need capacities" {
+  expect complaint_after(`"deck-cabin": 25`, `"deck-tent": 25`).contains("every shelter")
+}

@@ -5,8 +5,9 @@ import ./activity { Report }
 import ./exposure { Exposure }
 import ./moving_hour { budget }
 import ./planning
-import ./protocol { Advice, Refusal }
+import ./protocol { Advice, Place, Refusal }
 import ./sensors { SensorLog }
+import ./shelters { Booking, Shelter, Stay }
 import ./signing { Role }
 import ./site { Location, Site }
 import ./tables { Conditions }
@@ -20,6 +21,7 @@ pub type State {
   last_sent_at: store.Table<(Text, Text), Moment> = store.Table(),  // by role and name
   sensor_logs: store.Table<Text, SensorLog> = store.Table(),
   exposures: store.Table<Text, Exposure> = store.Table(),
+  bookings: store.Table<Text, Booking> = store.Table(),  // by crew
 }
 
 pub State is store.Tables
@@ -72,7 +74,7 @@ fn State.heat(self, site: Site, location: Location, minute: Minute) -> Wbgt {
 
 // ## Crews
 
-// Adds a report to the crew's exposure, and plans its next break.
+// Adds a report to the crew's exposure, plans its next break, and books a shelter for it.
 pub fn State.advise(edit self, site: Site, crew: Name, report: Report, now: Moment) -> Advice
     fails Refusal {
   minute = minute_of(now)
@@ -89,14 +91,43 @@ pub fn State.advise(edit self, site: Site, crew: Name, report: Report, now: Mome
   @exposures.put(crew, exposure)
 
   plan = planning.plan(site, hour, conditions, now)
+  break_begins = minute + plan.work_minutes
+  stay = Stay {
+    workers: report.workers,
+    from: break_begins,
+    until: break_begins + plan.rest_minutes,
+  }
+
+  booking = @rebook(crew, site.shelters_near(location), stay)
+
   Advice {
     work_minutes: plan.work_minutes,
     rest_minutes: plan.rest_minutes,
     reason: plan.reason,
+    shelter: booking.map(it => Place {
+      name: it.shelter,
+      minutes: min(it.stay.until, stay.until) - stay.from,
+    }),
     wbgt: conditions.wbgt,
     failed_sensors: location.sensors.filter(
       sensor => @sensor_log(sensor).has_failed(minute, site.tables.fallback)
     ),
     exposure_percent: (100 * hour.sum()).ceil_div(budget),
   }
+}
+
+// Replaces the crew's booking. If nowhere has room for the whole break, it keeps a place that it
+// already holds for the start of it, since it may be sitting there.
+fn State.rebook(edit self, crew: Name, nearby: [Shelter], stay: Stay) -> Booking? {
+  held = @bookings.get(crew)
+  @bookings.remove(crew)
+  if stay.from == stay.until { return none }
+
+  booking = match shelters.nearest_with_room(nearby, @bookings.all().values(), stay) {
+    some(shelter) => Booking { shelter: shelter.name, stay }
+    none => if held is some(place) and place.covers_start_of(stay) { place } else { return none }
+  }
+
+  @bookings.put(crew, booking)
+  booking
 }
