@@ -8,7 +8,7 @@ import ./units { Minute, Wbgt }
 const max_samples = 62
 
 // `wbgt` is the minute's hottest reading. If it had only faults, it's the last reading before them.
-data Sample { minute: Minute, wbgt: Wbgt?, has_fault: Bool }
+data Sample { minute: Minute, wbgt: Wbgt?, has_reading: Bool, has_fault: Bool }
 
 pub type SensorLog { samples: List<Sample> = [] }
 pub SensorLog is store.Row
@@ -27,7 +27,15 @@ pub fn SensorLog.record(edit self, now: Minute, reading: Wbgt?) {
 
   if edit @samples.last() is some(latest) and latest.minute == now {
     match reading {
-      some(wbgt) => latest.wbgt = max(wbgt, latest.wbgt else wbgt)
+      some(wbgt) => {
+        latest.wbgt = if latest.has_reading and latest.wbgt is some(earlier) {
+          max(wbgt, earlier)
+        } else {
+          wbgt
+        }
+
+        latest.has_reading = true
+      }
       none => latest.has_fault = true
     }
 
@@ -35,7 +43,13 @@ pub fn SensorLog.record(edit self, now: Minute, reading: Wbgt?) {
   }
 
   wbgt = reading else @samples.last()?.wbgt
-  @samples.push(Sample { minute: now, wbgt, has_fault: reading is none })
+  @samples.push(Sample {
+    minute: now,
+    wbgt,
+    has_reading: reading is not none,
+    has_fault: reading is none,
+  })
+
   if @samples.size > max_samples { _ = @samples.remove(0) }
 }
 

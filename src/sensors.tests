@@ -6,12 +6,16 @@ fn log_of(readings: [(Minute, Wbgt?)]) -> SensorLog {
 
 test "a minute keeps its hottest reading, and any fault" {
   expect log_of([(5, 30.0), (5, 31.5), (5, none), (5, 29.0)]).samples
-    == [Sample { minute: 5, wbgt: 31.5, has_fault: true }]
+    == [Sample { minute: 5, wbgt: 31.5, has_reading: true, has_fault: true }]
 }
 
 test "a fault carries the last reading forward" {
   expect log_of([(5, 33.0), (6, none)]).samples[1]
-    == Sample { minute: 6, wbgt: 33.0, has_fault: true }
+    == Sample { minute: 6, wbgt: 33.0, has_reading: false, has_fault: true }
+}
+
+test "a new reading replaces one that was carried forward, even in the minute of the fault" {
+  expect log_of([(5, 33.0), (6, none), (6, 24.0)]).last_reading(6) == 24.0
 }
 
 test "samples from the future are dropped when the clock is set back" {
