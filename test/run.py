@@ -1,0 +1,120 @@
+#!/usr/bin/env python3
+"""Checks the built server on real sockets: bad settings, a kill, and a very large site.
+
+The test runner starts this in an empty folder, and sets PROGRAM and PORT.
+"""
+import json
+import os
+import subprocess
+import sys
+import time
+from collections import Counter
+from concurrent.futures import ThreadPoolExecutor
+from contextlib import contextmanager
+from datetime import datetime, timedelta, timezone
+from pathlib import Path
+
+PROJECT = Path(__file__).resolve().parent.parent
+sys.dont_write_bytecode = True
+sys.path.insert(0, str(PROJECT))
+import device
+
+PORT = int(os.environ["PORT"])
+SITE_KEY = "0123456789abcdef0123456789abcdef"
+STARTED = datetime.now(timezone.utc)
+
+
+def example_site(no_work_periods=()):
+    """The example's midday break is replaced, so that the real time of day doesn't matter."""
+    site = json.loads((PROJECT / "site.json").read_text())
+    site["no_work_hours"]["periods"] = list(no_work_periods)
+    return site
+
+
+@contextmanager
+def started(site, data, key=SITE_KEY):
+    Path("site.json").write_text(json.dumps(site))
+    flags = ["--listen", f"127.0.0.1:{PORT}", "--site", "site.json", "--data", data]
+    server = subprocess.Popen(
+        [os.environ["PROGRAM"], *flags], env={**os.environ, "SITE_KEY": key}, stdout=subprocess.PIPE
+    )
+    try:
+        server.stdout.readline()  # This is "ready", or nothing if it has exited.
+        yield server
+    finally:
+        server.kill()
+        server.wait()
+
+
+def send(name, fields):
+    return device.send(("127.0.0.1", PORT), device.sign(SITE_KEY, name), name, fields)
+
+
+def spell(seconds_ago, task, location=None):
+    began = STARTED - timedelta(seconds=seconds_ago)
+    return {"from": began.isoformat(timespec="seconds"), "task": task, "location": location}
+
+
+def ask(crew, location, activity):
+    report = {"location": location, "task": "rebar", "workers": 8, "days_in_heat": 30}
+    return send(f"crew {crew}", {**report, "activity": activity})
+
+
+def check_bad_settings():
+    with started(example_site(), "unused", key="short") as server:
+        assert server.wait(20) == 2
+    site = example_site()
+    site["tables"]["rows"].reverse()
+    with started(site, "unused") as server:
+        assert server.wait(20) == 2
+
+
+def check_kill():
+    with started(example_site(), "small"):
+        # No sensor has reported, so twenty of the fallback's thirty minutes are used.
+        activity = [spell(7200, "rest"), spell(1500, "rebar", "deck"), spell(300, "rest")]
+        assert ask("steel-1", "deck", activity)["work_minutes"] == 10
+
+    with started(example_site(), "small") as server:
+        assert send("sensor basement", {"wbgt": 24})["status"] == "recorded"
+        advice = ask("steel-1", "basement", [spell(7200, "rest")])
+        assert (advice["work_minutes"], advice["exposure_percent"]) == (20, 67), advice
+        server.terminate()
+        assert server.wait(20) == 0
+
+
+def check_large_site():
+    """A thousand crews need the longest break that there can be, and there's room for 800."""
+    site = example_site([{"from": "00:00", "until": "12:00"}, {"from": "12:00", "until": "00:00"}])
+    site["crews"] = [f"crew-{i}" for i in range(1000)]
+    site["sensors"] = [f"sensor-{i:025}" for i in range(1000)]
+    site["shelter_capacity"] = {f"shelter-{i}": 128 for i in range(50)}
+    site["locations"] = {
+        f"floor-{floor}": {
+            "sensors": site["sensors"][floor * 4 : floor * 4 + 24],
+            "metres_to_shelter": {f"shelter-{i}": abs(floor - 4 * i) for i in range(50)},
+        }
+        for floor in range(200)
+    }
+    longest = [spell(14400 - 18 * i, "rebar", f"floor-{i % 200}") for i in range(790)]
+    assert len(json.dumps(longest)) > 60_000
+
+    with started(site, "large"), ThreadPoolExecutor(16) as pool:
+        reply = ask("crew-0", "floor-0", longest)
+        assert len(reply["failed_sensors"]) == 24 and len(json.dumps(reply)) < 1200, reply
+
+        began = time.monotonic()
+        receipts = pool.map(lambda name: send(f"sensor {name}", {"wbgt": 29}), site["sensors"])
+        assert all(receipt["status"] == "recorded" for receipt in receipts)
+        activity = [spell(7200, "rebar", "floor-1")]
+        replies = list(pool.map(lambda i: ask(f"crew-{i}", f"floor-{i % 200}", activity), range(1000)))
+        print(f"1,000 readings and 1,000 reports took {time.monotonic() - began:.1f} s")
+
+    assert all((reply["work_minutes"], reply["rest_minutes"]) == (0, 1440) for reply in replies)
+    crews_in = Counter(reply["shelter"]["name"] for reply in replies if "shelter" in reply)
+    assert crews_in == {name: 16 for name in site["shelter_capacity"]}, crews_in
+
+
+check_bad_settings()
+check_kill()
+check_large_site()
