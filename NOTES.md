@@ -17,3 +17,19 @@ The spec is a brief, so these are decisions that the safety officer should confi
 5. If a sensor near us has failed, we get the cautious fallback, or something stricter.
 6. We're sent to the nearest shelter that has room for all of us, and never to one that's full.
 7. Nobody can pass off a reading or a report as another device's.
+
+## Other rules that a user would notice
+- The server goes by what a foreman reports. It doesn't assume that a crew worked the minutes that it was offered.
+- Times in the activity are rounded down to the minute.
+- A rest counts the same wherever it's taken. The walk to the shelter isn't counted as work.
+- A minute of work where the tables allow none stops a crew until that minute has left the moving hour.
+- When it's too hot to work, the rest is 60 minutes. A crew can ask again sooner, and may work if it has cooled.
+- A crew that asks partway through a rest may be offered a shorter period, if the moving hour has room for one.
+- No rest is longer than a day. If no-work hours go on, the crew is told so when it asks again.
+- No-work hours that run past midnight belong to the season of the day that they began on. The offset from UTC is fixed, with no daylight saving.
+- A reading is rounded up to a tenth of a degree. Within a minute, a sensor's hottest reading counts, and any fault does too.
+- A sensor that has never reported has failed.
+- Each piece of advice replaces the crew's booking. A crew is never split between shelters, and a tie goes to the shelter that its location lists first.
+- If nowhere has room for a whole break, a crew keeps a place that it already holds for the start of it, until that booking ends.
+- Exposure and bookings are kept by clock time, so they move if the server's and the devices' clocks are all reset.
+- Names are 1 to 32 lower-case letters, digits or hyphens. To revoke a device's key, rename it in the site file. A renamed crew's exposure starts again from its next report.
