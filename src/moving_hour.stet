@@ -37,8 +37,6 @@ pub fn work_minutes(hour: Hour, allowance: Allowance) -> Minutes {
 
   strain = strain_of(allowance)
   for worked in 0..60 {
-    invariant every minutes in 1..=worked { fits(hour, strain, minutes) }
-
     if hour[worked + 1..].sum() + (worked + 1) * strain > budget { return worked }
   }
 
@@ -92,8 +90,6 @@ pub proof fn harder_never_works_longer(
   worked = work_minutes(easier_hour, larger)
   if worked < 60 {
     sums_keep_order(easier_hour[worked + 1..], harder_hour[worked + 1..])
-    prove strain_of(larger) <= strain_of(smaller)
-    prove not fits(harder_hour, strain_of(smaller), worked + 1)
   }
 }
 

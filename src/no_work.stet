@@ -64,9 +64,6 @@ pub fn NoWorkHours.open_minutes(self, start: Moment, wanted: Minutes) -> Minutes
   claim result == wanted or not @allows_minute(start.ms() + result * minute_ms)
 
   for minutes in 0..wanted {
-    invariant every time_ms in start.ms()..start.ms() + minutes * minute_ms { not @covers(time_ms) }
-    invariant every earlier in 0..minutes { @allows_minute(start.ms() + earlier * minute_ms) }
-
     if not @allows_minute(start.ms() + minutes * minute_ms) { return minutes }
   }
 

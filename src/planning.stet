@@ -75,13 +75,18 @@ pub proof fn harder_never_gets_longer(
   claim plan(site, harder_hour, harder, now).work_minutes
     <= plan(site, easier_hour, easier, now).work_minutes
 
+  // The tables allow no more minutes.
   tables.harder_is_allowed_no_more(site.tables, easier, harder)
+
+  // So no more fit in the moving hour.
   moving_hour.harder_never_works_longer(
     easier_hour,
     site.tables.allowance(easier),
     harder_hour,
     site.tables.allowance(harder),
   )
+
+  // No-work hours stop both periods at the same time.
   no_work.fewer_wanted_never_opens_more(
     site.no_work_hours,
     now,

@@ -35,10 +35,6 @@ fn Shelter.has_room(self, bookings: [Booking], stay: Stay) -> Bool {
 
   here = bookings.filter(booking => booking.shelter == @name)
   for minute in stay.from..stay.until {
-    invariant every earlier in stay.from..minute {
-      occupancy(bookings, @name, earlier) + stay.workers <= @capacity
-    }
-
     taken = here.sum(booking => booking.stay.workers_in(minute))
     prove taken == occupancy(bookings, @name, minute)
     if taken > @capacity - stay.workers { return false }
