@@ -44,8 +44,28 @@ pub Tables is Json
 // What a crew's allowance depends on. `days_in_heat` is for its least accustomed worker.
 pub data Conditions { wbgt: Wbgt, workload: Workload, days_in_heat: Size }
 
-// Nobody may work in heat that's above the last row.
+// The cell that the safety officer would read off a row.
+spec fn Row.cell(self, workload: Workload, is_newcomer: Bool) -> Allowance {
+  columns = if is_newcomer { @newcomers } else { @accustomed }
+  match workload {
+    :light => columns[0]
+    :moderate => columns[1]
+    :heavy => columns[2]
+    :very_heavy => columns[3]
+  }
+}
+
 pub fn Tables.allowance(self, conditions: Conditions) -> Allowance {
+  // It comes from the row whose band of heat the crew is in.
+  claim every i, row in @rows {
+    if conditions.wbgt <= row.up_to_wbgt and (i == 0 or conditions.wbgt > @rows[i - 1].up_to_wbgt) {
+      result == row.cell(conditions.workload, conditions.days_in_heat < @days_to_acclimatize)
+    }
+  }
+
+  // Nobody may work in heat that's above the last row.
+  claim if every row in @rows { conditions.wbgt > row.up_to_wbgt } { result == 0 }
+
   for row in @rows {
     if conditions.wbgt <= row.up_to_wbgt {
       is_accustomed = conditions.days_in_heat >= @days_to_acclimatize
@@ -67,4 +87,13 @@ pub proof fn harder_is_allowed_no_more(tables: Tables, easier: Conditions, harde
   require harder.is_no_easier_than(easier)
 
   claim tables.allowance(harder) <= tables.allowance(easier)
+
+  // If the harder conditions have a row, the easier ones have the same row or a cooler one.
+  hot = tables.rows.find_where(row => harder.wbgt <= row.up_to_wbgt) else return
+  cool = tables.rows.find_where(row => easier.wbgt <= row.up_to_wbgt) else return
+  prove cool <= hot
+  prove tables.allowance(harder)
+    == tables.rows[hot].cell(harder.workload, harder.days_in_heat < tables.days_to_acclimatize)
+  prove tables.allowance(easier)
+    == tables.rows[cool].cell(easier.workload, easier.days_in_heat < tables.days_to_acclimatize)
 }
