@@ -23,6 +23,7 @@ The spec is a brief, so these are decisions that the safety officer should confi
 - Times in the activity are rounded down to the minute.
 - A rest counts the same wherever it's taken. The walk to the shelter isn't counted as work.
 - A minute of work where the tables allow none stops a crew until that minute has left the moving hour.
+- A crew that has overrun the moving hour doesn't start again until the whole of its last 60 minutes is within it.
 - When it's too hot to work, the rest is 60 minutes. A crew can ask again sooner, and may work if it has cooled.
 - A crew that asks partway through a rest may be offered a shorter period, if the moving hour has room for one.
 - No rest is longer than a day. If no-work hours go on, the crew is told so when it asks again.

@@ -120,6 +120,7 @@ fn is_midday(minute: Int) -> Bool { 12 * 60 + 30 <= minute < 15 * 60 }
 
 // Adds a minute of work to the timeline, unless that would overrun the moving hour.
 fn try_work(edit timeline: List<Int>, allowed: Int) -> Bool {
+  if timeline.last_items(60).sum() > whole_hour { return false }
   if timeline.last_items(59).sum() + share(allowed) > whole_hour { return false }
   timeline.push(share(allowed))
   true

@@ -1,8 +1,10 @@
 // Weights work over a moving hour.
 //
 // Where the tables allow n minutes an hour, a minute of work uses 1/n of the hour's budget. A crew
-// may work a minute if the 60 minutes that end with it are within that budget.
+// may work a minute if the 60 minutes before it, and the 60 that end with it, are within that
+// budget.
 import ./tables { Allowance }
+import ./units { minute_ms }
 
 // This is so large that rounding a share of it loses less than a thousandth of a minute.
 pub const budget = 3_600_000
@@ -27,14 +29,37 @@ pub spec fn fits(hour: Hour, strain: Strain, minutes: Minutes) -> Bool {
   hour[minutes..].sum() + minutes * strain <= budget
 }
 
+// The same for the hour that ends at any instant of the work. Part of its oldest minute has left.
+pub spec fn fits_at(hour: Hour, strain: Strain, worked_ms: Int) -> Bool {
+  oldest = worked_ms / minute_ms
+  0 <= oldest < 60
+    and hour[oldest..].sum() * minute_ms
+        - hour[oldest] * (worked_ms % minute_ms)
+        + worked_ms * strain
+      <= budget * minute_ms
+}
+
+// An hour that ends between two whole minutes uses no more than the fuller of theirs.
+pub proof fn fits_between_minutes(hour: Hour, strain: Strain, minutes: Minutes, worked_ms: Int) {
+  require 0 <= worked_ms < minutes * minute_ms
+  require every worked in 0..=minutes { fits(hour, strain, worked) }
+
+  claim fits_at(hour, strain, worked_ms)
+
+  oldest = worked_ms / minute_ms
+  prove fits(hour, strain, oldest) and fits(hour, strain, oldest + 1)
+  prove hour[oldest..].sum() == hour[oldest] + hour[oldest + 1..].sum()
+}
+
 // How long a crew may work from now, looking an hour ahead at most.
 pub fn work_minutes(hour: Hour, allowance: Allowance) -> Minutes {
-  claim every minutes in 1..=result { fits(hour, strain_of(allowance), minutes) }
-  claim result == 60 or not fits(hour, strain_of(allowance), result + 1)
+  claim result == 0 or every minutes in 0..=result { fits(hour, strain_of(allowance), minutes) }
+  claim result == 60 or hour.sum() > budget or not fits(hour, strain_of(allowance), result + 1)
 
   // Whatever came before, a working period is never longer than the table's.
   claim result <= allowance
 
+  if hour.sum() > budget { return 0 }
   strain = strain_of(allowance)
   for worked in 0..60 {
     if hour[worked + 1..].sum() + (worked + 1) * strain > budget { return worked }
@@ -88,6 +113,7 @@ pub proof fn harder_never_works_longer(
 
   // The first minute that doesn't fit the easier hour doesn't fit the harder one either.
   worked = work_minutes(easier_hour, larger)
+  sums_keep_order(easier_hour, harder_hour)
   if worked < 60 {
     sums_keep_order(easier_hour[worked + 1..], harder_hour[worked + 1..])
   }

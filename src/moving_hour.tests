@@ -35,5 +35,11 @@ test "work leaves the moving hour a minute at a time" {
 
 test "a minute of work where none is allowed stops a crew until it has left the hour" {
   expect work_minutes(after([(1, 0)]), 60) == 0
-  expect rest_minutes(after([(1, 0)]), 60) == 59
+  expect rest_minutes(after([(1, 0)]), 60) == 60
+}
+
+test "a crew that has overrun doesn't start while its hardest minute is still leaving the hour" {
+  overrun = after([(1, 15), (59, 60)])
+  expect work_minutes(overrun, 60) == 0
+  expect rest_minutes(overrun, 60) == 1
 }
