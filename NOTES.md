@@ -20,7 +20,7 @@ The spec is a brief, so these are decisions that the safety officer should confi
 
 ## Other rules that a user would notice
 - The server goes by what a foreman reports. It doesn't assume that a crew worked the minutes that it was offered.
-- Times in the activity are rounded down to the minute.
+- The moving hour ends at `sent_at`, and its minutes are counted back from there. Each counts as the hardest work in any part of it, so a crew may be stopped a little early but never late. Within a minute on the clock, a pause between two spells of work doesn't count as rest.
 - A rest counts the same wherever it's taken. The walk to the shelter isn't counted as work.
 - A minute of work where the tables allow none stops a crew until that minute has left the moving hour.
 - A crew that has overrun the moving hour doesn't start again until the whole of its last 60 minutes is within it.

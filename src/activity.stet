@@ -1,10 +1,11 @@
 // A foreman's report, and the strain that its activity stands for.
 import json { Json }
-import ./moving_hour { Hour, Strain, strain_of }
+import ./exposure { Effort, Exposure }
+import ./moving_hour { strain_of }
 import ./protocol { Refusal }
 import ./site { Location, Site, rest_task }
 import ./tables { Conditions, Workload }
-import ./units { Minute, Name, Wbgt, Workers, minute_of }
+import ./units { Millis, Minute, Name, Wbgt, Workers, hour_ms, minute_ms }
 
 // A spell lasts until the next one begins. A rest needs no location.
 data Spell { from: Moment, task: Name, location: Name? }
@@ -42,33 +43,48 @@ pub fn find_workload(site: Site, task: Name) -> Workload fails Refusal {
   site.tasks.get(task) else fail Refusal { error: :unknown_task, detail: task }
 }
 
-// A minute counts as what the crew was doing when it ended. The first spell also stands for the
-// time before it, which matters if the handheld's clock is a little fast.
-fn Report.spell_in(self, minute: Minute) -> Spell {
-  @activity.last_where(spell => minute_of(spell.from) <= minute) else @activity[0]
+// The part of a spell that's in the hour before the report was sent. It may be empty.
+fn Report.span(self, index: Size) -> (Millis, Millis) {
+  require index < @activity.size
+
+  until = @activity.get(index + 1)?.from else @sent_at
+  (max(@activity[index].from.ms(), @sent_at.ms() - hour_ms), min(until.ms(), @sent_at.ms()))
 }
 
-// Weights each minute of the hour before `now` by the heat where the crew was at the time.
-pub fn Report.weigh(self, site: Site, now: Minute, heat: fn(Location, Minute) -> Wbgt) -> Hour
-    fails Refusal {
-  var strains = List<Strain>()
-  for minute in now - 60..now {
-    spell = @spell_in(minute)
-    if spell.task == rest_task {
-      strains.push(0)
-      continue
-    }
+// Adds the work of the hour before `sent_at` to what's known. It's weighted, minute by minute, by
+// the heat where the crew was at the time.
+pub fn Report.weigh(
+  self,
+  take known: Exposure,
+  site: Site,
+  heat: fn(Location, Minute) -> Wbgt,
+) -> Exposure fails Refusal {
+  // Nothing that was known is erased.
+  claim if succeeds { result.includes_all(known) }
 
-    location = spell.location
+  var exposure = known
+  for index, spell in @activity {
+    (from_ms, until_ms) = @span(index)
+    if spell.task == rest_task or from_ms >= until_ms { continue }
+
+    place = spell.location
       else fail Refusal { error: :bad_activity, detail: "a spell of work needs a location" }
-    conditions = Conditions {
-      wbgt: heat(find_location(site, location), minute),
-      workload: find_workload(site, spell.task),
-      days_in_heat: @days_in_heat,
-    }
+    location = find_location(site, place)
+    workload = find_workload(site, spell.task)
+    for minute in from_ms.floor_div(minute_ms)..until_ms.ceil_div(minute_ms) {
+      conditions = Conditions {
+        wbgt: heat(location, minute),
+        workload,
+        days_in_heat: @days_in_heat,
+      }
 
-    strains.push(strain_of(site.tables.allowance(conditions)))
+      exposure.add(minute, Effort {
+        strain: strain_of(site.tables.allowance(conditions)),
+        first_ms: max(from_ms - minute * minute_ms, 0),
+        last_ms: min(until_ms - minute * minute_ms, minute_ms) - 1,
+      })
+    }
   }
 
-  strains
+  exposure
 }

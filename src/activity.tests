@@ -1,15 +1,15 @@
 import ./example { moment }
+import ./moving_hour { Hour, Strain }
 
 // Weighs a report that's sent at 10:00, when the deck is at 31° and the basement at 24°.
-fn weighed(activity: Str, server_clock: Str = "10:00:00") -> Hour {
+fn weighed(activity: Str, sent_at: Str = "10:00:00") -> Hour {
   report =
-    parse_report(example.report(moment("2027-07-01 10:00:00"), "basement", "rebar", activity))
-  now = minute_of(moment("2027-07-01 {server_clock}"))
-  report.weigh(example.site(), now, (location, _) => if location.sensors.has("basement") {
-    24.0
-  } else {
-    31.0
+    parse_report(example.report(moment("2027-07-01 {sent_at}"), "basement", "rebar", activity))
+  exposure = report.weigh(Exposure(), example.site(), (location, _) => {
+    if location.sensors.has("basement") { 24.0 } else { 31.0 }
   })
+
+  exposure.hour_before(report.sent_at)
 }
 
 fn minutes(count: Size, strain: Strain) -> List<Strain> { List.filled(count, strain) }
@@ -25,15 +25,28 @@ test "each minute is weighted by the task and place of its own spell" {
 }
 
 test "a spell that doesn't begin on the minute counts for as long as it lasted" {
-  expect weighed("08:00:00 rest, 09:30:40 rebar deck, 09:45:40 rest").count(it => it > 0) == 15
+  activity = "08:00:00 rest, 09:30:40 rebar deck, 09:45:40 rest"
+  expect weighed(activity, sent_at: "10:00:40").count(it => it > 0) == 15
+
+  // Part of a minute counts as the whole of it.
+  expect weighed(activity, sent_at: "10:00:00").count(it => it > 0) == 16
+}
+
+test "work isn't hidden by resting as each minute ends" {
+  spells = List.filled_by(60, i => "09:{i.zero_pad(2)}:00 rebar deck, 09:{i.zero_pad(2)}:59 rest")
+  expect weighed(spells.join(", ")) == minutes(60, strain_of(30))
+}
+
+test "work that's only about to begin doesn't count" {
+  expect weighed("08:00:00 rest, 10:00:30 digging deck", sent_at: "10:00:30") == minutes(60, 0)
 }
 
 test "of two spells that begin together, the second counts" {
   expect weighed("08:00:00 rest, 08:00:00 rebar deck") == minutes(60, strain_of(30))
 }
 
-test "a handheld's clock may be a little fast" {
-  expect weighed("09:00:00 rebar deck", server_clock: "09:59:30") == minutes(60, strain_of(30))
+test "the hour ends when the report was sent, by the handheld's own clock" {
+  expect weighed("09:00:30 rebar deck", sent_at: "10:00:30") == minutes(60, strain_of(30))
 }
 
 test "activity that leaves the hour in doubt is refused" {

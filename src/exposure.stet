@@ -1,40 +1,119 @@
 // The strain that a crew has built up. It belongs to the crew, and knows nothing of locations.
+//
+// Its times are those of the crew's handheld, whose clock may be a minute from the server's.
 import server/store
 import ./moving_hour { Hour, Strain }
-import ./units { Minute }
+import ./units { Millis, Minute, hour_ms, minute_ms, minute_of }
 
-pub type Exposure { strains: Map<Minute, Strain> = Map() }
-pub Exposure is store.Row
+// So a report's hour may begin this many minutes before the server's present one.
+const kept_minutes = 61
+
+type MsOfMinute = Int where 0 <= it < minute_ms
+
+// The work in one minute on the clock. It counts at its hardest, from its first instant to its
+// last.
+pub data Effort { strain: Strain, first_ms: MsOfMinute, last_ms: MsOfMinute }
+  where strain > 0 and first_ms <= last_ms
+
+pub type Exposure { efforts: Map<Minute, Effort> = Map() }
+
+pub Exposure is store.Row {
+  version = 2
+  fn upgrade(take old: ExposureV1) -> Exposure { old.upgraded() }
+}
+
+// The first version saved whole minutes.
+type ExposureV1 { strains: Map<Minute, Strain> = Map() }
+pub ExposureV1 is store.Row
+
+fn ExposureV1.upgraded(self) -> Exposure {
+  var efforts = Map<Minute, Effort>()
+  for minute, strain in @strains {
+    if strain > 0 {
+      efforts[minute] = Effort { strain, first_ms: 0, last_ms: minute_ms - 1 }
+    }
+  }
+
+  Exposure { efforts }
+}
 
 pub fn Exposure.new() -> Exposure { Exposure {} }
 
-pub fn Exposure.strain_at(self, minute: Minute) -> Strain { @strains.get(minute) else 0 }
+// The strain that's on record for one instant.
+pub spec fn Exposure.strain_at(self, time_ms: Int) -> Strain {
+  effort = @efforts.get(time_ms.floor_div(minute_ms)) else return 0
+  if effort.first_ms <= time_ms.floor_mod(minute_ms) <= effort.last_ms { effort.strain } else { 0 }
+}
 
-// Merges in a report of the hour before `now`, and returns that hour as it now stands. Each minute
-// keeps the most strain that any report has given it.
-pub fn Exposure.merge(edit self, now: Minute, reported: Hour) -> Hour {
-  // Nothing is erased until it has left the moving hour.
-  claim every minute: Minute {
-    if minute >= now - 60 { @strain_at(minute) >= (old self).strain_at(minute) }
-  }
+// Whether it has all of this work, at no less strain.
+pub fn Exposure.includes(self, minute: Minute, effort: Effort) -> Bool {
+  @efforts.get(minute) is some(known)
+    and known.strain >= effort.strain
+    and known.first_ms <= effort.first_ms
+    and known.last_ms >= effort.last_ms
+}
 
-  claim every i in 0..60 {
-    result[i] == max(reported[i], (old self).strain_at(now - 60 + i))
-  }
+pub spec fn Exposure.includes_all(self, other: Exposure) -> Bool {
+  every minute, effort in other.efforts { @includes(minute, effort) }
+}
 
-  claim every i in 0..60 { @strain_at(now - 60 + i) == result[i] }
-
-  first = now - 60
-  hour: Hour = List.filled_by(60, i => max(reported[i], @strain_at(first + i)))
-  @strains.retain((minute, _) => minute >= first)
-  for i, strain in hour {
-    invariant every done in 0..i { @strain_at(first + done) == hour[done] }
-    invariant every minute: Minute {
-      if minute >= first + i { @strain_at(minute) == (old self).strain_at(minute) }
+// Whether it has all of the other's work that could still be in the moving hour.
+pub fn Exposure.keeps(self, other: Exposure, now: Moment) -> Bool {
+  // So no instant of the last 61 minutes has less strain.
+  claim if result {
+    every time_ms: Int {
+      if time_ms >= now.ms() - 61 * minute_ms { @strain_at(time_ms) >= other.strain_at(time_ms) }
     }
-
-    @strains[first + i] = strain
   }
 
-  hour
+  claim result == every minute, effort in other.efforts {
+    minute < minute_of(now) - kept_minutes or @includes(minute, effort)
+  }
+
+  first = minute_of(now) - kept_minutes
+  other.efforts.all((minute, effort) => minute < first or @includes(minute, effort))
+}
+
+// Adds reported work. Each minute keeps the most that any report has given it.
+pub fn Exposure.add(edit self, minute: Minute, effort: Effort) {
+  claim @includes(minute, effort) and @includes_all(old self)
+
+  // Nothing else is added: a record that has both of those has all of this one.
+  claim every other: Exposure {
+    if other.includes(minute, effort) and other.includes_all(old self) { other.includes_all(self) }
+  }
+
+  was = @efforts.get(minute) else effort
+  @efforts[minute] = Effort {
+    strain: max(was.strain, effort.strain),
+    first_ms: min(was.first_ms, effort.first_ms),
+    last_ms: max(was.last_ms, effort.last_ms),
+  }
+}
+
+pub fn Exposure.forget_old_work(edit self, now: Moment) {
+  claim @keeps(old self, now)
+  claim (old self).includes_all(self)
+
+  @efforts.retain((minute, _) => minute >= minute_of(now) - kept_minutes)
+}
+
+// The 60 minutes that end at this instant, which needn't begin on the clock's minutes. Each counts
+// as the hardest work in any part of it.
+pub fn Exposure.hour_before(self, end: Moment) -> Hour {
+  spec start_ms = end.ms() - hour_ms
+  claim every time_ms in start_ms..end.ms() {
+    result[(time_ms - start_ms) / minute_ms] >= @strain_at(time_ms)
+  }
+
+  List.filled_by(60, i => @hardest_from(end.ms() - hour_ms + i * minute_ms))
+}
+
+// The hardest strain in the 60 seconds from this instant, which may be in two minutes on the clock.
+fn Exposure.hardest_from(self, start_ms: Millis) -> Strain {
+  minute = start_ms.floor_div(minute_ms)
+  ms = start_ms.floor_mod(minute_ms)
+  early = if @efforts.get(minute) is some(it) and it.last_ms >= ms { it.strain } else { 0 }
+  late = if @efforts.get(minute + 1) is some(it) and it.first_ms < ms { it.strain } else { 0 }
+  max(early, late)
 }

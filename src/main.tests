@@ -133,14 +133,33 @@ test "the deck and the basement get different advice" {
 test "exposure follows a crew to the basement, even if its handheld forgets and the power fails" {
   with_server(() => {
     steady_morning(10)
+    set_clock("09:10:00")
     expect work_and_rest(ask("deck", "concrete", "06:00:00 rest, 09:00:00 concrete deck"))
       == (5, 45)
 
     power_loss()
     start([])
+    set_clock("09:11:00")
     reply = ask("basement", "survey", "06:00:00 rest")
     expect work_and_rest(reply).0 == 20 and reply.contains(`"exposure_percent":67`)
     expect work_and_rest(ask("basement", "survey", crew: "steel-2")) == (60, 0)
+  })
+}
+
+test "the seconds that a crew has worked count against its period" {
+  with_server(() => {
+    steady_morning(25)
+    set_clock("09:29:59")
+    expect work_and_rest(ask("deck", "rebar", "06:00:00 rest, 09:00:00 rebar deck")) == (0, 30)
+  })
+}
+
+test "a crew that keeps to its advice gets the full period again, at whatever second it began" {
+  with_server(() => {
+    steady_morning(55)
+    set_clock("10:00:40")
+    expect work_and_rest(ask("deck", "rebar", "06:00:00 rest, 09:00:40 rebar deck, 09:30:40 rest"))
+      == (30, 30)
   })
 }
 
@@ -201,7 +220,8 @@ test "a report that's wrong is refused, and changes nothing" {
 test "whatever fails, work in a report that was answered isn't forgotten" {
   with_server(() => {
     steady_morning(0)
-    reply = simulate(() => ask("deck", "rebar", "06:00:00 rest, 08:50:00 rebar deck"))
+    reply =
+      simulate(() => ask("deck", "rebar", "06:00:00 rest, 08:50:00 rebar deck, 09:00:00 rest"))
 
     // A fault may have set the clock back, and a device's times mustn't go backward.
     set_clock("09:10:00")

@@ -2,14 +2,11 @@
 import json { Json }
 import time
 import ./moving_hour { Minutes }
-import ./units { Minute, minute_ms }
+import ./units { Millis, Minute, minute_ms }
 
 const day_minutes = 24 * 60
 const leap_year = 2000
 const calendar_cycle_days = 146_097  // The calendar repeats every 400 years.
-
-// Milliseconds since 1970, with room for any Moment and long after it.
-type Millis = Int where -(1 << 60) <= it <= 1 << 60
 
 data DayOfYear { month: time.Month, day: time.Day }
   where day <= time.days_in_month(leap_year, month), "must be a day of the year"

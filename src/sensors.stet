@@ -3,8 +3,8 @@ import server/store
 import ./tables { Fallback }
 import ./units { Minute, Wbgt }
 
-// A sample is at least a minute after the one before, so this many cover the present minute, the
-// hour before it, and the reading that was in force when that hour began.
+// A sample is at least a minute after the one before, so this many reach back to the reading that
+// was in force 61 minutes ago. A slow handheld's hour may begin then.
 const max_samples = 62
 
 // `wbgt` is the minute's hottest reading. If it had only faults, it's the last reading before them.

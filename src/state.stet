@@ -33,11 +33,8 @@ pub fn State.new() -> State { State {} }
 pub State is saved_state.Stored {
   // This runs after every change, and nothing is saved if the rule is broken.
   fn rules(before: State, after: State, edit tx: saved_state.Tx) {
-    now = minute_of(tx.now)
     is_kept = after.exposures.all_changes(before.exposures, (_, was, became) => {
-      every minute in now - 60..now {
-        (became?.strain_at(minute) else 0) >= (was?.strain_at(minute) else 0)
-      }
+      (became else Exposure()).keeps(was else Exposure(), tx.now)
     })
 
     tx.guard_rule("exposure in the moving hour is never erased", is_kept)
@@ -87,9 +84,12 @@ pub fn State.advise(edit self, site: Site, crew: Name, report: Report, now: Mome
     days_in_heat: report.days_in_heat,
   }
 
-  reported = report.weigh(site, minute, (place, then) => @heat(site, place, then))
-  var exposure = @exposures.get(crew) else Exposure()
-  hour = exposure.merge(minute, reported)
+  // The work is counted from `sent_at`, so that's where the moving hour ends. A fast handheld may
+  // name a minute that the sensors haven't reached.
+  known = @exposures.get(crew) else Exposure()
+  var exposure = report.weigh(known, site, (place, then) => @heat(site, place, min(then, minute)))
+  hour = exposure.hour_before(report.sent_at)
+  exposure.forget_old_work(now)
   @exposures.put(crew, exposure)
 
   plan = planning.plan(site, hour, conditions, now)

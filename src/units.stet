@@ -16,6 +16,10 @@ pub type Workers = Int where it >= 1
 // A minute on the clock, counted from the start of 1970 in UTC.
 pub type Minute = Int
 
+// Milliseconds since 1970, with room for any Moment and long after it.
+pub type Millis = Int where -(1 << 60) <= it <= 1 << 60
+
 pub const minute_ms = 60_000
+pub const hour_ms = 60 * minute_ms
 
 pub fn minute_of(moment: Moment) -> Minute { moment.ms().floor_div(minute_ms) }

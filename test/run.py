@@ -50,14 +50,14 @@ def send(name, fields):
     return device.send(("127.0.0.1", PORT), device.sign(SITE_KEY, name), name, fields)
 
 
-def spell(seconds_ago, task, location=None):
-    began = STARTED - timedelta(seconds=seconds_ago)
+def spell(seconds_ago, task, location=None, now=STARTED):
+    began = now - timedelta(seconds=seconds_ago)
     return {"from": began.isoformat(timespec="seconds"), "task": task, "location": location}
 
 
-def ask(crew, location, activity):
+def ask(crew, location, activity, **fields):
     report = {"location": location, "task": "rebar", "workers": 8, "days_in_heat": 30}
-    return send(f"crew {crew}", {**report, "activity": activity})
+    return send(f"crew {crew}", {**report, "activity": activity, **fields})
 
 
 def check_bad_settings():
@@ -72,12 +72,14 @@ def check_bad_settings():
 def check_kill():
     with started(example_site(), "small"):
         # No sensor has reported, so twenty of the fallback's thirty minutes are used.
-        activity = [spell(7200, "rest"), spell(1500, "rebar", "deck"), spell(300, "rest")]
-        assert ask("steel-1", "deck", activity)["work_minutes"] == 10
+        now = datetime.now(timezone.utc)
+        sent_at = now.isoformat(timespec="seconds")
+        activity = [spell(7200, "rest"), spell(1500, "rebar", "deck", now), spell(300, "rest", now=now)]
+        assert ask("steel-1", "deck", activity, sent_at=sent_at)["work_minutes"] == 10
 
     with started(example_site(), "small") as server:
         assert send("sensor basement", {"wbgt": 24})["status"] == "recorded"
-        advice = ask("steel-1", "basement", [spell(7200, "rest")])
+        advice = ask("steel-1", "basement", [spell(7200, "rest")], sent_at=sent_at)
         assert (advice["work_minutes"], advice["exposure_percent"]) == (20, 67), advice
         server.terminate()
         assert server.wait(20) == 0
