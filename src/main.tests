@@ -276,6 +276,33 @@ test "a resting crew whose break is extended keeps its place for as long as it w
   })
 }
 
+test "two crews don't overlap in a full shelter, even for a second" {
+  with_server(() => {
+    steady_morning(0)
+    set_clock("09:00:00")
+    expect shelter(ask("deck", "rebar", workers: 12)) == "deck-cabin"
+
+    set_clock("09:00:{each("01", "59")}")
+    reply = ask("deck", "rebar", "06:00:00 rest, 08:31:00 rebar deck", crew: "steel-2", workers: 12)
+    expect work_and_rest(reply) == (0, 30) and shelter(reply) == "ground-canteen"
+  })
+}
+
+test "a delayed request's place is held from when the crew will stop" {
+  with_server(() => {
+    steady_morning(0)
+    set_clock("09:00:10")
+    resting = ask("deck", "rebar", "06:00:00 rest, 08:30:10 rebar deck", workers: 12)
+    expect work_and_rest(resting) == (0, 30) and shelter(resting) == "deck-cabin"
+
+    // The cabin is free from 09:30:10, and this crew has 30 minutes from when it asked.
+    set_clock("09:00:50")
+    (delay, expected) = each((30s, "deck-cabin"), (45s, "ground-canteen"))
+    delayed = example.report(now() - delay, "deck", "rebar", "06:00:00 rest")
+    expect shelter(send("crew steel-2", delayed)) == expected
+  })
+}
+
 test "crews that ask at once don't overfill a shelter" {
   with_server(() => {
     steady_morning(0)

@@ -4,9 +4,9 @@ const shelters: List<Shelter> = [
   Shelter { name: "as-near", capacity: 3, walk_metres: 15 },
 ]
 
-// Each of `in_near` is a crew's workers, and its minutes from and until. The break is from 10
+// Each of `in_near` is a crew's workers, and its times from and until. The break is from 10
 // to 30.
-fn chosen(workers: Workers, in_near: [(Workers, Minute, Minute)]) -> Text {
+fn chosen(workers: Workers, in_near: [(Workers, Millis, Millis)]) -> Text {
   bookings = in_near.map(it => Booking {
     shelter: "near",
     stay: Stay { workers: it.0, from: it.1, until: it.2 },
@@ -21,7 +21,7 @@ test "a crew gets the nearest shelter that holds all of it" {
   expect chosen(each(21, Int.max_value()), []) == "none"
 }
 
-test "there must be room in every minute of the break" {
+test "there must be room at every instant of the break" {
   expect chosen(5, [(6, 29, 40)]) == "far"
   expect chosen(5, [(6, 0, 11)]) == "far"
   expect chosen(5, [(3, 0, 21), (3, 20, 40)]) == "far"
@@ -30,4 +30,9 @@ test "there must be room in every minute of the break" {
 test "crews that are there at different times don't add up" {
   expect chosen(5, [(10, 0, 10), (10, 30, 40)]) == "near"
   expect chosen(5, [(5, 0, 20), (5, 20, 40)]) == "near"
+}
+
+test "a booking that was saved in whole minutes is held to the end of the last of them" {
+  expect StayV1 { workers: 8, from: 10, until: 40 }.upgraded()
+    == Stay { workers: 8, from: 600_000, until: 2_460_000 }
 }

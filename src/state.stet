@@ -11,7 +11,7 @@ import ./shelters { Booking, Shelter, Stay }
 import ./signing { Role }
 import ./site { Location, Site }
 import ./tables { Conditions }
-import ./units { Minute, Name, Wbgt, minute_of }
+import ./units { Millis, Minute, Name, Wbgt, minute_ms, minute_of }
 
 // How far a request's time may be from the server's.
 const max_clock_error = 60s
@@ -93,14 +93,17 @@ pub fn State.advise(edit self, site: Site, crew: Name, report: Report, now: Mome
   @exposures.put(crew, exposure)
 
   plan = planning.plan(site, hour, conditions, now)
-  break_begins = minute + plan.work_minutes
+
+  // The crew counts its work from `sent_at`, so if the request was delayed, it stops sooner.
+  work_ms = plan.work_minutes * minute_ms
+  break_ms = now.ms() + work_ms
   stay = Stay {
     workers: report.workers,
-    from: break_begins,
-    until: break_begins + plan.rest_minutes,
+    from: min(break_ms, max(report.sent_at.ms() + work_ms, now.ms())),
+    until: break_ms + plan.rest_minutes * minute_ms,
   }
 
-  booking = @rebook(crew, site.shelters_near(location), stay)
+  booking = @rebook(crew, site.shelters_near(location), stay, break_ms)
 
   Advice {
     work_minutes: plan.work_minutes,
@@ -108,7 +111,7 @@ pub fn State.advise(edit self, site: Site, crew: Name, report: Report, now: Mome
     reason: plan.reason,
     shelter: booking.map(it => Place {
       name: it.shelter,
-      minutes: min(it.stay.until, stay.until) - stay.from,
+      minutes: (min(it.stay.until, stay.until) - break_ms) / minute_ms,
     }),
     wbgt: conditions.wbgt,
     failed_sensors: location.sensors.filter(
@@ -119,15 +122,22 @@ pub fn State.advise(edit self, site: Site, crew: Name, report: Report, now: Mome
 }
 
 // Replaces the crew's booking. If nowhere has room for the whole break, it keeps a place that it
-// already holds for the start of it, since it may be sitting there.
-fn State.rebook(edit self, crew: Name, nearby: [Shelter], stay: Stay) -> Booking? {
+// already holds for its first minute, since it may be sitting there.
+fn State.rebook(
+  edit self,
+  crew: Name,
+  nearby: [Shelter],
+  stay: Stay,
+  break_ms: Millis,
+) -> Booking? {
   held = @bookings.get(crew)
   @bookings.remove(crew)
-  if stay.from == stay.until { return none }
+  if stay.until == break_ms { return none }
 
+  first_minute = Stay { ..stay, until: break_ms + minute_ms }
   booking = match shelters.nearest_with_room(nearby, @bookings.all().values(), stay) {
     some(shelter) => Booking { shelter: shelter.name, stay }
-    none => if held is some(place) and place.covers_start_of(stay) { place } else { return none }
+    none => if held is some(place) and place.covers(first_minute) { place } else { return none }
   }
 
   @bookings.put(crew, booking)
