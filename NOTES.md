@@ -32,6 +32,6 @@ The spec is a brief, so these are decisions that the safety officer should confi
 - A sensor that has never reported has failed.
 - Each piece of advice replaces the crew's booking. A crew is never split between shelters, and a tie goes to the shelter that its location lists first.
 - A place is held to the millisecond. If `sent_at` is earlier than the server's time, it's held from that much sooner, since the request may have been delayed.
-- If nowhere has room for a whole break, a crew keeps a place that it already holds for at least the first minute of it, until that booking ends.
+- If nowhere has room for a whole break, a crew keeps a place that it already holds for at least the first minute of it, until that booking ends. That's so even if its new location doesn't list the shelter, but not if the site file no longer has room for it there.
 - Exposure and bookings are kept by clock time, so they move if the server's and the devices' clocks are all reset.
 - Names are 1 to 32 lower-case letters, digits or hyphens. To revoke a device's key, rename it in the site file. A renamed crew's exposure starts again from its next report.

@@ -5,7 +5,7 @@ import sha256
 import ./example { site_file }
 import server/scenarios {
   checkpoint, move_clock, power_loss, send_sigterm, set_disk_fault, start, stored_rows,
-  udp_connect_to, write_bytes,
+  udp_connect_to, write_bytes, write_file,
 }
 
 with scenarios
@@ -273,6 +273,50 @@ test "a resting crew whose break is extended keeps its place for as long as it w
     send_readings(deck: "34.0", basement: "24.0")
     expect ask("deck", "rebar", activity)
       .contains(`"rest_minutes":60,"reason":"too_hot","shelter":{"name":"deck-cabin","minutes":25}`)
+  })
+}
+
+// Restarts the server with an edited site file.
+fn change_site(edits: [(Str, Str)]) {
+  var text = site_file.utf8_lossy()
+  for (original, edited) in edits {
+    expect text.contains(original)
+    text = text.replace(original, edited)
+  }
+
+  send_sigterm()
+  write_file("site.json", text)
+  start([])
+}
+
+test "a crew doesn't keep its place in a shelter that has since shrunk or gone" {
+  with_server(() => {
+    steady_morning(0)
+    activity = "06:00:00 rest, 08:30:00 rebar deck, 09:00:00 rest"
+    expect shelter(ask("deck", "rebar", activity, workers: 13)) == "ground-canteen"
+
+    if each(true, false) {
+      change_site([(`"ground-canteen": 20}`, `"ground-canteen": 12}`)])
+    } else {
+      change_site([("ground-canteen", "tent"), (`"tent": 20}`, `"tent": 12}`)])
+    }
+
+    expect shelter(ask("deck", "rebar", activity, workers: 13)) == "none"
+  })
+}
+
+test "a kept place is only offered for as long as the break, if its booking is longer" {
+  with_server(() => {
+    change_site([(`{"deck-cabin": 210, "ground-canteen": 40}`, "\{}")])
+    steady_morning(0)
+    send_readings(deck: "34.0", basement: "32.0")
+    expect ask("deck", "rebar").contains(`"shelter":{"name":"deck-cabin","minutes":60}`)
+
+    // The basement has no shelter of its own, and this break ends 21 minutes before the booking.
+    expect ask("basement", "survey", "06:00:00 rest, 08:30:00 survey basement, 09:00:00 rest")
+      .contains(
+        `"work_minutes":9,"rest_minutes":30,"reason":"exposure","shelter":{"name":"deck-cabin","minutes":30}`
+      )
   })
 }
 

@@ -25,46 +25,67 @@ fn StayV1.upgraded(self) -> Stay {
   }
 }
 
-pub data Booking { shelter: Name, stay: Stay }
+// `capacity` is the shelter's when the place was booked, since a rule on the saved data can't see
+// the site file. It's 0 in rows that are older than that rule.
+pub data Booking { shelter: Name, stay: Stay, capacity: Size = 0 }
 
 fn Stay.workers_at(self, time_ms: Int) -> Int {
   if @from <= time_ms < @until { @workers } else { 0 }
 }
 
-spec fn occupancy(bookings: [Booking], shelter: Name, time_ms: Int) -> Int {
-  bookings.sum(booking => {
-    if booking.shelter == shelter and booking.stay.from <= time_ms < booking.stay.until {
-      booking.stay.workers
-    } else {
-      0
-    }
-  })
+pub spec fn Booking.workers_in(self, shelter: Name, time_ms: Int) -> Int {
+  if @shelter == shelter and @stay.from <= time_ms < @stay.until { @stay.workers } else { 0 }
+}
+
+pub spec fn occupancy(bookings: [Booking], shelter: Name, time_ms: Int) -> Int {
+  bookings.sum(booking => booking.workers_in(shelter, time_ms))
 }
 
 // The whole crew fits at every instant of its break.
-spec fn fits(shelter: Shelter, bookings: [Booking], stay: Stay) -> Bool {
+pub spec fn fits(shelter: Shelter, bookings: [Booking], stay: Stay) -> Bool {
   every time_ms in stay.from..stay.until {
     occupancy(bookings, shelter.name, time_ms) + stay.workers <= shelter.capacity
   }
 }
 
-// A shelter only gets fuller when a crew arrives, so those are the instants to look at.
 fn Shelter.has_room(self, bookings: [Booking], stay: Stay) -> Bool {
   claim result == fits(self, bookings, stay)
 
+  holds_at_most(bookings, @name, stay, @capacity - stay.workers)
+}
+
+// Whether the bookings never put more than `limit` workers in the shelter during that stay.
+pub fn holds_at_most(bookings: [Booking], shelter: Name, stay: Stay, limit: Int) -> Bool {
+  claim result
+    == every time_ms in stay.from..stay.until { occupancy(bookings, shelter, time_ms) <= limit }
+
   if stay.from >= stay.until { return true }
-  here = bookings.filter(it => it.shelter == @name and it.stay.until > stay.from)
-  arrivals = here.map(it => it.stay.from).filter(time_ms => stay.from < time_ms < stay.until)
-  for time_ms in arrivals + [stay.from] {
+
+  // A shelter only gets fuller when a crew arrives, so those are the instants to look at.
+  here = bookings.filter(it => it.shelter == shelter and it.stay.until > stay.from)
+  arrivals = here.map(it => max(it.stay.from, stay.from)) + [stay.from]
+  for time_ms in arrivals {
+    if time_ms >= stay.until { continue }
     taken = here.sum(booking => booking.stay.workers_at(time_ms))
-    prove taken == occupancy(bookings, @name, time_ms)
-    if taken > @capacity - stay.workers { return false }
+    prove taken == occupancy(bookings, shelter, time_ms)
+    if taken > limit { return false }
+  }
+
+  prove every time_ms in arrivals {
+    time_ms >= stay.until or occupancy(bookings, shelter, time_ms) <= limit
+  }
+
+  prove every it in here { arrivals.has(max(it.stay.from, stay.from)) }
+  prove every it in bookings {
+    if it.shelter == shelter and stay.from < it.stay.from < min(stay.until, it.stay.until) {
+      here.has(it) and occupancy(bookings, shelter, it.stay.from) <= limit
+    }
   }
 
   prove every time_ms in stay.from..stay.until {
-    occupancy(bookings, @name, time_ms) + stay.workers <= @capacity
+    occupancy(bookings, shelter, time_ms) <= limit
   } by {
-    fullest_on_arrival(bookings, @name, @capacity - stay.workers, stay.from, time_ms)
+    fullest_on_arrival(bookings, shelter, limit, stay.from, time_ms)
   }
 
   true

@@ -10,6 +10,7 @@ fn chosen(workers: Workers, in_near: [(Workers, Millis, Millis)]) -> Text {
   bookings = in_near.map(it => Booking {
     shelter: "near",
     stay: Stay { workers: it.0, from: it.1, until: it.2 },
+    capacity: 10,
   })
 
   nearest_with_room(shelters, bookings, Stay { workers, from: 10, until: 30 })?.name else "none"

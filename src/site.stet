@@ -32,6 +32,16 @@ pub data Site is Json {
     ), "must give a capacity for every shelter that a location names"
 
 pub fn Site.shelters_near(self, location: Location) -> List<Shelter> {
+  // They're the location's own, with the site file's capacities and walks.
+  claim every shelter in result {
+    @shelter_capacity.get(shelter.name) == shelter.capacity
+      and location.metres_to_shelter.get(shelter.name) == shelter.walk_metres
+  }
+
+  claim every name, _ in location.metres_to_shelter {
+    any shelter in result { shelter.name == name }
+  }
+
   location.metres_to_shelter.map((name, walk_metres) => {
     capacity =
       @shelter_capacity.get(name) else panic("the site has every shelter that a location names")

@@ -31,13 +31,22 @@ pub const database = saved_state.Database<State>.new()
 pub fn State.new() -> State { State {} }
 
 pub State is saved_state.Stored {
-  // This runs after every change, and nothing is saved if the rule is broken.
+  // This runs after every change, and nothing is saved if a rule is broken.
   fn rules(before: State, after: State, edit tx: saved_state.Tx) {
     is_kept = after.exposures.all_changes(before.exposures, (_, was, became) => {
       (became else Exposure()).keeps(was else Exposure(), tx.now)
     })
 
-    tx.guard_rule("exposure in the moving hour is never erased", is_kept)
+    keeps_exposure = tx.keeps_rule("exposure in the moving hour is never erased", is_kept)
+    proved require keeps_exposure
+
+    has_room = after.bookings.all_changes(before.bookings, (_, _, became) => {
+      booking = became else return true
+      shelters.holds_at_most(after.all_bookings(), booking.shelter, booking.stay, booking.capacity)
+    })
+
+    keeps_capacity = tx.keeps_rule("a shelter is never booked beyond its capacity", has_room)
+    proved require keeps_capacity
   }
 }
 
@@ -103,7 +112,7 @@ pub fn State.advise(edit self, site: Site, crew: Name, report: Report, now: Mome
     until: break_ms + plan.rest_minutes * minute_ms,
   }
 
-  booking = @rebook(crew, site.shelters_near(location), stay, break_ms)
+  booking = @rebook(site, location, crew, stay, break_ms)
 
   Advice {
     work_minutes: plan.work_minutes,
@@ -121,25 +130,62 @@ pub fn State.advise(edit self, site: Site, crew: Name, report: Report, now: Mome
   }
 }
 
+// ## Shelters
+
+// How many workers are booked into a shelter at one instant.
+spec fn State.occupancy(self, shelter: Name, time_ms: Int) -> Int {
+  @bookings.entries().sum(entry => entry.1.workers_in(shelter, time_ms))
+}
+
+fn State.all_bookings(self) -> List<Booking> {
+  claim every shelter: Name {
+    every time_ms: Int {
+      shelters.occupancy(result, shelter, time_ms) == @occupancy(shelter, time_ms)
+    }
+  }
+
+  bookings = @bookings.all().values()
+  prove identical(bookings, @bookings.entries().map(entry => entry.1))
+  bookings
+}
+
 // Replaces the crew's booking. If nowhere has room for the whole break, it keeps a place that it
 // already holds for its first minute, since it may be sitting there.
 fn State.rebook(
   edit self,
+  site: Site,
+  location: Location,
   crew: Name,
-  nearby: [Shelter],
   stay: Stay,
   break_ms: Millis,
 ) -> Booking? {
+  claim @bookings.differs_only_at(old @bookings, crew) and @bookings.row(crew) == result
+  claim identical(self, State { ..old self, bookings: @bookings })
+  claim if result is some(booking) {
+    site.shelter_capacity.get(booking.shelter) == booking.capacity
+      and every time_ms in booking.stay.from..booking.stay.until {
+        @occupancy(booking.shelter, time_ms) <= booking.capacity
+      }
+  }
+
   held = @bookings.get(crew)
   @bookings.remove(crew)
   if stay.until == break_ms { return none }
 
+  others = @all_bookings()
   first_minute = Stay { ..stay, until: break_ms + minute_ms }
-  booking = match shelters.nearest_with_room(nearby, @bookings.all().values(), stay) {
-    some(shelter) => Booking { shelter: shelter.name, stay }
-    none => if held is some(place) and place.covers(first_minute) { place } else { return none }
+  booking = match shelters.nearest_with_room(site.shelters_near(location), others, stay) {
+    some(shelter) => Booking { shelter: shelter.name, stay, capacity: shelter.capacity }
+    none => try kept_place(site, try held, others, first_minute)
   }
 
   @bookings.put(crew, booking)
   booking
+}
+
+// The site file may have changed since the place was booked, so it's checked again.
+fn kept_place(site: Site, held: Booking, others: [Booking], needed: Stay) -> Booking? {
+  capacity = try site.shelter_capacity.get(held.shelter)
+  has_room = shelters.holds_at_most(others, held.shelter, held.stay, capacity - held.stay.workers)
+  if has_room and held.covers(needed) { Booking { ..held, capacity } } else { none }
 }
