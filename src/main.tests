@@ -230,6 +230,46 @@ test "whatever fails, work in a report that was answered isn't forgotten" {
   })
 }
 
+// ## Whose clock counts
+
+// Asks as a handheld whose clock is this far ahead of the server's.
+fn ask_with_clock(error: Duration, location: Str, activity: Str = "06:00:00 rest") -> Text {
+  send("crew steel-1", example.report(now() + error, location, "rebar", activity))
+}
+
+test "no-work hours begin and end by the server's clock" {
+  with_server(() => {
+    error = each(-59s, 59s)
+    for (clock, minutes) in [("12:19:30", 10), ("12:30:01", 0), ("14:59:30", 0), ("15:00:01", 60)] {
+      set_clock(clock)
+      send_readings(deck: "24.0", basement: "24.0")
+      expect work_and_rest(ask_with_clock(error, "basement")).0 == minutes
+    }
+  })
+}
+
+test "a reading is filed, and grows old, by the server's clock" {
+  with_server(() => {
+    error = each(-59s, 59s)
+    set_clock("09:00:30")
+    expect outcome(send("sensor basement", reading("24.0", now() + error))) == "recorded"
+    for (clock, minutes) in [("09:00:40", 60), ("09:05:50", 60), ("09:06:10", 30)] {
+      set_clock(clock)
+      expect work_and_rest(ask_with_clock(error, "basement")).0 == minutes
+    }
+  })
+}
+
+test "how long a crew has worked goes by its handheld's clock" {
+  with_server(() => {
+    steady_morning(20)
+    set_clock("09:21:00")
+    (error, minutes) = each((-59s, 14), (59s, 13))
+    expect work_and_rest(ask_with_clock(error, "deck", "06:00:00 rest, 09:05:00 rebar deck")).0
+      == minutes
+  })
+}
+
 // ## Shelters
 
 fn shelter(reply: Str) -> Text {

@@ -53,6 +53,13 @@ pub State is saved_state.Stored {
 // Refuses a request that's stale, or older than one that its device has already had accepted. The
 // latest may be repeated, since its reply may have been lost.
 pub fn State.admit(edit self, role: Role, name: Name, sent_at: Moment, now: Moment) fails Refusal {
+  spec latest = (old @last_sent_at).row((role.name, name)) else sent_at
+  claim succeeds
+    == (now - 60s <= sent_at <= now + 60s and (sent_at >= latest or latest > now + 60s))
+  claim if succeeds { @last_sent_at.row((role.name, name)) == sent_at }
+  claim @last_sent_at.differs_only_at(old @last_sent_at, (role.name, name))
+  claim identical(self, State { ..old self, last_sent_at: @last_sent_at })
+
   if not (now - max_clock_error <= sent_at <= now + max_clock_error) {
     fail Refusal { error: :wrong_clock, detail: "the server's time is {now}" }
   }

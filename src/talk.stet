@@ -6,7 +6,7 @@ import ./activity
 import ./protocol { Receipt, Refusal, Reply }
 import ./signing { Keyring, Signed }
 import ./site { Site }
-import ./state { database }
+import ./state { State, database }
 
 // Returns none for a datagram that isn't from one of the site's devices. Its sender's address may
 // be forged, so a reply could be used to flood someone else.
@@ -36,6 +36,13 @@ fn answer_sensor(site: Site, request: Signed) -> Reply {
   sent_at = protocol.parse_sent_at(request.body)
   reading = protocol.parse_reading(request.body, site.tables.fallback.coolest_credible_wbgt)
   database.change(rules.no_caller(), (state, tx) => {
+    // A reading is filed under the sensor that signed it and the server's time, if it's admitted.
+    claim before State.record_reading(_, sensor, _, now) {
+      sensor == request.name
+        and now == old tx.now
+        and State.admit(_, request.role, sensor, sent_at, now) returned _
+    }
+
     state.admit(request.role, request.name, sent_at, tx.now)
     state.record_reading(request.name, reading, tx.now)
   })
@@ -46,6 +53,14 @@ fn answer_sensor(site: Site, request: Signed) -> Reply {
 fn answer_crew(site: Site, request: Signed) -> Reply {
   report = activity.parse_report(request.body)
   advice = database.change(rules.no_caller(), (state, tx) => {
+    // Advice is planned for the crew that signed the report, by the server's time, if it's
+    // admitted.
+    claim before State.advise(_, _, crew, _, now) {
+      crew == request.name
+        and now == old tx.now
+        and State.admit(_, request.role, crew, report.sent_at, now) returned _
+    }
+
     state.admit(request.role, request.name, report.sent_at, tx.now)
     state.advise(site, request.name, report, tx.now)
   })
