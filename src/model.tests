@@ -1,9 +1,12 @@
-// Plays generated days on the example site, and compares each answer with a slow model. The model
-// is written from README.md, remembers everything, and calls none of the server's rules.
-import time
+// Plays generated days, to the second, and compares each whole answer with a slow model. The model
+// is written from README.md and NOTES.md, remembers everything, and calls none of the server's
+// rules.
+import json
 import ./activity
 import ./example
-import ./protocol { Advice }
+import ./protocol { Advice, Place }
+import ./planning { Reason }
+import ./site { Site }
 import ./state { State }
 import ./units { Name, Wbgt }
 
@@ -11,112 +14,294 @@ type Sensor = Int where 0 <= it < 3
 type Crew = Int where 0 <= it < 3
 type Tenths = Int where 240 <= it <= 335
 type Gap = Int where 1 <= it <= 25
+type Seconds = Int where 0 <= it < 60
 type Task = Int where 0 <= it < 4
 type Spent = Int where 0 <= it <= 70
 type CrewSize = Int where 4 <= it <= 13
+type ClockError = Int where -60 <= it <= 60
 
 data Work { is_on_deck: Bool, task: Task }
 
-// The crew rested, and then did `past` for the last `spent` minutes.
-data Question { crew: Crew, next: Work, past: Work, spent: Spent, workers: CrewSize, is_new: Bool }
+// A spell with no work is a rest.
+data Spell { work: Work?, minutes: Spent, seconds: Seconds }
+
+// The crew rested, and then did `earlier` and `lately`. Its clock is `error` seconds fast.
+data Question {
+  crew: Crew,
+  next: Work,
+  earlier: Spell,
+  lately: Spell,
+  workers: CrewSize,
+  is_new: Bool,
+  error: ClockError,
+}
 
 type Step =
   | wait(Gap)
+  | pause(Seconds)
   | read_all(deck: Tenths, basement: Tenths)
   | read_one(Sensor, Tenths?)
   | ask(Question)
 
 const sensor_names: [Name; 3] = ["deck-east", "deck-west", "basement"]
-const task_names: [Str; 4] = ["survey", "rebar", "concrete", "digging"]
-const first_minute = 11 * 60  // Minutes count from the site's midnight.
-
-// ## The server
-
-fn moment(minute: Int) -> Moment { example.moment("2027-07-01 00:00:00") + 1m * minute }
-
-fn Work.place(self) -> Str {
-  if @is_on_deck { "deck" } else { "basement" }
-}
-
-fn ask_server(edit state: State, question: Question, minute: Int) -> Advice {
-  began = time.time_of_day(moment(minute - question.spent) + 4h)
-  body = example.report(
-    moment(minute),
-    question.next.place(),
-    task_names[question.next.task],
-    "00:00:00 rest, {began} {task_names[question.past.task]} {question.past.place()}",
-    question.workers,
-    if question.is_new { 6 } else { 7 },
-  )
-  state.advise(example.site(), "crew-{question.crew}", activity.parse_report(body), moment(minute))
-}
-
-// Returns the advice for each question, when every reading is this much hotter.
-fn play_server(steps: [Step], extra_tenths: Int = 0) -> List<Advice> {
-  var state = State(), minute = first_minute, answers = List<Advice>()
-  for step in steps {
-    for (sensor, tenths) in step.readings() {
-      reading = tenths.map(it => Wbgt.units(it + extra_tenths))
-      state.record_reading(sensor_names[sensor], reading, moment(minute))
-    }
-
-    if step is :wait(gap) { minute += gap }
-    if step is :ask(question) { answers.push(ask_server(edit state, question, minute)) }
-  }
-
-  answers
-}
+const task_names: [Name; 4] = ["survey", "rebar", "concrete", "digging"]
+const shelter_names: [Name; 2] = ["deck-cabin", "ground-canteen"]
+const row_tops = [250, 280, 300, 315, 325]
 
 fn Step.readings(self) -> List<(Sensor, Tenths?)> {
   match self {
     :read_all(deck, basement) => [(0, deck), (1, 240), (2, basement)]
     :read_one(sensor, tenths) => [(sensor, tenths)]
-    :wait(_) | :ask(_) => []
+    :wait(_) | :pause(_) | :ask(_) => []
   }
+}
+
+fn Step.seconds(self) -> Int {
+  match self {
+    :wait(minutes) => 60 * minutes
+    :pause(seconds) => seconds
+    :read_all(..) | :read_one(..) | :ask(_) => 0
+  }
+}
+
+// Each spell's work, and its seconds from and until.
+fn Question.spells(self, sent_at: Int) -> List<(Work?, Int, Int)> {
+  changed = sent_at - 60 * @lately.minutes - @lately.seconds
+  began = changed - 60 * @earlier.minutes - @earlier.seconds
+  [
+    (none, sent_at - 4 * 3_600, began),
+    (@earlier.work, began, changed),
+    (@lately.work, changed, sent_at),
+  ]
+}
+
+// ## The sites
+
+type Offset = Int where -720 <= it <= 840
+type MinuteOfDay = Int where 0 <= it < 1_440
+type Length = Int where 1 <= it <= 150
+type Capacity = Int where 8 <= it <= 24
+type Walk = Int where 1 <= it <= 3
+
+// What varies between sites. Play begins `opens_for` minutes before the no-work hours.
+data Layout {
+  utc_offset: Offset,
+  closes_at: MinuteOfDay,
+  closed_for: Length,
+  opens_for: Length,
+  has_uneven_table: Bool,
+  fallback: Tenths,
+  max_age: Gap,
+  capacities: [Capacity; 2],
+  deck_walks: [Walk?; 2],
+  basement_walks: [Walk?; 2],
+}
+
+// This describes site.json.
+const example_layout: Layout = Layout {
+  utc_offset: 240,
+  closes_at: 12 * 60 + 30,
+  closed_for: 150,
+  opens_for: 90,
+  has_uneven_table: false,
+  fallback: 315,
+  max_age: 5,
+  capacities: [12, 20],
+  deck_walks: [1, 2],
+  basement_walks: [2, 1],
+}
+
+// Each hotter row, each heavier task and a newcomer take one step down the same ladder.
+fn Layout.cell(self, row: Int, task: Int, is_new: Bool) -> Int {
+  ladder = if @has_uneven_table {
+    [60, 50, 48, 36, 25, 18, 9, 1, 0]
+  } else {
+    [60, 60, 60, 45, 30, 15, 0, 0, 0]
+  }
+
+  ladder[row + task + if is_new { 1 } else { 0 }]
+}
+
+// Seconds count from a midnight on the site's clock.
+fn Layout.first_second(self) -> Int { 60 * (1_440 + @closes_at - @opens_for) }
+
+fn Layout.moment(self, second: Int) -> Moment {
+  example.moment("2027-07-01 04:00:00") - 1m * @utc_offset + 1s * second
+}
+
+fn clock(minute: Int) -> Text {
+  "{(minute / 60 % 24).zero_pad(2)}:{(minute % 60).zero_pad(2)}"
+}
+
+fn walks_json(walks: [Walk?; 2]) -> Text {
+  [0, 1][..].filter_map(i => walks[i].map(walk => "\"{shelter_names[i]}\": {walk}")).join(", ")
+}
+
+fn Layout.site(self) -> Site {
+  rows = List.filled_by(row_tops.size, row => {
+    """
+      \{"up_to_wbgt": {Wbgt.units(row_tops[row])},
+        "accustomed": {List.filled_by(4, task => @cell(row, task, false))},
+        "newcomers": {List.filled_by(4, task => @cell(row, task, true))}}
+      """
+  })
+
+  json.decode_strict<Site>("""
+    \{"tables": \{"days_to_acclimatize": 7, "rows": [{rows.join(", ")}], "fallback":
+        \{"wbgt": {Wbgt.units(@fallback)}, "max_age_minutes": {@max_age}, "coolest_credible_wbgt": 5}},
+      "no_work_hours": \{"utc_offset_minutes": {@utc_offset},
+        "periods": [\{"from": "{clock(@closes_at)}", "until": "{clock(@closes_at + @closed_for)}"}]},
+      "tasks": \{"survey": "light", "rebar": "moderate", "concrete": "heavy", "digging": "very_heavy"},
+      "crews": [], "sensors": ["deck-east", "deck-west", "basement"],
+      "shelter_capacity": \{"deck-cabin": {@capacities[0]}, "ground-canteen": {@capacities[1]}},
+      "locations": \{
+        "deck": \{"sensors": ["deck-east", "deck-west"], "metres_to_shelter": \{{walks_json(@deck_walks)}}},
+        "basement": \{"sensors": ["basement"], "metres_to_shelter": \{{walks_json(@basement_walks)}}}}}
+    """)
+}
+
+// ## The server
+
+fn Work.place(self) -> Str {
+  if @is_on_deck { "deck" } else { "basement" }
+}
+
+fn Question.body(self, layout: Layout, sent_at: Int) -> Text {
+  spells = @spells(sent_at).map(((work, from, _)) => {
+    fields = json.object().put("from", layout.moment(from))
+    json.decode<json.Tree>(match work {
+      some(it) => fields.put("task", task_names[it.task]).put("location", it.place()).finish()
+      none => fields.put("task", "rest").finish()
+    })
+  })
+
+  json.object()
+    .put("sent_at", layout.moment(sent_at))
+    .put("location", @next.place())
+    .put("task", task_names[@next.task])
+    .put("workers", @workers)
+    .put("days_in_heat", if @is_new { 6 } else { 7 })
+    .put("activity", spells)
+    .finish()
+}
+
+// Returns the advice for each question that isn't superseded. Every reading is `extra_tenths`
+// hotter, and the `faulty` sensor follows each of its readings with a fault.
+fn play_server(
+  site: Site,
+  layout: Layout,
+  steps: [Step],
+  extra_tenths: Int = 0,
+  faulty: Sensor? = none,
+) -> List<Advice> {
+  var state = State(), second = layout.first_second(), answers = List<Advice>()
+  for step in steps {
+    second += step.seconds()
+    now = layout.moment(second)
+    for (sensor, tenths) in step.readings() {
+      state.record_reading(
+        sensor_names[sensor],
+        tenths.map(it => Wbgt.units(it + extra_tenths)),
+        now,
+      )
+      if faulty == sensor { state.record_reading(sensor_names[sensor], none, now) }
+    }
+
+    :ask(question) = step else continue
+    report = activity.parse_report(question.body(layout, second + question.error))
+    state.admit(:crew, "crew-{question.crew}", report.sent_at, now) catch _ { continue }
+    answers.push(state.advise(site, "crew-{question.crew}", report, now))
+  }
+
+  answers
 }
 
 // ## The model
 
-const whole_hour = 180  // Each of the example's allowances divides this.
+const whole_hour = 3_600_000  // Each of the ladders' allowances divides this.
 
 data Heard { minute: Int, sensor: Sensor, tenths: Tenths? }
-data Held { shelter: Text, workers: Int, from: Int, until: Int }
+data Held { shelter: Int, workers: Int, from: Int, until: Int }
 
 type Model {
-  now: Int = first_minute,
+  layout: Layout,
+  now: Int,
   heard: List<Heard> = [],
-  shares: Map<(Crew, Int), Int> = Map(),  // how much of an hour each minute used
+  last_sent_at: Map<Crew, Int> = Map(),
+  shares: Map<(Crew, Int), Int> = Map(),  // for each second, what a minute of its work would use
   held: Map<Crew, Held> = Map(),
 }
 
-fn Model.sensor_heat(self, sensor: Sensor, minute: Int) -> Int {
+// Returns the sensor's heat, and whether it has failed.
+fn Model.sensor(self, sensor: Sensor, minute: Int) -> (Int, Bool) {
   heard = @heard.filter(it => it.sensor == sensor and it.minute <= minute)
-  last_good = heard.last_where(it => it.tenths is not none) else return 315
+  last_good = heard.last_where(it => it.tenths is not none) else return (@layout.fallback, true)
   hottest = heard.filter(it => it.minute == last_good.minute).filter_map(it => it.tenths).max()
     else panic("there's one")
-  has_fault = heard.any(it => it.minute >= last_good.minute and it.tenths is none)
-  if has_fault or minute - last_good.minute > 5 { max(hottest, 315) } else { hottest }
+  has_failed = heard.any(it => it.minute >= last_good.minute and it.tenths is none)
+    or minute - last_good.minute > @layout.max_age
+  (if has_failed { max(hottest, @layout.fallback) } else { hottest }, has_failed)
+}
+
+fn Work.sensors(self) -> List<Sensor> {
+  if @is_on_deck { [0, 1] } else { [2] }
+}
+
+fn Model.heat(self, work: Work, minute: Int) -> Int {
+  work.sensors().map(it => @sensor(it, minute).0).max() else panic("there's one")
 }
 
 fn Model.allowed(self, work: Work, is_new: Bool, minute: Int) -> Int {
-  heat = if work.is_on_deck {
-    max(@sensor_heat(0, minute), @sensor_heat(1, minute))
-  } else {
-    @sensor_heat(2, minute)
-  }
-
-  if heat > 325 { return 0 }
-
-  // The example's table loses 15 minutes for each hotter row, each heavier task and a newcomer.
-  row = [250, 280, 300, 315][..].count(top => heat > top)
-  (90 - 15 * (row + work.task + if is_new { 1 } else { 0 })).clamp(0, 60)
+  heat = @heat(work, minute)
+  row = row_tops[..].count(top => heat > top)
+  if row == row_tops.size { 0 } else { @layout.cell(row, work.task, is_new) }
 }
 
 fn share(allowed: Int) -> Int {
   if allowed == 0 { whole_hour + 1 } else { whole_hour / allowed }
 }
 
-fn is_midday(minute: Int) -> Bool { 12 * 60 + 30 <= minute < 15 * 60 }
+// Whether any of the minute from this second is in no-work hours.
+fn Model.is_closed(self, from: Int) -> Bool {
+  any second in from..from + 60 {
+    (second / 60 - @layout.closes_at).floor_mod(1_440) < @layout.closed_for
+  }
+}
+
+fn Model.remember(edit self, question: Question, sent_at: Int) {
+  for (spell, from, until) in question.spells(sent_at) {
+    work = spell else continue
+    var reported = 0
+    first = max(from, sent_at - 3_600)
+    for second in first..until {
+      if second == first or second % 60 == 0 {
+        reported = share(@allowed(work, question.is_new, min(second, @now) / 60))
+      }
+
+      edit known = @shares.get_or_insert((question.crew, second), 0)
+      known = max(known, reported)
+    }
+  }
+}
+
+// The crew's last 60 minutes. A minute on the clock counts at its hardest, from its first second of
+// work to its last, and each of the 60 counts as its hardest second.
+fn Model.timeline(self, crew: Crew, sent_at: Int) -> List<Int> {
+  var timeline = List.filled(60, 0)
+  start = sent_at - 3_600
+  for minute in start / 60..=sent_at / 60 {
+    shares = List.filled_by(60, i => @shares.get((crew, 60 * minute + i)) else 0)
+    first = shares.find_where(it => it > 0) else continue
+    last = shares.find_last_where(it => it > 0) else continue
+    hardest = shares.max() else continue
+    for second in max(60 * minute + first, start)..min(60 * minute + last + 1, sent_at) {
+      edit counted = timeline[(second - start) / 60]
+      counted = max(counted, hardest)
+    }
+  }
+
+  timeline
+}
 
 // Adds a minute of work to the timeline, unless that would overrun the moving hour.
 fn try_work(edit timeline: List<Int>, allowed: Int) -> Bool {
@@ -135,59 +320,96 @@ fn is_recovered(timeline: List<Int>, allowed: Int) -> Bool {
   true
 }
 
-fn Model.occupancy(self, shelter: Str, minute: Int) -> Int {
-  @held.values()
-    .filter(it => it.shelter == shelter and it.from <= minute < it.until)
-    .sum(it => it.workers)
+fn Model.has_room(self, wanted: Held) -> Bool {
+  others = @held.values().filter(it => it.shelter == wanted.shelter)
+  every second in wanted.from..wanted.until {
+    others.sum(it => if it.from <= second < it.until { it.workers } else { 0 }) + wanted.workers
+      <= @layout.capacities[wanted.shelter]
+  }
 }
 
-fn Model.book(edit self, question: Question, from: Int, until: Int) -> Text? {
+fn Model.book(edit self, question: Question, work: Int, rest: Int) -> Place? {
   before = @held.swap_remove(question.crew)
-  if from == until { return none }
-  var by_distance: List<(Str, Int)> = [("deck-cabin", 12), ("ground-canteen", 20)]
-  if not question.next.is_on_deck { by_distance.reverse() }
-  for (shelter, capacity) in by_distance {
-    if every minute in from..until { @occupancy(shelter, minute) + question.workers <= capacity } {
-      @held[question.crew] = Held { shelter, workers: question.workers, from, until }
-      return shelter
+  if rest == 0 { return none }
+  stop = @now + 60 * work
+  from = max(stop + min(question.error, 0), @now)
+  walks = if question.next.is_on_deck { @layout.deck_walks } else { @layout.basement_walks }
+  for shelter in [0, 1][..].filter(it => walks[it] is not none).sorted_by(it => walks[it] else 0) {
+    wanted = Held { shelter, workers: question.workers, from, until: stop + 60 * rest }
+    if @has_room(wanted) {
+      @held[question.crew] = wanted
+      return Place { name: shelter_names[shelter], minutes: rest }
     }
   }
 
   kept = try before
-  if not (kept.from <= from < kept.until and kept.workers >= question.workers) { return none }
+  if kept.from > from or kept.until < stop + 60 or kept.workers < question.workers { return none }
   @held[question.crew] = kept
-  kept.shelter
+  Place { name: shelter_names[kept.shelter], minutes: min((kept.until - stop) / 60, rest) }
 }
 
-// Returns the minutes of work and of rest, and the shelter.
-fn Model.ask(edit self, question: Question) -> (Int, Int, Text?) {
-  for minute in @now - min(question.spent, 60)..@now {
-    reported = share(@allowed(question.past, question.is_new, minute))
-    edit known = @shares.get_or_insert((question.crew, minute), 0)
-    known = max(known, reported)
+// Whatever the rounding, no hour that ends during the work may have more than the tables allow.
+fn Model.expect_no_overrun(self, crew: Crew, sent_at: Int, work: Int, allowed: Int) {
+  past = List.filled_by(3_600, i => @shares.get((crew, sent_at - 3_600 + i)) else 0)
+  var used = past.sum()
+  for second in 0..60 * work {
+    used += share(allowed) - past[second]
+    expect used <= 60 * whole_hour
+  }
+}
+
+fn Model.ask(edit self, question: Question) -> Advice? {
+  sent_at = @now + question.error
+  if sent_at < (@last_sent_at.get(question.crew) else 0) { return none }
+  @last_sent_at[question.crew] = sent_at
+  @remember(question, sent_at)
+
+  allowed = @allowed(question.next, question.is_new, @now / 60)
+  var timeline = @timeline(question.crew, sent_at)
+  exposure_percent = (100 * timeline.sum()).ceil_div(whole_hour)
+  var work = 0, rest = if allowed == 0 { 60 } else { 0 }
+  while work < 60 and not @is_closed(@now + 60 * work) and try_work(edit timeline, allowed) {
+    work += 1
   }
 
-  allowed = @allowed(question.next, question.is_new, @now)
-  var timeline = List.filled_by(60, i => @shares.get((question.crew, @now - 60 + i)) else 0)
-  var work = 0, rest = if allowed == 0 { 60 } else { 0 }
-  while work < 60 and not is_midday(@now + work) and try_work(edit timeline, allowed) { work += 1 }
-  while not is_recovered(timeline, allowed) or is_midday(@now + work + rest) {
+  while not is_recovered(timeline, allowed) or @is_closed(@now + 60 * (work + rest)) {
     timeline.push(0)
     rest += 1
   }
 
-  (work, rest, @book(question, @now + work, @now + work + rest))
+  @expect_no_overrun(question.crew, sent_at, work, allowed)
+  reason: Reason = if @is_closed(@now + 60 * work) {
+    :no_work_hours
+  } else if allowed == 0 {
+    :too_hot
+  } else if rest == 0 {
+    :no_break_due
+  } else {
+    :exposure
+  }
+
+  Advice {
+    work_minutes: work,
+    rest_minutes: rest,
+    reason,
+    shelter: @book(question, work, rest),
+    wbgt: Wbgt.units(@heat(question.next, @now / 60)),
+    failed_sensors: question.next.sensors()
+      .filter(it => @sensor(it, @now / 60).1)
+      .map(it => sensor_names[it]),
+    exposure_percent,
+  }
 }
 
-fn play_model(steps: [Step]) -> List<(Int, Int, Text?)> {
-  var model = Model {}, answers = List<(Int, Int, Text?)>()
+fn play_model(layout: Layout, steps: [Step]) -> List<Advice> {
+  var model = Model { layout, now: layout.first_second() }, answers = List<Advice>()
   for step in steps {
+    model.now += step.seconds()
     for (sensor, tenths) in step.readings() {
-      model.heard.push(Heard { minute: model.now, sensor, tenths })
+      model.heard.push(Heard { minute: model.now / 60, sensor, tenths })
     }
 
-    if step is :wait(gap) { model.now += gap }
-    if step is :ask(question) { answers.push(model.ask(question)) }
+    if step is :ask(question) and model.ask(question) is some(advice) { answers.push(advice) }
   }
 
   answers
@@ -195,19 +417,33 @@ fn play_model(steps: [Step]) -> List<(Int, Int, Text?)> {
 
 // ## The tests
 
-// No run of these can reach midnight.
 type Steps = List<Step> where it.size <= 30
 
-test "the server agrees with the model" (steps: Steps) {
-  answers = play_server(steps)
-    .map(it => (it.work_minutes, it.rest_minutes, it.shelter.map(place => Text(place.name))))
-  expect answers == play_model(steps)
+test "the server agrees with the model on the example site" (steps: Steps) {
+  expect play_server(example.site(), example_layout, steps) == play_model(example_layout, steps)
+}
+
+test "the server agrees with the model on other sites" (layout: Layout, steps: Steps) {
+  expect play_server(layout.site(), layout, steps) == play_model(layout, steps)
 }
 
 test "on a hotter day, the same reports never get a longer working period" (
   steps: Steps,
   extra_tenths: Gap,
 ) {
-  hotter = play_server(steps, extra_tenths)
-  for i, cooler in play_server(steps) { expect hotter[i].work_minutes <= cooler.work_minutes }
+  hotter = play_server(example.site(), example_layout, steps, extra_tenths)
+  for i, cooler in play_server(example.site(), example_layout, steps) {
+    expect hotter[i].work_minutes <= cooler.work_minutes
+  }
+}
+
+test "with a faulty sensor, the same reports never get a longer working period" (
+  layout: Layout,
+  steps: Steps,
+  faulty: Sensor,
+) {
+  failed = play_server(layout.site(), layout, steps, faulty: faulty)
+  for i, working in play_server(layout.site(), layout, steps) {
+    expect failed[i].work_minutes <= working.work_minutes
+  }
 }
