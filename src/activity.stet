@@ -1,7 +1,7 @@
 // A foreman's report, and the strain that its activity stands for.
 import json { Json }
-import ./exposure { Effort, Exposure }
-import ./moving_hour { strain_of }
+import ./exposure { Exposure }
+import ./moving_hour { Strain, strain_of }
 import ./protocol { Refusal }
 import ./site { Location, Site, rest_task }
 import ./tables { Conditions, Workload }
@@ -43,9 +43,61 @@ pub fn find_workload(site: Site, task: Name) -> Workload fails Refusal {
   site.tasks.get(task) else fail Refusal { error: :unknown_task, detail: task }
 }
 
+// Whether the spell was going on at this instant of the hour before the report was sent.
+pub spec fn Report.is_during(self, index: Int, time_ms: Int) -> Bool {
+  0 <= index < @activity.size
+    and @sent_at.ms() - hour_ms <= time_ms < @sent_at.ms()
+    and @activity[index].from.ms() <= time_ms
+    and (index + 1 == @activity.size or time_ms < @activity[index + 1].from.ms())
+}
+
+// The strain of a spell's work in one minute. It's none if the site doesn't know its task or place.
+pub spec fn Report.strain_in(
+  self,
+  index: Int,
+  minute: Minute,
+  site: Site,
+  heat: fn(Location, Minute) -> Wbgt,
+) -> Strain? {
+  spell = try @activity.get(index)
+  if spell.task == rest_task { return 0 }
+  wbgt = heat(try site.locations.get(try spell.location), minute)
+  workload = try site.tasks.get(spell.task)
+  strain_of(site.tables.allowance(Conditions { wbgt, workload, days_in_heat: @days_in_heat }))
+}
+
+// Whether the exposure has every instant of a spell, at no less than its strain.
+pub spec fn Report.has_spell_in(
+  self,
+  index: Int,
+  exposure: Exposure,
+  site: Site,
+  heat: fn(Location, Minute) -> Wbgt,
+) -> Bool {
+  every time_ms: Int {
+    if @is_during(index, time_ms) {
+      @strain_in(index, time_ms.floor_div(minute_ms), site, heat) is some(strain)
+        and exposure.strain_at(time_ms) >= strain
+    }
+  }
+}
+
+pub spec fn Report.is_recorded_in(
+  self,
+  exposure: Exposure,
+  site: Site,
+  heat: fn(Location, Minute) -> Wbgt,
+) -> Bool {
+  every index in 0..@activity.size { @has_spell_in(index, exposure, site, heat) }
+}
+
 // The part of a spell that's in the hour before the report was sent. It may be empty.
 fn Report.span(self, index: Size) -> (Millis, Millis) {
   require index < @activity.size
+
+  claim every time_ms: Int {
+    @is_during(index, time_ms) == (result.0 <= time_ms < result.1)
+  }
 
   until = @activity.get(index + 1)?.from else @sent_at
   (max(@activity[index].from.ms(), @sent_at.ms() - hour_ms), min(until.ms(), @sent_at.ms()))
@@ -55,35 +107,48 @@ fn Report.span(self, index: Size) -> (Millis, Millis) {
 // the heat where the crew was at the time.
 pub fn Report.weigh(
   self,
-  take known: Exposure,
+  known: Exposure,
   site: Site,
   heat: fn(Location, Minute) -> Wbgt,
 ) -> Exposure fails Refusal {
-  // Nothing that was known is erased.
-  claim if succeeds { result.includes_all(known) }
+  // Nothing that was known is erased, and all of the reported work is added.
+  claim if succeeds {
+    result.includes_all(known) and @is_recorded_in(result, site, heat)
+  }
+
+  // It's the least record of which that's true, and it's only refused if there's none.
+  claim every other: Exposure {
+    if other.includes_all(known) and @is_recorded_in(other, site, heat) {
+      succeeds and other.includes_all(result)
+    }
+  }
 
   var exposure = known
   for index, spell in @activity {
+    invariant exposure.includes_all(known)
+    invariant every done in 0..index { @has_spell_in(done, exposure, site, heat) }
+    invariant every other: Exposure {
+      if other.includes_all(known) and @is_recorded_in(other, site, heat) {
+        other.includes_all(exposure)
+      }
+    }
+
     (from_ms, until_ms) = @span(index)
     if spell.task == rest_task or from_ms >= until_ms { continue }
 
+    prove @is_during(index, from_ms)
     place = spell.location
       else fail Refusal { error: :bad_activity, detail: "a spell of work needs a location" }
     location = find_location(site, place)
     workload = find_workload(site, spell.task)
-    for minute in from_ms.floor_div(minute_ms)..until_ms.ceil_div(minute_ms) {
-      conditions = Conditions {
-        wbgt: heat(location, minute),
-        workload,
-        days_in_heat: @days_in_heat,
-      }
+    spec before = exposure
+    exposure.add_work(from_ms, until_ms, minute => {
+      wbgt = heat(location, minute)
+      strain_of(site.tables.allowance(Conditions { wbgt, workload, days_in_heat: @days_in_heat }))
+    })
 
-      exposure.add(minute, Effort {
-        strain: strain_of(site.tables.allowance(conditions)),
-        first_ms: max(from_ms - minute * minute_ms, 0),
-        last_ms: min(until_ms - minute * minute_ms, minute_ms) - 1,
-      })
-    }
+    proof exposure.never_has_less_than(before)
+    prove @has_spell_in(index, exposure, site, heat)
   }
 
   exposure

@@ -91,6 +91,71 @@ pub fn Exposure.add(edit self, minute: Minute, effort: Effort) {
   }
 }
 
+// Adds a spell of work, whose strain may change with each minute on the clock.
+pub fn Exposure.add_work(
+  edit self,
+  from_ms: Millis,
+  until_ms: Millis,
+  strain: fn(Minute) -> Strain,
+) {
+  require from_ms < until_ms
+
+  claim @includes_all(old self) and @has_work(from_ms, until_ms, strain)
+  claim every other: Exposure {
+    if other.includes_all(old self) and other.has_work(from_ms, until_ms, strain) {
+      other.includes_all(self)
+    }
+  }
+
+  for minute in from_ms.floor_div(minute_ms)..until_ms.ceil_div(minute_ms) {
+    invariant @includes_all(old self)
+      and @has_work(from_ms, min(until_ms, minute * minute_ms), strain)
+    invariant every other: Exposure {
+      if other.includes_all(old self) and other.has_work(from_ms, until_ms, strain) {
+        other.includes_all(self)
+      }
+    }
+
+    start_ms = minute * minute_ms
+    hardest = strain(minute)
+    if hardest == 0 { continue }
+    effort = Effort {
+      strain: hardest,
+      first_ms: max(from_ms - start_ms, 0),
+      last_ms: min(until_ms - start_ms, minute_ms) - 1,
+    }
+
+    prove every other: Exposure {
+      if other.has_work(from_ms, until_ms, strain) {
+        other.strain_at(start_ms + effort.first_ms) >= hardest
+          and other.strain_at(start_ms + effort.last_ms) >= hardest
+          and other.includes(minute, effort)
+      }
+    }
+
+    spec before = self
+    @add(minute, effort)
+    proof @never_has_less_than(before)
+  }
+}
+
+pub spec fn Exposure.has_work(
+  self,
+  from_ms: Millis,
+  until_ms: Int,
+  strain: fn(Minute) -> Strain,
+) -> Bool {
+  every time_ms: Int {
+    if from_ms <= time_ms < until_ms { @strain_at(time_ms) >= strain(time_ms.floor_div(minute_ms)) }
+  }
+}
+
+pub proof fn Exposure.never_has_less_than(self, other: Exposure) {
+  require @includes_all(other)
+
+  claim every time_ms: Int { @strain_at(time_ms) >= other.strain_at(time_ms) }
+}
+
 pub fn Exposure.forget_old_work(edit self, now: Moment) {
   claim @keeps(old self, now)
   claim (old self).includes_all(self)
