@@ -1,5 +1,6 @@
 // The JSON that devices send and receive. README.md describes it.
 import json { Json }
+import ./moving_hour { Minutes }
 import ./planning { Reason }
 import ./units { Name, Wbgt }
 
@@ -54,8 +55,8 @@ pub data Refusal { error: ErrorCode, detail: Text }
 pub data Place { name: Name, minutes: Int }
 
 pub data Advice {
-  work_minutes: Int,
-  rest_minutes: Int,
+  work_minutes: Minutes,
+  rest_minutes: Size,
   reason: Reason,
   shelter: Place?,
   wbgt: Wbgt,

@@ -59,13 +59,16 @@ fn SensorLog.sample_at(self, minute: Minute) -> Sample? {
 
 pub fn SensorLog.last_reading(self, minute: Minute) -> Wbgt? { @sample_at(minute)?.wbgt }
 
+// A sensor is only trusted on the strength of a recent reading, with no fault since.
+pub spec fn SensorLog.is_trusted(self, minute: Minute, fallback: Fallback) -> Bool {
+  @sample_at(minute) is some(sample)
+    and minute - fallback.max_age_minutes <= sample.minute <= minute
+    and sample.wbgt is not none
+    and not sample.has_fault
+}
+
 pub fn SensorLog.has_failed(self, minute: Minute, fallback: Fallback) -> Bool {
-  // A sensor is only trusted on the strength of a recent reading, with no fault since.
-  claim result
-    or (@sample_at(minute) is some(sample)
-      and minute - fallback.max_age_minutes <= sample.minute <= minute
-      and sample.wbgt is not none
-      and not sample.has_fault)
+  claim result == not @is_trusted(minute, fallback)
 
   sample = @sample_at(minute) else return true
   sample.has_fault or sample.wbgt is none or minute - sample.minute > fallback.max_age_minutes
@@ -78,22 +81,25 @@ fn SensorLog.heat(self, minute: Minute, fallback: Fallback) -> Wbgt {
   if @has_failed(minute, fallback) { max(last, fallback.wbgt) } else { last }
 }
 
+// Whether this sensor gives grounds for taking its location to be at least that hot.
+pub spec fn SensorLog.reaches(self, wbgt: Wbgt, minute: Minute, fallback: Fallback) -> Bool {
+  (@last_reading(minute) is some(last) and last >= wbgt)
+    or (not @is_trusted(minute, fallback) and fallback.wbgt >= wbgt)
+}
+
 // The heat at a location that has these sensors, which is the hottest of them.
 pub fn heat(nearby: [SensorLog], minute: Minute, fallback: Fallback) -> Wbgt {
   require nearby.size > 0
 
   claim every log in nearby {
-    if log.has_failed(minute, fallback) { result >= fallback.wbgt }
+    if not log.is_trusted(minute, fallback) { result >= fallback.wbgt }
   }
 
   claim every log in nearby {
     if log.last_reading(minute) is some(last) { result >= last }
   }
 
-  claim any log in nearby {
-    log.last_reading(minute) == result
-      or (log.has_failed(minute, fallback) and result == fallback.wbgt)
-  }
+  claim any log in nearby { log.reaches(result, minute, fallback) }
 
   var hottest = nearby[0].heat(minute, fallback)
   for log in nearby { hottest = max(hottest, log.heat(minute, fallback)) }

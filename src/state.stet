@@ -3,8 +3,8 @@ import server/saved_state
 import server/store
 import ./activity { Report }
 import ./exposure { Exposure }
-import ./moving_hour { budget }
-import ./planning
+import ./moving_hour { Minutes, budget }
+import ./planning { Plan }
 import ./protocol { Advice, Place, Refusal }
 import ./sensors { SensorLog }
 import ./shelters { Booking, Shelter, Stay }
@@ -78,20 +78,145 @@ pub fn State.admit(edit self, role: Role, name: Name, sent_at: Moment, now: Mome
 fn State.sensor_log(self, sensor: Name) -> SensorLog { @sensor_logs.get(sensor) else SensorLog() }
 
 pub fn State.record_reading(edit self, sensor: Name, reading: Wbgt?, now: Moment) {
+  // It changes nothing but that sensor's log.
+  claim @sensor_logs.differs_only_at(old @sensor_logs, sensor)
+  claim identical(self, State { ..old self, sensor_logs: @sensor_logs })
+
   var log = @sensor_log(sensor)
   log.record(minute_of(now), reading)
   @sensor_logs.put(sensor, log)
 }
 
 fn State.heat(self, site: Site, location: Location, minute: Minute) -> Wbgt {
+  spec fallback = site.tables.fallback
+  claim every sensor in location.sensors {
+    (@sensor_log(sensor).is_trusted(minute, fallback) or result >= fallback.wbgt)
+      and if @sensor_log(sensor).last_reading(minute) is some(last) { result >= last }
+  }
+
+  claim any sensor in location.sensors { @sensor_log(sensor).reaches(result, minute, fallback) }
+
   sensors.heat(location.sensors.map(sensor => @sensor_log(sensor)), minute, site.tables.fallback)
 }
 
 // ## Crews
 
+fn State.exposure(self, crew: Name) -> Exposure { @exposures.get(crew) else Exposure() }
+
+// Whether the exposure has all of the report's work, weighted by these sensors' readings.
+spec fn State.weighs_into(
+  self,
+  exposure: Exposure,
+  site: Site,
+  report: Report,
+  now: Moment,
+) -> Bool {
+  report.is_recorded_in(
+    exposure,
+    site,
+    (place, then) => @heat(site, place, min(then, minute_of(now))),
+  )
+}
+
+// The crew's exposure once the report has been added.
+fn State.exposure_after(self, site: Site, crew: Name, report: Report, now: Moment) -> Exposure
+    fails Refusal {
+  claim if succeeds {
+    result.keeps(@exposure(crew), now) and @weighs_into(result, site, report, now)
+  }
+
+  claim every other: Exposure {
+    if other.keeps(@exposure(crew), now) and @weighs_into(other, site, report, now) {
+      succeeds and other.includes_all(result)
+    }
+  }
+
+  var known = @exposure(crew)
+  known.forget_old_work(now)
+
+  // A fast handheld may name a minute that the sensors haven't reached.
+  report.weigh(known, site, (place, then) => @heat(site, place, min(then, minute_of(now))))
+}
+
 // Adds a report to the crew's exposure, plans its next break, and books a shelter for it.
 pub fn State.advise(edit self, site: Site, crew: Name, report: Report, now: Moment) -> Advice
     fails Refusal {
+  // It's refused only for a place or a task that the site doesn't have, and then nothing changes.
+  claim succeeds
+    == (site.locations.has(report.location)
+      and site.tasks.has(report.task)
+      and (old self).exposure_after(site, crew, report, now) returns _)
+  claim if fails { identical(self, old self) }
+
+  // It changes nothing but that crew's exposure and booking.
+  claim @exposures.differs_only_at(old @exposures, crew)
+    and @bookings.differs_only_at(old @bookings, crew)
+  claim identical(self, State { ..old self, exposures: @exposures, bookings: @bookings })
+
+  // The reply has the plan for the heat there and the exposure that's saved, by the server's clock.
+  claim if succeeds {
+    location = site.locations[report.location]
+    conditions = Conditions {
+      wbgt: result.wbgt,
+      workload: site.tasks[report.task],
+      days_in_heat: report.days_in_heat,
+    }
+
+    identical(@exposure(crew), (old self).exposure_after(site, crew, report, now))
+      and result.wbgt == (old self).heat(site, location, minute_of(now))
+      and planning.plan(site, @exposure(crew).hour_before(report.sent_at), conditions, now)
+        == Plan {
+          work_minutes: result.work_minutes,
+          rest_minutes: result.rest_minutes,
+          reason: result.reason,
+        }
+  }
+
+  // No instant of the work is in no-work hours.
+  claim if succeeds {
+    every time_ms in now.ms()..now.ms() + result.work_minutes * minute_ms {
+      not site.no_work_hours.covers(time_ms)
+    }
+  }
+
+  // If a sensor there has failed, the work is no longer than the fallback allows.
+  claim if succeeds {
+    fallback = site.tables.fallback
+    every sensor in site.locations[report.location].sensors {
+      (old self).sensor_log(sensor).is_trusted(minute_of(now), fallback)
+        or result.work_minutes <= site.tables.allowance(Conditions {
+          wbgt: fallback.wbgt,
+          workload: site.tasks[report.task],
+          days_in_heat: report.days_in_heat,
+        })
+    }
+  }
+
+  // A place is saved for the whole crew, for as long as the reply says, and isn't overfilled.
+  claim if succeeds and result.shelter is some(place) {
+    stay = planned_stay(report, now, result.work_minutes, place.minutes)
+    1 <= place.minutes <= result.rest_minutes
+      and @bookings.row(crew) is some(booking)
+      and booking.shelter == place.name
+      and booking.covers(stay)
+      and site.shelter_capacity.get(place.name) is some(capacity)
+      and every time_ms in stay.from..stay.until { @occupancy(place.name, time_ms) <= capacity }
+  }
+
+  // If any shelter within reach has room for the whole break, it's in one that's no farther.
+  claim if succeeds and result.rest_minutes > 0 {
+    walks = site.locations[report.location].metres_to_shelter
+    stay = planned_stay(report, now, result.work_minutes, result.rest_minutes)
+    every name, walk in walks {
+      if (old self).has_room(site, name, crew, stay) {
+        result.shelter is some(place)
+          and place.minutes == result.rest_minutes
+          and walks.get(place.name) is some(chosen)
+          and chosen <= walk
+      }
+    }
+  }
+
   minute = minute_of(now)
   location = activity.find_location(site, report.location)
   conditions = Conditions {
@@ -100,25 +225,22 @@ pub fn State.advise(edit self, site: Site, crew: Name, report: Report, now: Mome
     days_in_heat: report.days_in_heat,
   }
 
-  // The work is counted from `sent_at`, so that's where the moving hour ends. A fast handheld may
-  // name a minute that the sensors haven't reached.
-  known = @exposures.get(crew) else Exposure()
-  var exposure = report.weigh(known, site, (place, then) => @heat(site, place, min(then, minute)))
+  // The work is counted from `sent_at`, so that's where the moving hour ends.
+  exposure = @exposure_after(site, crew, report, now)
   hour = exposure.hour_before(report.sent_at)
-  exposure.forget_old_work(now)
   @exposures.put(crew, exposure)
 
   plan = planning.plan(site, hour, conditions, now)
-
-  // The crew counts its work from `sent_at`, so if the request was delayed, it stops sooner.
-  work_ms = plan.work_minutes * minute_ms
-  break_ms = now.ms() + work_ms
-  stay = Stay {
-    workers: report.workers,
-    from: min(break_ms, max(report.sent_at.ms() + work_ms, now.ms())),
-    until: break_ms + plan.rest_minutes * minute_ms,
+  proof if conditions.wbgt >= site.tables.fallback.wbgt {
+    tables.harder_is_allowed_no_more(
+      site.tables,
+      Conditions { ..conditions, wbgt: site.tables.fallback.wbgt },
+      conditions,
+    )
   }
 
+  stay = planned_stay(report, now, plan.work_minutes, plan.rest_minutes)
+  break_ms = now.ms() + plan.work_minutes * minute_ms
   booking = @rebook(site, location, crew, stay, break_ms)
 
   Advice {
@@ -144,6 +266,22 @@ spec fn State.occupancy(self, shelter: Name, time_ms: Int) -> Int {
   @bookings.entries().sum(entry => entry.1.workers_in(shelter, time_ms))
 }
 
+// Whether the other crews' bookings leave room in a shelter for all of this stay.
+spec fn State.has_room(self, site: Site, shelter: Name, crew: Name, stay: Stay) -> Bool {
+  site.shelter_capacity.get(shelter) is some(capacity) and every time_ms in stay.from..stay.until {
+    own = if @bookings.row(crew) is some(it) { it.workers_in(shelter, time_ms) } else { 0 }
+    @occupancy(shelter, time_ms) - own + stay.workers <= capacity
+  }
+}
+
+// The crew counts its work from `sent_at`, so if the request was delayed, it stops sooner.
+fn planned_stay(report: Report, now: Moment, work_minutes: Minutes, rest_minutes: Int) -> Stay {
+  work_ms = work_minutes * minute_ms
+  from = max(min(report.sent_at, now).ms() + work_ms, now.ms())
+  until = now.ms() + work_ms + rest_minutes * minute_ms
+  Stay { workers: report.workers, from, until }
+}
+
 fn State.all_bookings(self) -> List<Booking> {
   claim every shelter: Name {
     every time_ms: Int {
@@ -166,6 +304,8 @@ fn State.rebook(
   stay: Stay,
   break_ms: Millis,
 ) -> Booking? {
+  proved require stay.until == break_ms or stay.until >= break_ms + minute_ms
+
   claim @bookings.differs_only_at(old @bookings, crew) and @bookings.row(crew) == result
   claim identical(self, State { ..old self, bookings: @bookings })
   claim if result is some(booking) {
@@ -175,13 +315,31 @@ fn State.rebook(
       }
   }
 
+  claim if result is some(booking) {
+    stay.until > break_ms and booking.covers(Stay { ..stay, until: break_ms + minute_ms })
+  }
+
+  claim every name, walk in location.metres_to_shelter {
+    if stay.until > break_ms and (old self).has_room(site, name, crew, stay) {
+      result is some(booking)
+        and booking.stay == stay
+        and location.metres_to_shelter.get(booking.shelter) is some(chosen)
+        and chosen <= walk
+    }
+  }
+
   held = @bookings.get(crew)
   @bookings.remove(crew)
   if stay.until == break_ms { return none }
 
   others = @all_bookings()
+  nearby = site.shelters_near(location)
+  prove every shelter in nearby {
+    if (old self).has_room(site, shelter.name, crew, stay) { shelters.fits(shelter, others, stay) }
+  }
+
   first_minute = Stay { ..stay, until: break_ms + minute_ms }
-  booking = match shelters.nearest_with_room(site.shelters_near(location), others, stay) {
+  booking = match shelters.nearest_with_room(nearby, others, stay) {
     some(shelter) => Booking { shelter: shelter.name, stay, capacity: shelter.capacity }
     none => try kept_place(site, try held, others, first_minute)
   }
