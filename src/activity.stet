@@ -153,3 +153,59 @@ pub fn Report.weigh(
 
   exposure
 }
+
+spec fn is_no_lighter(site: Site, task: Name, other: Name) -> Bool {
+  other == rest_task
+    or (site.tasks.get(task) is some(this)
+      and site.tasks.get(other) is some(that)
+      and Int(this) >= Int(that))
+}
+
+// It has the same times and places, no lighter tasks, and workers who are no more accustomed.
+pub spec fn Report.is_no_easier_than(self, other: Report, site: Site) -> Bool {
+  @sent_at == other.sent_at
+    and @location == other.location
+    and is_no_lighter(site, @task, other.task)
+    and @days_in_heat <= other.days_in_heat
+    and @activity.size == other.activity.size
+    and every i, spell in other.activity {
+      @activity[i].from == spell.from
+        and is_no_lighter(site, @activity[i].task, spell.task)
+        and (spell.task == rest_task or @activity[i].location == spell.location)
+    }
+}
+
+pub proof fn harder_includes_easier(
+  site: Site,
+  exposure: Exposure,
+  easier: Report,
+  cool: fn(Location, Minute) -> Wbgt,
+  harder: Report,
+  hot: fn(Location, Minute) -> Wbgt,
+) {
+  require harder.is_no_easier_than(easier, site), harder.is_recorded_in(exposure, site, hot)
+  require every location: Location {
+    every minute: Minute { hot(location, minute) >= cool(location, minute) }
+  }
+
+  claim easier.is_recorded_in(exposure, site, cool)
+
+  prove every a: Conditions {
+    every b: Conditions {
+      if b.is_no_easier_than(a) {
+        strain_of(site.tables.allowance(b)) >= strain_of(site.tables.allowance(a))
+      }
+    }
+  } by {
+    tables.harder_is_allowed_no_more(site.tables, a, b)
+  }
+
+  prove every index in 0..easier.activity.size {
+    easier.has_spell_in(index, exposure, site, cool)
+  } by {
+    prove harder.has_spell_in(index, exposure, site, hot)
+    prove every time_ms: Int {
+      easier.is_during(index, time_ms) == harder.is_during(index, time_ms)
+    }
+  }
+}

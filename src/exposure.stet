@@ -171,7 +171,15 @@ pub fn Exposure.hour_before(self, end: Moment) -> Hour {
     result[(time_ms - start_ms) / minute_ms] >= @strain_at(time_ms)
   }
 
+  claim every i in 0..60 { result[i] == @hardest_from(start_ms + i * minute_ms) }
+
   List.filled_by(60, i => @hardest_from(end.ms() - hour_ms + i * minute_ms))
+}
+
+pub proof fn Exposure.has_no_easier_hour(self, other: Exposure, end: Moment) {
+  require @includes_all(other)
+
+  claim moving_hour.is_no_easier(@hour_before(end), other.hour_before(end))
 }
 
 // The hardest strain in the 60 seconds from this instant, which may be in two minutes on the clock.

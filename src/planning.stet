@@ -8,10 +8,12 @@ import ./units { minute_ms }
 // Only no-work hours that run on for a day or more can make a break longer than this.
 const max_rest_minutes = 24 * 60
 
+pub type RestMinutes = Int where 0 <= it <= max_rest_minutes
+
 // Why the crew has to stop.
 pub type Reason = no_work_hours | too_hot | exposure | no_break_due
 
-pub data Plan { work_minutes: Minutes, rest_minutes: Size, reason: Reason }
+pub data Plan { work_minutes: Minutes, rest_minutes: RestMinutes, reason: Reason }
 
 pub fn plan(site: Site, hour: Hour, conditions: Conditions, now: Moment) -> Plan {
   spec allowed = site.tables.allowance(conditions)
@@ -43,7 +45,7 @@ pub fn plan(site: Site, hour: Hour, conditions: Conditions, now: Moment) -> Plan
   stop_ms = now.ms() + work_minutes * minute_ms
 
   // If it's too hot to work at all, no rest is long enough, so the crew sits out the whole hour.
-  var rest_minutes: Size = if allowance == 0 {
+  var rest_minutes: RestMinutes = if allowance == 0 {
     60
   } else {
     moving_hour.rest_minutes(advanced(hour, strain_of(allowance), work_minutes), allowance)

@@ -1,7 +1,7 @@
 // The JSON that devices send and receive. README.md describes it.
 import json { Json }
 import ./moving_hour { Minutes }
-import ./planning { Reason }
+import ./planning { Reason, RestMinutes }
 import ./units { Name, Wbgt }
 
 // The message can quote the request, so it's cut short to keep the reply within one packet.
@@ -52,11 +52,11 @@ pub type ErrorCode =
 pub data Refusal { error: ErrorCode, detail: Text }
 
 // A place in a shelter, which is held for this many minutes from the start of the break.
-pub data Place { name: Name, minutes: Int }
+pub data Place { name: Name, minutes: RestMinutes }
 
 pub data Advice {
   work_minutes: Minutes,
-  rest_minutes: Size,
+  rest_minutes: RestMinutes,
   reason: Reason,
   shelter: Place?,
   wbgt: Wbgt,

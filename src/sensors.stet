@@ -71,7 +71,9 @@ pub fn SensorLog.has_failed(self, minute: Minute, fallback: Fallback) -> Bool {
   claim result == not @is_trusted(minute, fallback)
 
   sample = @sample_at(minute) else return true
-  sample.has_fault or sample.wbgt is none or minute - sample.minute > fallback.max_age_minutes
+  sample.has_fault
+    or sample.wbgt is none
+    or i128(minute) - i128(sample.minute) > fallback.max_age_minutes
 }
 
 // A failed sensor still counts as its last reading if that was hotter than the fallback. Otherwise
@@ -85,6 +87,17 @@ fn SensorLog.heat(self, minute: Minute, fallback: Fallback) -> Wbgt {
 pub spec fn SensorLog.reaches(self, wbgt: Wbgt, minute: Minute, fallback: Fallback) -> Bool {
   (@last_reading(minute) is some(last) and last >= wbgt)
     or (not @is_trusted(minute, fallback) and fallback.wbgt >= wbgt)
+}
+
+// It has failed if the other has, and it makes up for any reading that the other has.
+pub spec fn SensorLog.is_no_cooler_than(
+  self,
+  other: SensorLog,
+  minute: Minute,
+  fallback: Fallback,
+) -> Bool {
+  (other.is_trusted(minute, fallback) or not @is_trusted(minute, fallback))
+    and if other.last_reading(minute) is some(last) { @reaches(last, minute, fallback) }
 }
 
 // The heat at a location that has these sensors, which is the hottest of them.

@@ -1,10 +1,12 @@
 // The saved data, and the changes that requests make to it.
+part harder
+
 import server/saved_state
 import server/store
 import ./activity { Report }
 import ./exposure { Exposure }
 import ./moving_hour { Minutes, budget }
-import ./planning { Plan }
+import ./planning { Plan, RestMinutes }
 import ./protocol { Advice, Place, Refusal }
 import ./sensors { SensorLog }
 import ./shelters { Booking, Shelter, Stay }
@@ -275,7 +277,12 @@ spec fn State.has_room(self, site: Site, shelter: Name, crew: Name, stay: Stay) 
 }
 
 // The crew counts its work from `sent_at`, so if the request was delayed, it stops sooner.
-fn planned_stay(report: Report, now: Moment, work_minutes: Minutes, rest_minutes: Int) -> Stay {
+fn planned_stay(
+  report: Report,
+  now: Moment,
+  work_minutes: Minutes,
+  rest_minutes: RestMinutes,
+) -> Stay {
   work_ms = work_minutes * minute_ms
   from = max(min(report.sent_at, now).ms() + work_ms, now.ms())
   until = now.ms() + work_ms + rest_minutes * minute_ms

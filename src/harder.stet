@@ -1,0 +1,97 @@
+// Proves the first rule of the reply itself, by asking for advice in two worlds.
+part of state
+
+// No sensor has read cooler, or has worked where the other's had failed, in any minute up to now.
+spec fn State.is_no_cooler_than(self, other: State, site: Site, now: Moment) -> Bool {
+  every sensor: Name {
+    every minute: Minute {
+      minute > minute_of(now)
+        or @sensor_log(sensor)
+          .is_no_cooler_than(other.sensor_log(sensor), minute, site.tables.fallback)
+    }
+  }
+}
+
+// Hotter readings now or in the past hour, a failed sensor, heavier work now or in the past hour,
+// newer workers and more exposure on record never give a longer working period. The exposure that
+// they leave is no less either, so the same goes for every later report.
+pub fn harder_never_gets_longer(
+  edit easier: State,
+  easier_report: Report,
+  edit harder: State,
+  harder_report: Report,
+  site: Site,
+  crew: Name,
+  now: Moment,
+) -> ProofOnly<Bool> {
+  proved require harder.is_no_cooler_than(easier, site, now)
+  proved require harder_report.is_no_easier_than(easier_report, site)
+  proved require harder.exposure(crew).includes_all(easier.exposure(crew))
+
+  claim result
+
+  spec cool = easier
+  spec hot = harder
+  easier_advice = easier.advise(site, crew, easier_report, now) catch _ { return proof_only(true) }
+  harder_advice = harder.advise(site, crew, harder_report, now) catch _ { return proof_only(true) }
+
+  // Every place has been at least as hot.
+  prove every location: Location {
+    every minute: Minute {
+      if minute <= minute_of(now) {
+        hot.heat(site, location, minute) >= cool.heat(site, location, minute)
+      }
+    }
+  } by {
+    no_place_is_cooler(cool, hot, site, location, minute, now)
+  }
+
+  // So the harder exposure has all of the easier report's work, and the easier has nothing more.
+  proof activity.harder_includes_easier(
+    site,
+    harder.exposure(crew),
+    easier_report,
+    (place, then) => cool.heat(site, place, min(then, minute_of(now))),
+    harder_report,
+    (place, then) => hot.heat(site, place, min(then, minute_of(now))),
+  )
+  prove harder.exposure(crew).keeps(cool.exposure(crew), now)
+  prove harder.exposure(crew).includes_all(easier.exposure(crew))
+
+  // So its moving hour is no easier, and its plan is no longer.
+  proof harder.exposure(crew).has_no_easier_hour(easier.exposure(crew), easier_report.sent_at)
+  proof planning.harder_never_gets_longer(
+    site,
+    easier.exposure(crew).hour_before(easier_report.sent_at),
+    Conditions {
+      wbgt: easier_advice.wbgt,
+      workload: site.tasks[easier_report.task],
+      days_in_heat: easier_report.days_in_heat,
+    },
+    harder.exposure(crew).hour_before(harder_report.sent_at),
+    Conditions {
+      wbgt: harder_advice.wbgt,
+      workload: site.tasks[harder_report.task],
+      days_in_heat: harder_report.days_in_heat,
+    },
+    now,
+  )
+
+  proof_only(
+    harder_advice.work_minutes <= easier_advice.work_minutes
+      and harder.exposure(crew).includes_all(easier.exposure(crew))
+  )
+}
+
+proof fn no_place_is_cooler(
+  cool: State,
+  hot: State,
+  site: Site,
+  location: Location,
+  minute: Minute,
+  now: Moment,
+) {
+  require hot.is_no_cooler_than(cool, site, now), minute <= minute_of(now)
+
+  claim hot.heat(site, location, minute) >= cool.heat(site, location, minute)
+}
