@@ -13,13 +13,42 @@ data Sample { minute: Minute, wbgt: Wbgt?, has_reading: Bool, has_fault: Bool }
 pub type SensorLog { samples: List<Sample> = [] }
 pub SensorLog is store.Row
 
-pub fn SensorLog.new() -> SensorLog { SensorLog {} }
+pub fn SensorLog.new() -> SensorLog {
+  claim result.is_in_order() and result.samples.is_empty()
+
+  SensorLog {}
+}
+
+// Every log is like this, since only `new` and `record` can make one.
+pub spec fn SensorLog.is_in_order(self) -> Bool {
+  every later in 0..@samples.size {
+    every earlier in 0..later { @samples[earlier].minute < @samples[later].minute }
+  }
+}
+
+proof fn SensorLog.spans_its_samples(self, count: Int) {
+  require @is_in_order(), 0 <= count < @samples.size
+
+  claim @samples[@samples.size - 1].minute - @samples[@samples.size - 1 - count].minute >= count
+
+  if count > 0 { @spans_its_samples(count - 1) }
+}
 
 // Records a reading, or a fault if there's none.
 pub fn SensorLog.record(edit self, now: Minute, reading: Wbgt?) {
   claim match reading {
     some(wbgt) => @last_reading(now) is some(last) and last >= wbgt
     none => @sample_at(now) is some(sample) and sample.has_fault
+  }
+
+  // A fault doesn't displace the last reading.
+  claim if reading is none { @last_reading(now) == (old self).last_reading(now) }
+
+  // No minute that a report could still name is changed.
+  claim if (old self).is_in_order() {
+    @is_in_order() and every minute: Minute {
+      if now - 61 <= minute < now { @sample_at(minute) == (old self).sample_at(minute) }
+    }
   }
 
   // If the clock was set back, samples from the future would later pass for fresh ones.
@@ -49,6 +78,10 @@ pub fn SensorLog.record(edit self, now: Minute, reading: Wbgt?) {
     has_reading: reading is not none,
     has_fault: reading is none,
   })
+
+  proof if (old self).is_in_order() and @samples.size > max_samples {
+    @spans_its_samples(@samples.size - 2)
+  }
 
   if @samples.size > max_samples { _ = @samples.remove(0) }
 }
@@ -117,4 +150,20 @@ pub fn heat(nearby: [SensorLog], minute: Minute, fallback: Fallback) -> Wbgt {
   var hottest = nearby[0].heat(minute, fallback)
   for log in nearby { hottest = max(hottest, log.heat(minute, fallback)) }
   hottest
+}
+
+// A fault never makes any minute of the hour count as cooler.
+pub fn a_fault_is_no_cooler(
+  edit log: SensorLog,
+  now: Minute,
+  minute: Minute,
+  fallback: Fallback,
+) -> ProofOnly<Bool> {
+  proved require log.is_in_order() and now - 61 <= minute <= now
+
+  claim result
+
+  spec before = log
+  log.record(now, none)
+  proof_only(log.is_no_cooler_than(before, minute, fallback))
 }
