@@ -33,8 +33,8 @@ fn with_server(scenario: fn()) {
 
 fn hmac(key: Str, text: Str) -> Text { codec.hex(sha256.hmac(key, text).to_send()) }
 
-fn signed(device: Str, body: Str) -> Text {
-  "{hmac(hmac(site_key, device), "{device} {body}")} {device} {body}"
+fn signed(device: Str, body: Str, key: Str = site_key) -> Text {
+  "{hmac(hmac(key, device), "{device} {body}")} {device} {body}"
 }
 
 // Sends a datagram, and returns the reply, which is empty if there wasn't one.
@@ -45,12 +45,12 @@ fn exchange(device: Str, datagram: [u8]) -> Text {
 
 // Returns the JSON of the reply that's signed for this request, or "" if there's none. Like a real
 // device, it passes over any other, such as a late reply to an earlier request.
-fn send(device: Str, body: Str) -> Text {
-  request = signed(device, body)
+fn send(device: Str, body: Str, key: Str = site_key) -> Text {
+  request = signed(device, body, key)
   var datagram = exchange(device, request)
   loop {
     (signature, some(reply)) = datagram.cut(' ') else return ""
-    if signature == hmac(hmac(site_key, device), "{request[..64]} {reply}") { return reply }
+    if signature == hmac(hmac(key, device), "{request[..64]} {reply}") { return reply }
     datagram = write_bytes(device, [], 2s).bytes().utf8_lossy()
   }
 }
@@ -421,6 +421,57 @@ test "a datagram that its device didn't sign gets no reply, and changes nothing"
     for forgery in forgeries { expect exchange("stranger", forgery) == "" }
     expect exchange("stranger", [0xff, 0x20, 0x20, 0x20]) == ""
     expect stored_rows("sensor_logs").size == 1
+  })
+}
+
+// Returns a reply of every kind. The same requests can be made again, since it sets the clock.
+fn every_reply(key: Str) -> List<Text> {
+  sent_at = example.moment("2027-07-01 09:00:00")
+  rested = example.report(sent_at, "deck", "rebar", "06:00:00 rest")
+  requests: List<(Str, Text)> = [
+    ("sensor basement", reading("24.5", sent_at)),
+    ("sensor basement", reading("24.5", sent_at - 1s)),
+    ("sensor basement", reading("24.5", sent_at - 1h)),
+    ("crew steel-1", rested),
+    ("crew steel-1", "nonsense"),
+    ("crew steel-1", rested.replace("deck", "moon")),
+    ("crew steel-1", rested.replace("rebar", "juggling")),
+    ("crew steel-1", example.report(sent_at, "deck", "rebar", "")),
+  ]
+
+  var replies = List<Text>()
+  for (device, body) in requests {
+    set_clock("09:00:00")
+    replies.push(send(device, body, key))
+  }
+
+  set_disk_fault(:full)
+  replies.push(send("sensor deck-east", reading("24.5"), key))
+  set_disk_fault(:ok)
+  replies
+}
+
+test "only a reply's signature depends on the keys, and they're never logged" {
+  with_server(() => {
+    since = checkpoint()
+    replies = every_reply(site_key)
+    expect replies.map(reply => outcome(reply)).join(" ")
+      == "recorded superseded wrong_clock advice malformed unknown_location unknown_task bad_activity unavailable"
+
+    other_key = "fedcba9876543210fedcba9876543210"
+    power_loss()
+    start(["SITE_KEY={other_key}"])
+    expect every_reply(other_key) == replies
+    expect send("sensor basement", reading("24.5"), site_key) == ""
+
+    for key in [
+      other_key,
+      hmac(other_key, "sensor basement"),
+      hmac(other_key, "sensor deck-east"),
+      hmac(other_key, "crew steel-1"),
+    ] {
+      expect not since.was_logged(key) and not since.output().contains(key)
+    }
   })
 }
 

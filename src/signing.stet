@@ -40,6 +40,15 @@ pub type Signed {
 
 // Returns none unless the datagram was signed by the device that it names.
 pub fn Keyring.open(self, datagram: [u8]) -> Signed? {
+  // The datagram is the request's own words, and they were signed with that device's own key.
+  claim if result is some(it) {
+    words = it.role.name.bytes + [' '] + it.name.bytes + [' '] + it.body.bytes
+    datagram == it.signature.bytes + [' '] + words
+      and @keys.get("{it.role.name} {it.name}") == it.key
+      and codec.from_hex(it.signature) is some(mac)
+      and mac == sha256.hmac_of(it.key, words)
+  }
+
   (signature, message) = try first_word(try datagram.utf8())
   (role, rest) = try first_word(message)
   (name, body) = try first_word(rest)
@@ -49,6 +58,8 @@ pub fn Keyring.open(self, datagram: [u8]) -> Signed? {
 }
 
 fn first_word(text: Str) -> (Str, Str)? {
+  claim if result is some((first, others)) { text.bytes == first.bytes + [' '] + others.bytes }
+
   (word, rest) = text.cut(' ')
   (word, try rest)
 }
