@@ -270,6 +270,15 @@ test "how long a crew has worked goes by its handheld's clock" {
   })
 }
 
+test "a fast handheld doesn't make a working sensor seem to have gone silent" {
+  with_server(() => {
+    steady_morning(0)
+    set_clock("09:05:50")
+    expect ask_with_clock(59s, "basement", "06:00:00 rest, 09:00:00 rebar basement")
+      .contains(`"exposure_percent":12`)
+  })
+}
+
 // ## Shelters
 
 fn shelter(reply: Str) -> Text {
@@ -384,6 +393,36 @@ test "a delayed request's place is held from when the crew will stop" {
     (delay, expected) = each((30s, "deck-cabin"), (45s, "ground-canteen"))
     delayed = example.report(now() - delay, "deck", "rebar", "06:00:00 rest")
     expect shelter(send("crew steel-2", delayed)) == expected
+  })
+}
+
+test "a delayed request isn't kept out by a crew that has already left" {
+  with_server(() => {
+    steady_morning(0)
+    set_clock("09:00:10")
+    expect shelter(ask("deck", "rebar", "06:00:00 rest, 08:30:10 rebar deck", workers: 12))
+      == "deck-cabin"
+
+    set_clock("09:30:20")
+    delayed = example.report(now() - 30s, "deck", "rebar", "06:00:00 rebar deck")
+    expect shelter(send("crew steel-2", delayed)) == "deck-cabin"
+  })
+}
+
+test "a place isn't kept for less than a minute" {
+  with_server(() => {
+    steady_morning(0)
+    activity = "06:00:00 rest, 08:30:10 rebar deck, 09:00:10 rest"
+    set_clock("09:00:10")
+    expect shelter(ask("deck", "rebar", activity, workers: 20)) == "ground-canteen"
+    expect shelter(ask("deck", "rebar", crew: "steel-2", workers: 20)) == "ground-canteen"
+
+    set_clock("09:28:00")
+    send_readings(deck: "34.0", basement: "24.0")
+    set_clock("09:29:09")
+    expect ask("deck", "rebar", activity, workers: 20).contains(`"ground-canteen","minutes":1}`)
+    set_clock("09:29:11")
+    expect shelter(ask("deck", "rebar", activity, workers: 20)) == "none"
   })
 }
 
