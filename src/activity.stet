@@ -199,13 +199,4 @@ pub proof fn harder_includes_easier(
   } by {
     tables.harder_is_allowed_no_more(site.tables, a, b)
   }
-
-  prove every index in 0..easier.activity.size {
-    easier.has_spell_in(index, exposure, site, cool)
-  } by {
-    prove harder.has_spell_in(index, exposure, site, hot)
-    prove every time_ms: Int {
-      easier.is_during(index, time_ms) == harder.is_during(index, time_ms)
-    }
-  }
 }

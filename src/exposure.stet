@@ -10,8 +10,7 @@ const kept_minutes = 61
 
 type MsOfMinute = Int where 0 <= it < minute_ms
 
-// The work in one minute on the clock. It counts at its hardest, from its first instant to its
-// last.
+// The work in one minute on the clock. All of it, from first to last, counts at its hardest.
 pub data Effort { strain: Strain, first_ms: MsOfMinute, last_ms: MsOfMinute }
   where strain > 0 and first_ms <= last_ms
 

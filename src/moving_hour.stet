@@ -1,8 +1,7 @@
 // Weights work over a moving hour.
 //
 // Where the tables allow n minutes an hour, a minute of work uses 1/n of the hour's budget. A crew
-// may work a minute if the 60 minutes before it, and the 60 that end with it, are within that
-// budget.
+// may work a minute if the hour before it, and the hour that ends with it, are within that budget.
 import ./tables { Allowance }
 import ./units { minute_ms }
 
@@ -113,7 +112,6 @@ pub proof fn harder_never_works_longer(
 
   // The first minute that doesn't fit the easier hour doesn't fit the harder one either.
   worked = work_minutes(easier_hour, larger)
-  sums_keep_order(easier_hour, harder_hour)
   if worked < 60 {
     sums_keep_order(easier_hour[worked + 1..], harder_hour[worked + 1..])
   }

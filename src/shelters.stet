@@ -75,13 +75,6 @@ pub fn holds_at_most(bookings: [Booking], shelter: Name, stay: Stay, limit: Int)
     time_ms >= stay.until or occupancy(bookings, shelter, time_ms) <= limit
   }
 
-  prove every it in here { arrivals.has(max(it.stay.from, stay.from)) }
-  prove every it in bookings {
-    if it.shelter == shelter and stay.from < it.stay.from < min(stay.until, it.stay.until) {
-      here.has(it) and occupancy(bookings, shelter, it.stay.from) <= limit
-    }
-  }
-
   prove every time_ms in stay.from..stay.until {
     occupancy(bookings, shelter, time_ms) <= limit
   } by {
@@ -110,11 +103,6 @@ proof fn fullest_on_arrival(
 
   if time_ms == from { return }
   fullest_on_arrival(bookings, shelter, limit, from, time_ms - 1)
-  if not bookings.any(
-    it => it.shelter == shelter and it.stay.from == time_ms and time_ms < it.stay.until
-  ) {
-    prove occupancy(bookings, shelter, time_ms) <= occupancy(bookings, shelter, time_ms - 1)
-  }
 }
 
 // `bookings` are the other crews'. Of two shelters that are as near, the first is chosen.

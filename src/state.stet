@@ -296,9 +296,7 @@ fn State.all_bookings(self) -> List<Booking> {
     }
   }
 
-  bookings = @bookings.all().values()
-  prove identical(bookings, @bookings.entries().map(entry => entry.1))
-  bookings
+  @bookings.all().values()
 }
 
 // Replaces the crew's booking. If nowhere has room for the whole break, it keeps a place that it

@@ -53,8 +53,7 @@ fn answer_sensor(site: Site, request: Signed) -> Reply {
 fn answer_crew(site: Site, request: Signed) -> Reply {
   report = activity.parse_report(request.body)
   advice = database.change(rules.no_caller(), (state, tx) => {
-    // Advice is planned for the crew that signed the report, by the server's time, if it's
-    // admitted.
+    // Only an admitted report gets advice, for the crew that signed it and by the server's time.
     claim before State.advise(_, _, crew, _, now) {
       crew == request.name
         and now == old tx.now
