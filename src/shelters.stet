@@ -61,18 +61,28 @@ pub fn holds_at_most(bookings: [Booking], shelter: Name, stay: Stay, limit: Int)
 
   if stay.from >= stay.until { return true }
 
+  // There's often room even if everyone came at once.
+  here = bookings.filter(
+    it => it.shelter == shelter and it.stay.from < stay.until and it.stay.until > stay.from
+  )
+  everyone = here.sum(it => i128(it.stay.workers))
+  prove every time_ms in stay.from..stay.until { occupancy(bookings, shelter, time_ms) <= everyone }
+  if everyone <= limit { return true }
+
   // A shelter only gets fuller when a crew arrives, so those are the instants to look at.
-  here = bookings.filter(it => it.shelter == shelter and it.stay.until > stay.from)
-  arrivals = here.map(it => max(it.stay.from, stay.from)) + [stay.from]
+  arrivals = here.filter(it => it.stay.from > stay.from).map(it => it.stay.from) + [stay.from]
   for time_ms in arrivals {
-    if time_ms >= stay.until { continue }
     taken = here.sum(booking => booking.stay.workers_at(time_ms))
     prove taken == occupancy(bookings, shelter, time_ms)
     if taken > limit { return false }
   }
 
-  prove every time_ms in arrivals {
-    time_ms >= stay.until or occupancy(bookings, shelter, time_ms) <= limit
+  prove every time_ms in arrivals { occupancy(bookings, shelter, time_ms) <= limit }
+  prove every it in here { it.stay.from <= stay.from or arrivals.has(it.stay.from) }
+  prove every it in bookings {
+    if it.shelter == shelter and stay.from < it.stay.from < min(stay.until, it.stay.until) {
+      here.has(it) and occupancy(bookings, shelter, it.stay.from) <= limit
+    }
   }
 
   prove every time_ms in stay.from..stay.until {
