@@ -80,6 +80,14 @@ pub fn State.admit(edit self, role: Role, name: Name, sent_at: Moment, now: Mome
 fn State.sensor_log(self, sensor: Name) -> SensorLog { @sensor_logs.get(sensor) else SensorLog() }
 
 pub fn State.record_reading(edit self, sensor: Name, reading: Wbgt?, now: Moment) {
+  // It counts from this minute.
+  claim match reading {
+    some(wbgt) => @sensor_log(sensor).last_reading(minute_of(now)) is some(last) and last >= wbgt
+    none => every fallback: tables.Fallback {
+      not @sensor_log(sensor).is_trusted(minute_of(now), fallback)
+    }
+  }
+
   // It changes nothing but that sensor's log.
   claim @sensor_logs.differs_only_at(old @sensor_logs, sensor)
   claim identical(self, State { ..old self, sensor_logs: @sensor_logs })
