@@ -8,6 +8,7 @@ The spec is a brief, so these are decisions that the safety officer should confi
 - **What if a sensor's last reading was hotter than the fallback?** That reading stands until the sensor reports again, however long that takes. Otherwise a failure could lengthen a working period.
 - **Which sensors are nearby, and which shelter is nearest?** The site file says, for each location. Straight lines mislead on a tower, where a basement can be a few metres from an open deck.
 - **Can a foreman take back work that was reported by mistake?** No. It counts until it has left the moving hour.
+- **Should a crew keep a place in a shelter that its new location doesn't list?** It does if nowhere else has room, since a far shelter seems better than none.
 
 ## Rules that must always hold
 1. Hotter conditions, heavier work or a newcomer never give my crew a longer working period.
@@ -34,6 +35,6 @@ The spec is a brief, so these are decisions that the safety officer should confi
 - A sensor that has never reported has failed.
 - Each piece of advice replaces the crew's booking. A crew is never split between shelters, and a tie goes to the shelter that its location lists first.
 - A place is held to the millisecond. If `sent_at` is earlier than the server's time, it's held from that much sooner, since the request may have been delayed.
-- If nowhere has room for a whole break, a crew keeps a place that it already holds for at least the first minute of it, until that booking ends. That's so even if its new location doesn't list the shelter, but not if the site file no longer has room for it there.
+- If nowhere has room for a whole break, a crew keeps a place that it already holds for at least the first minute of it, until that booking ends. It loses the place if the site file no longer has room for it there.
 - Exposure and bookings are kept by clock time, so they move if the server's and the devices' clocks are all reset.
 - Names are 1 to 32 lower-case letters, digits or hyphens. To revoke a device's key, rename it in the site file. A renamed crew's exposure starts again from its next report.
