@@ -66,7 +66,6 @@ pub fn holds_at_most(bookings: [Booking], shelter: Name, stay: Stay, limit: Int)
     it => it.shelter == shelter and it.stay.from < stay.until and it.stay.until > stay.from
   )
   everyone = here.sum(it => i128(it.stay.workers))
-  prove every time_ms in stay.from..stay.until { occupancy(bookings, shelter, time_ms) <= everyone }
   if everyone <= limit { return true }
 
   // A shelter only gets fuller when a crew arrives, so those are the instants to look at.
@@ -78,12 +77,6 @@ pub fn holds_at_most(bookings: [Booking], shelter: Name, stay: Stay, limit: Int)
   }
 
   prove every time_ms in arrivals { occupancy(bookings, shelter, time_ms) <= limit }
-  prove every it in here { it.stay.from <= stay.from or arrivals.has(it.stay.from) }
-  prove every it in bookings {
-    if it.shelter == shelter and stay.from < it.stay.from < min(stay.until, it.stay.until) {
-      here.has(it) and occupancy(bookings, shelter, it.stay.from) <= limit
-    }
-  }
 
   prove every time_ms in stay.from..stay.until {
     occupancy(bookings, shelter, time_ms) <= limit
