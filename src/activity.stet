@@ -43,6 +43,16 @@ pub fn find_workload(site: Site, task: Name) -> Workload fails Refusal {
   site.tasks.get(task) else fail Refusal { error: :unknown_task, detail: task }
 }
 
+// Whether each spell of work has a task and a place that the site knows.
+pub spec fn Report.has_known_work(self, site: Site) -> Bool {
+  every spell in @activity {
+    spell.task == rest_task
+      or (site.tasks.has(spell.task)
+        and spell.location is some(place)
+        and site.locations.has(place))
+  }
+}
+
 // Whether the spell was going on at this instant of the hour before the report was sent.
 pub spec fn Report.is_during(self, index: Int, time_ms: Int) -> Bool {
   0 <= index < @activity.size
@@ -111,6 +121,8 @@ pub fn Report.weigh(
   site: Site,
   heat: fn(Location, Minute) -> Wbgt,
 ) -> Exposure fails Refusal {
+  claim if @has_known_work(site) { succeeds }
+
   // Nothing that was known is erased, and all of the reported work is added.
   claim if succeeds {
     result.includes_all(known) and @is_recorded_in(result, site, heat)

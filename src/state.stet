@@ -131,6 +131,7 @@ spec fn State.weighs_into(
 // The crew's exposure once the report has been added.
 fn State.exposure_after(self, site: Site, crew: Name, report: Report, now: Moment) -> Exposure
     fails Refusal {
+  claim if report.has_known_work(site) { succeeds }
   claim if succeeds {
     result.keeps(@exposure(crew), now) and @weighs_into(result, site, report, now)
   }
@@ -156,6 +157,12 @@ pub fn State.advise(edit self, site: Site, crew: Name, report: Report, now: Mome
     == (site.locations.has(report.location)
       and site.tasks.has(report.task)
       and (old self).exposure_after(site, crew, report, now) returns _)
+  claim if site.locations.has(report.location)
+      and site.tasks.has(report.task)
+      and report.has_known_work(site) {
+    succeeds
+  }
+
   claim if fails { identical(self, old self) }
 
   // It changes nothing but that crew's exposure and booking.
