@@ -194,6 +194,15 @@ test "a sensor that goes silent brings the fallback" {
   })
 }
 
+test "a sensor has failed as soon as its last reading is over five minutes old" {
+  with_server(() => {
+    steady_morning(0)
+    set_clock("09:05:{each("01", "59")}")
+    reply = ask("basement", "rebar")
+    expect work_and_rest(reply) == (30, 30) and reply.contains(`"failed_sensors":["basement"]`)
+  })
+}
+
 test "the midday break applies even in the basement" {
   with_server(() => {
     set_clock("12:59:50")
