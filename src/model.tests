@@ -219,7 +219,7 @@ fn play_server(
 
 const whole_hour = 3_600_000  // Each of the ladders' allowances divides this.
 
-data Heard { minute: Int, sensor: Sensor, tenths: Tenths? }
+data Heard { second: Int, sensor: Sensor, tenths: Tenths? }
 data Held { shelter: Int, workers: Int, from: Int, until: Int }
 
 type Model {
@@ -231,14 +231,14 @@ type Model {
   held: Map<Crew, Held> = Map(),
 }
 
-// Returns the sensor's heat, and whether it has failed.
+// Returns the sensor's heat, and whether it had failed by the end of that minute, or by now.
 fn Model.sensor(self, sensor: Sensor, minute: Int) -> (Int, Bool) {
-  heard = @heard.filter(it => it.sensor == sensor and it.minute <= minute)
+  heard = @heard.filter(it => it.sensor == sensor and it.second / 60 <= minute)
   last_good = heard.last_where(it => it.tenths is not none) else return (@layout.fallback, true)
-  hottest = heard.filter(it => it.minute == last_good.minute).filter_map(it => it.tenths).max()
-    else panic("there's one")
-  has_failed = heard.any(it => it.minute >= last_good.minute and it.tenths is none)
-    or minute - last_good.minute > @layout.max_age
+  lately = heard.filter(it => it.second / 60 >= last_good.second / 60)
+  hottest = lately.filter_map(it => it.tenths).max() else panic("there's one")
+  silent_ms = min(60_000 * minute + 59_999, 1_000 * @now) - 1_000 * last_good.second
+  has_failed = lately.any(it => it.tenths is none) or silent_ms > 60_000 * @layout.max_age
   (if has_failed { max(hottest, @layout.fallback) } else { hottest }, has_failed)
 }
 
@@ -405,7 +405,7 @@ fn play_model(layout: Layout, steps: [Step]) -> List<Advice> {
   for step in steps {
     model.now += step.seconds()
     for (sensor, tenths) in step.readings() {
-      model.heard.push(Heard { minute: model.now / 60, sensor, tenths })
+      model.heard.push(Heard { second: model.now, sensor, tenths })
     }
 
     if step is :ask(question) and model.ask(question) is some(advice) { answers.push(advice) }

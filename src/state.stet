@@ -88,6 +88,17 @@ pub fn State.record_reading(edit self, sensor: Name, reading: Wbgt?, now: Moment
     }
   }
 
+  // If no more is heard, trust ends just when the silence is longer than the tables allow.
+  claim every fallback: tables.Fallback {
+    every later: Moment {
+      if later >= now {
+        @sensor_log(sensor).is_trusted(minute_of(later), fallback)
+          == (@sensor_log(sensor).is_trusted(minute_of(now), fallback)
+            and later.ms() - now.ms() <= fallback.max_age_minutes * minute_ms)
+      }
+    }
+  }
+
   // It changes nothing but that sensor's log.
   claim @sensor_logs.differs_only_at(old @sensor_logs, sensor)
   claim identical(self, State { ..old self, sensor_logs: @sensor_logs })
