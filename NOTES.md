@@ -22,7 +22,7 @@ The spec is a brief, so these are decisions that the safety officer should confi
 ## Other rules that a user would notice
 - The server goes by what a foreman reports. It doesn't assume that a crew worked the minutes that it was offered.
 - The server's clock decides no-work hours, the minute that a reading belongs to, and when a break ends. A handheld's decides how long its crew has worked, and which minute's heat that work had.
-- A sensor's silence is counted in minutes on the clock. With a `max_age_minutes` of 5, any reading in the minute 09:00 is trusted until 09:06:00.
+- A sensor's silence is counted from when its last reading arrived. With a `max_age_minutes` of 5, a reading at 09:00:20 is trusted until 09:05:20. Past work gets the fallback for the whole of a minute by whose end the sensor had failed.
 - The moving hour ends at `sent_at`, and its minutes are counted back from there. Each counts as the hardest work in any part of it, so a crew may be stopped a little early but never late. Within a minute on the clock, a pause between two spells of work doesn't count as rest.
 - A rest counts the same wherever it's taken. The walk to the shelter isn't counted as work.
 - A minute of work where the tables allow none stops a crew until that minute has left the moving hour.

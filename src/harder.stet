@@ -1,13 +1,13 @@
 // Proves the first rule of the reply itself, by asking for advice in two worlds.
 part of state
 
-// No sensor has read cooler, or has worked where the other's had failed, in any minute up to now.
+// No sensor has read cooler, or has worked where the other's had failed, at any time up to now.
 spec fn State.is_no_cooler_than(self, other: State, site: Site, now: Moment) -> Bool {
   every sensor: Name {
-    every minute: Minute {
-      minute > minute_of(now)
+    every time: Moment {
+      time > now
         or @sensor_log(sensor)
-          .is_no_cooler_than(other.sensor_log(sensor), minute, site.tables.fallback)
+          .is_no_cooler_than(other.sensor_log(sensor), time, site.tables.fallback)
     }
   }
 }
@@ -37,13 +37,13 @@ pub fn harder_never_gets_longer(
 
   // Every place has been at least as hot.
   prove every location: Location {
-    every minute: Minute {
-      if minute <= minute_of(now) {
-        hot.heat(site, location, minute) >= cool.heat(site, location, minute)
+    every time: Moment {
+      if time <= now {
+        hot.heat(site, location, time) >= cool.heat(site, location, time)
       }
     }
   } by {
-    no_place_is_cooler(cool, hot, site, location, minute, now)
+    no_place_is_cooler(cool, hot, site, location, time, now)
   }
 
   // So the harder exposure has all of the easier report's work, and the easier has nothing more.
@@ -51,9 +51,9 @@ pub fn harder_never_gets_longer(
     site,
     harder.exposure(crew),
     easier_report,
-    (place, then) => cool.heat(site, place, min(then, minute_of(now))),
+    (place, then) => cool.heat(site, place, end_so_far(then, now)),
     harder_report,
-    (place, then) => hot.heat(site, place, min(then, minute_of(now))),
+    (place, then) => hot.heat(site, place, end_so_far(then, now)),
   )
   prove harder.exposure(crew).keeps(cool.exposure(crew), now)
   prove harder.exposure(crew).includes_all(easier.exposure(crew))
@@ -88,10 +88,10 @@ proof fn no_place_is_cooler(
   hot: State,
   site: Site,
   location: Location,
-  minute: Minute,
+  time: Moment,
   now: Moment,
 ) {
-  require hot.is_no_cooler_than(cool, site, now), minute <= minute_of(now)
+  require hot.is_no_cooler_than(cool, site, now), time <= now
 
-  claim hot.heat(site, location, minute) >= cool.heat(site, location, minute)
+  claim hot.heat(site, location, time) >= cool.heat(site, location, time)
 }

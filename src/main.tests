@@ -186,18 +186,17 @@ test "a sensor that reports a fault or nonsense brings the fallback" {
 
 test "a sensor that goes silent brings the fallback" {
   with_server(() => {
-    steady_morning(0)
-    set_clock("09:05:50")
-    expect work_and_rest(ask("basement", "rebar")) == (60, 0)
-    set_clock("09:06:00")
-    expect work_and_rest(ask("basement", "rebar")) == (30, 30)
-  })
-}
+    second = each(0s, 30s, 59s)
+    set_clock("09:00:00")
+    move_clock(second)
+    expect outcome(send("sensor basement", reading("24.0"))) == "recorded"
 
-test "a sensor has failed as soon as its last reading is over five minutes old" {
-  with_server(() => {
-    steady_morning(0)
+    set_clock("09:04:59")
+    move_clock(second)
+    expect work_and_rest(ask("basement", "rebar")) == (60, 0)
+
     set_clock("09:05:{each("01", "59")}")
+    move_clock(second)
     reply = ask("basement", "rebar")
     expect work_and_rest(reply) == (30, 30) and reply.contains(`"failed_sensors":["basement"]`)
   })
@@ -262,7 +261,7 @@ test "a reading is filed, and grows old, by the server's clock" {
     error = each(-59s, 59s)
     set_clock("09:00:30")
     expect outcome(send("sensor basement", reading("24.0", now() + error))) == "recorded"
-    for (clock, minutes) in [("09:00:40", 60), ("09:05:50", 60), ("09:06:10", 30)] {
+    for (clock, minutes) in [("09:00:40", 60), ("09:05:29", 60), ("09:05:31", 30)] {
       set_clock(clock)
       expect work_and_rest(ask_with_clock(error, "basement")).0 == minutes
     }
@@ -282,6 +281,8 @@ test "how long a crew has worked goes by its handheld's clock" {
 test "a fast handheld doesn't make a working sensor seem to have gone silent" {
   with_server(() => {
     steady_morning(0)
+    set_clock("09:00:55")
+    send_readings(deck: "31.0", basement: "24.0")
     set_clock("09:05:50")
     expect ask_with_clock(59s, "basement", "06:00:00 rest, 09:00:00 rebar basement")
       .contains(`"exposure_percent":12`)

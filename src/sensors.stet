@@ -1,14 +1,22 @@
 // What each sensor has reported, minute by minute, and how hot that makes a location.
 import server/store
 import ./tables { Fallback }
-import ./units { Minute, Wbgt }
+import ./units { Minute, Wbgt, minute_ms, minute_of }
 
 // A sample is at least a minute after the one before, so this many reach back to the reading that
 // was in force 61 minutes ago. A slow handheld's hour may begin then.
 const max_samples = 62
 
+type MsOfMinute = Int where 0 <= it < minute_ms
+
 // `wbgt` is the minute's hottest reading. If it had only faults, it's the last reading before them.
-data Sample { minute: Minute, wbgt: Wbgt?, has_reading: Bool, has_fault: Bool }
+data Sample {
+  minute: Minute,
+  wbgt: Wbgt?,
+  has_reading: Bool,
+  has_fault: Bool,
+  last_ms: MsOfMinute = 0,  // when the sensor was last heard. Older rows didn't save this.
+}
 
 pub type SensorLog { samples: List<Sample> = [] }
 pub SensorLog is store.Row
@@ -35,10 +43,10 @@ proof fn SensorLog.spans_its_samples(self, count: Int) {
 }
 
 // Records a reading, or a fault if there's none.
-pub fn SensorLog.record(edit self, now: Minute, reading: Wbgt?) {
+pub fn SensorLog.record(edit self, now: Moment, reading: Wbgt?) {
   claim match reading {
     some(wbgt) => @last_reading(now) is some(last) and last >= wbgt
-    none => @sample_at(now) is some(sample) and sample.has_fault
+    none => @sample_at(minute_of(now)) is some(sample) and sample.has_fault
   }
 
   // A fault doesn't displace the last reading.
@@ -46,15 +54,19 @@ pub fn SensorLog.record(edit self, now: Minute, reading: Wbgt?) {
 
   // No minute that a report could still name is changed.
   claim if (old self).is_in_order() {
-    @is_in_order() and every minute: Minute {
-      if now - 61 <= minute < now { @sample_at(minute) == (old self).sample_at(minute) }
+    @is_in_order() and every past in minute_of(now) - 61..minute_of(now) {
+      @sample_at(past) == (old self).sample_at(past)
     }
   }
 
-  // If the clock was set back, samples from the future would later pass for fresh ones.
-  @samples.retain(sample => sample.minute <= now)
+  minute = minute_of(now)
+  last_ms = now.ms().floor_mod(minute_ms)
 
-  if edit @samples.last() is some(latest) and latest.minute == now {
+  // If the clock was set back, samples from the future would later pass for fresh ones.
+  @samples.retain(sample => sample.minute <= minute)
+
+  if edit @samples.last() is some(latest) and latest.minute == minute {
+    latest.last_ms = last_ms
     match reading {
       some(wbgt) => {
         latest.wbgt = if latest.has_reading and latest.wbgt is some(earlier) {
@@ -73,10 +85,11 @@ pub fn SensorLog.record(edit self, now: Minute, reading: Wbgt?) {
 
   wbgt = reading else @samples.last()?.wbgt
   @samples.push(Sample {
-    minute: now,
+    minute,
     wbgt,
     has_reading: reading is not none,
     has_fault: reading is none,
+    last_ms,
   })
 
   proof if (old self).is_in_order() and @samples.size > max_samples {
@@ -90,80 +103,80 @@ fn SensorLog.sample_at(self, minute: Minute) -> Sample? {
   @samples.last_where(sample => sample.minute <= minute)
 }
 
-pub fn SensorLog.last_reading(self, minute: Minute) -> Wbgt? { @sample_at(minute)?.wbgt }
+pub fn SensorLog.last_reading(self, time: Moment) -> Wbgt? { @sample_at(minute_of(time))?.wbgt }
 
 // A sensor is only trusted on the strength of a recent reading, with no fault since.
-pub spec fn SensorLog.is_trusted(self, minute: Minute, fallback: Fallback) -> Bool {
-  @sample_at(minute) is some(sample)
-    and minute - fallback.max_age_minutes <= sample.minute <= minute
+pub spec fn SensorLog.is_trusted(self, time: Moment, fallback: Fallback) -> Bool {
+  @sample_at(minute_of(time)) is some(sample)
+    and time.ms() - (sample.minute * minute_ms + sample.last_ms)
+      <= fallback.max_age_minutes * minute_ms
     and sample.wbgt is not none
     and not sample.has_fault
 }
 
-pub fn SensorLog.has_failed(self, minute: Minute, fallback: Fallback) -> Bool {
-  claim result == not @is_trusted(minute, fallback)
+pub fn SensorLog.has_failed(self, time: Moment, fallback: Fallback) -> Bool {
+  claim result == not @is_trusted(time, fallback)
 
-  sample = @sample_at(minute) else return true
-  sample.has_fault
-    or sample.wbgt is none
-    or i128(minute) - i128(sample.minute) > fallback.max_age_minutes
+  sample = @sample_at(minute_of(time)) else return true
+  silent_ms = time.ms() - (i128(sample.minute) * minute_ms + sample.last_ms)
+  sample.has_fault or sample.wbgt is none or silent_ms > i128(fallback.max_age_minutes) * minute_ms
 }
 
 // A failed sensor still counts as its last reading if that was hotter than the fallback. Otherwise
 // its failure would let a crew work longer.
-fn SensorLog.heat(self, minute: Minute, fallback: Fallback) -> Wbgt {
-  last = @last_reading(minute) else return fallback.wbgt
-  if @has_failed(minute, fallback) { max(last, fallback.wbgt) } else { last }
+fn SensorLog.heat(self, time: Moment, fallback: Fallback) -> Wbgt {
+  last = @last_reading(time) else return fallback.wbgt
+  if @has_failed(time, fallback) { max(last, fallback.wbgt) } else { last }
 }
 
 // Whether this sensor gives grounds for taking its location to be at least that hot.
-pub spec fn SensorLog.reaches(self, wbgt: Wbgt, minute: Minute, fallback: Fallback) -> Bool {
-  (@last_reading(minute) is some(last) and last >= wbgt)
-    or (not @is_trusted(minute, fallback) and fallback.wbgt >= wbgt)
+pub spec fn SensorLog.reaches(self, wbgt: Wbgt, time: Moment, fallback: Fallback) -> Bool {
+  (@last_reading(time) is some(last) and last >= wbgt)
+    or (not @is_trusted(time, fallback) and fallback.wbgt >= wbgt)
 }
 
 // It has failed if the other has, and it makes up for any reading that the other has.
 pub spec fn SensorLog.is_no_cooler_than(
   self,
   other: SensorLog,
-  minute: Minute,
+  time: Moment,
   fallback: Fallback,
 ) -> Bool {
-  (other.is_trusted(minute, fallback) or not @is_trusted(minute, fallback))
-    and if other.last_reading(minute) is some(last) { @reaches(last, minute, fallback) }
+  (other.is_trusted(time, fallback) or not @is_trusted(time, fallback))
+    and if other.last_reading(time) is some(last) { @reaches(last, time, fallback) }
 }
 
 // The heat at a location that has these sensors, which is the hottest of them.
-pub fn heat(nearby: [SensorLog], minute: Minute, fallback: Fallback) -> Wbgt {
+pub fn heat(nearby: [SensorLog], time: Moment, fallback: Fallback) -> Wbgt {
   require nearby.size > 0
 
   claim every log in nearby {
-    if not log.is_trusted(minute, fallback) { result >= fallback.wbgt }
+    if not log.is_trusted(time, fallback) { result >= fallback.wbgt }
   }
 
   claim every log in nearby {
-    if log.last_reading(minute) is some(last) { result >= last }
+    if log.last_reading(time) is some(last) { result >= last }
   }
 
-  claim any log in nearby { log.reaches(result, minute, fallback) }
+  claim any log in nearby { log.reaches(result, time, fallback) }
 
-  var hottest = nearby[0].heat(minute, fallback)
-  for log in nearby { hottest = max(hottest, log.heat(minute, fallback)) }
+  var hottest = nearby[0].heat(time, fallback)
+  for log in nearby { hottest = max(hottest, log.heat(time, fallback)) }
   hottest
 }
 
-// A fault never makes any minute of the hour count as cooler.
+// A fault never makes any instant of the hour count as cooler.
 pub fn a_fault_is_no_cooler(
   edit log: SensorLog,
-  now: Minute,
-  minute: Minute,
+  now: Moment,
+  time: Moment,
   fallback: Fallback,
 ) -> ProofOnly<Bool> {
-  proved require log.is_in_order() and now - 61 <= minute <= now
+  proved require log.is_in_order() and now - 61m <= time <= now
 
   claim result
 
   spec before = log
   log.record(now, none)
-  proof_only(log.is_no_cooler_than(before, minute, fallback))
+  proof_only(log.is_no_cooler_than(before, time, fallback))
 }

@@ -1,6 +1,8 @@
+fn at(minute: Minute) -> Moment { Moment.epoch() + 1m * minute }
+
 fn log_of(readings: [(Minute, Wbgt?)]) -> SensorLog {
   var log = SensorLog()
-  for (minute, reading) in readings { log.record(minute, reading) }
+  for (minute, reading) in readings { log.record(at(minute), reading) }
   log
 }
 
@@ -15,7 +17,7 @@ test "a fault carries the last reading forward" {
 }
 
 test "a new reading replaces one that was carried forward, even in the minute of the fault" {
-  expect log_of([(5, 33.0), (6, none), (6, 24.0)]).last_reading(6) == 24.0
+  expect log_of([(5, 33.0), (6, none), (6, 24.0)]).last_reading(at(6)) == 24.0
 }
 
 test "samples from the future are dropped when the clock is set back" {
@@ -24,7 +26,7 @@ test "samples from the future are dropped when the clock is set back" {
 
 test "a log keeps the last hour, and no more" {
   var log = SensorLog()
-  for minute in 0..=200 { log.record(minute, 30.0) }
+  for minute in 0..=200 { log.record(at(minute), 30.0) }
   expect log.samples.size == 62 and log.samples[0].minute == 139
 }
 
@@ -32,24 +34,25 @@ const fallback: Fallback = Fallback { wbgt: 31.5, max_age_minutes: 5, coolest_cr
 
 test "a location is as hot as its hottest sensor was at the time" {
   nearby = [log_of([(0, 26.0), (2, 30.0)]), log_of([(0, 28.0), (3, 27.0)])]
-  expect [0, 1, 2, 3][..].map(minute => heat(nearby, minute, fallback)) == [28.0, 28.0, 30.0, 30.0]
+  expect [0, 1, 2, 3][..].map(minute => heat(nearby, at(minute), fallback))
+    == [28.0, 28.0, 30.0, 30.0]
 }
 
 test "one sensor that's silent, faulty or unheard of brings the fallback" {
   working = log_of([(10, 24.0)])
-  expect heat([working, log_of([(5, 25.0)])], 10, fallback) == 25.0
-  expect heat([working, log_of([(4, 25.0)])], 10, fallback) == 31.5
-  expect heat([working, log_of([(9, 25.0), (10, none)])], 10, fallback) == 31.5
-  expect heat([working, log_of([(11, 25.0)])], 10, fallback) == 31.5
-  expect heat([working, SensorLog()], 10, fallback) == 31.5
+  expect heat([working, log_of([(5, 25.0)])], at(10), fallback) == 25.0
+  expect heat([working, log_of([(4, 25.0)])], at(10), fallback) == 31.5
+  expect heat([working, log_of([(9, 25.0), (10, none)])], at(10), fallback) == 31.5
+  expect heat([working, log_of([(11, 25.0)])], at(10), fallback) == 31.5
+  expect heat([working, SensorLog()], at(10), fallback) == 31.5
 }
 
 test "a failure never makes a place seem cooler" {
-  expect heat([log_of([(0, 34.0)])], 10_000, fallback) == 34.0
-  expect heat([log_of([(0, 34.0), (1, none), (2, none)])], 2, fallback) == 34.0
+  expect heat([log_of([(0, 34.0)])], at(10_000), fallback) == 34.0
+  expect heat([log_of([(0, 34.0), (1, none), (2, none)])], at(2), fallback) == 34.0
 }
 
 test "a sensor is trusted again once it has a minute without a fault" {
-  expect heat([log_of([(0, none), (0, 24.0)])], 0, fallback) == 31.5
-  expect heat([log_of([(0, none), (1, 24.0)])], 1, fallback) == 24.0
+  expect heat([log_of([(0, none), (0, 24.0)])], at(0), fallback) == 31.5
+  expect heat([log_of([(0, none), (1, 24.0)])], at(1), fallback) == 24.0
 }

@@ -13,7 +13,7 @@ import ./shelters { Booking, Shelter, Stay }
 import ./signing { Role }
 import ./site { Location, Site }
 import ./tables { Conditions }
-import ./units { Millis, Minute, Name, Wbgt, minute_ms, minute_of }
+import ./units { Millis, Name, Wbgt, end_so_far, minute_ms }
 
 // How far a request's time may be from the server's.
 const max_clock_error = 60s
@@ -80,20 +80,18 @@ pub fn State.admit(edit self, role: Role, name: Name, sent_at: Moment, now: Mome
 fn State.sensor_log(self, sensor: Name) -> SensorLog { @sensor_logs.get(sensor) else SensorLog() }
 
 pub fn State.record_reading(edit self, sensor: Name, reading: Wbgt?, now: Moment) {
-  // It counts from this minute.
+  // It counts at once.
   claim match reading {
-    some(wbgt) => @sensor_log(sensor).last_reading(minute_of(now)) is some(last) and last >= wbgt
-    none => every fallback: tables.Fallback {
-      not @sensor_log(sensor).is_trusted(minute_of(now), fallback)
-    }
+    some(wbgt) => @sensor_log(sensor).last_reading(now) is some(last) and last >= wbgt
+    none => every fallback: tables.Fallback { not @sensor_log(sensor).is_trusted(now, fallback) }
   }
 
   // If no more is heard, trust ends just when the silence is longer than the tables allow.
   claim every fallback: tables.Fallback {
     every later: Moment {
       if later >= now {
-        @sensor_log(sensor).is_trusted(minute_of(later), fallback)
-          == (@sensor_log(sensor).is_trusted(minute_of(now), fallback)
+        @sensor_log(sensor).is_trusted(later, fallback)
+          == (@sensor_log(sensor).is_trusted(now, fallback)
             and later.ms() - now.ms() <= fallback.max_age_minutes * minute_ms)
       }
     }
@@ -104,20 +102,20 @@ pub fn State.record_reading(edit self, sensor: Name, reading: Wbgt?, now: Moment
   claim identical(self, State { ..old self, sensor_logs: @sensor_logs })
 
   var log = @sensor_log(sensor)
-  log.record(minute_of(now), reading)
+  log.record(now, reading)
   @sensor_logs.put(sensor, log)
 }
 
-fn State.heat(self, site: Site, location: Location, minute: Minute) -> Wbgt {
+fn State.heat(self, site: Site, location: Location, time: Moment) -> Wbgt {
   spec fallback = site.tables.fallback
   claim every sensor in location.sensors {
-    (@sensor_log(sensor).is_trusted(minute, fallback) or result >= fallback.wbgt)
-      and if @sensor_log(sensor).last_reading(minute) is some(last) { result >= last }
+    (@sensor_log(sensor).is_trusted(time, fallback) or result >= fallback.wbgt)
+      and if @sensor_log(sensor).last_reading(time) is some(last) { result >= last }
   }
 
-  claim any sensor in location.sensors { @sensor_log(sensor).reaches(result, minute, fallback) }
+  claim any sensor in location.sensors { @sensor_log(sensor).reaches(result, time, fallback) }
 
-  sensors.heat(location.sensors.map(sensor => @sensor_log(sensor)), minute, site.tables.fallback)
+  sensors.heat(location.sensors.map(sensor => @sensor_log(sensor)), time, site.tables.fallback)
 }
 
 // ## Crews
@@ -132,11 +130,7 @@ spec fn State.weighs_into(
   report: Report,
   now: Moment,
 ) -> Bool {
-  report.is_recorded_in(
-    exposure,
-    site,
-    (place, then) => @heat(site, place, min(then, minute_of(now))),
-  )
+  report.is_recorded_in(exposure, site, (place, then) => @heat(site, place, end_so_far(then, now)))
 }
 
 // The crew's exposure once the report has been added.
@@ -157,7 +151,7 @@ fn State.exposure_after(self, site: Site, crew: Name, report: Report, now: Momen
   known.forget_old_work(now)
 
   // A fast handheld may name a minute that the sensors haven't reached.
-  report.weigh(known, site, (place, then) => @heat(site, place, min(then, minute_of(now))))
+  report.weigh(known, site, (place, then) => @heat(site, place, end_so_far(then, now)))
 }
 
 // Adds a report to the crew's exposure, plans its next break, and books a shelter for it.
@@ -191,7 +185,7 @@ pub fn State.advise(edit self, site: Site, crew: Name, report: Report, now: Mome
     }
 
     identical(@exposure(crew), (old self).exposure_after(site, crew, report, now))
-      and result.wbgt == (old self).heat(site, location, minute_of(now))
+      and result.wbgt == (old self).heat(site, location, now)
       and planning.plan(site, @exposure(crew).hour_before(report.sent_at), conditions, now)
         == Plan {
           work_minutes: result.work_minutes,
@@ -211,7 +205,7 @@ pub fn State.advise(edit self, site: Site, crew: Name, report: Report, now: Mome
   claim if succeeds {
     fallback = site.tables.fallback
     every sensor in site.locations[report.location].sensors {
-      (old self).sensor_log(sensor).is_trusted(minute_of(now), fallback)
+      (old self).sensor_log(sensor).is_trusted(now, fallback)
         or result.work_minutes <= site.tables.allowance(Conditions {
           wbgt: fallback.wbgt,
           workload: site.tasks[report.task],
@@ -245,10 +239,9 @@ pub fn State.advise(edit self, site: Site, crew: Name, report: Report, now: Mome
     }
   }
 
-  minute = minute_of(now)
   location = activity.find_location(site, report.location)
   conditions = Conditions {
-    wbgt: @heat(site, location, minute),
+    wbgt: @heat(site, location, now),
     workload: activity.find_workload(site, report.task),
     days_in_heat: report.days_in_heat,
   }
@@ -281,7 +274,7 @@ pub fn State.advise(edit self, site: Site, crew: Name, report: Report, now: Mome
     }),
     wbgt: conditions.wbgt,
     failed_sensors: location.sensors.filter(
-      sensor => @sensor_log(sensor).has_failed(minute, site.tables.fallback)
+      sensor => @sensor_log(sensor).has_failed(now, site.tables.fallback)
     ),
     exposure_percent: (100 * hour.sum()).ceil_div(budget),
   }

@@ -1,5 +1,5 @@
 import ./exposure { Effort }
-import ./units { Workers }
+import ./units { Workers, minute_of }
 
 test "a change that erases exposure is refused" {
   var before = State {}, exposure = Exposure(), tx = saved_state.fake_tx("", Moment.epoch())

@@ -23,3 +23,10 @@ pub const minute_ms = 60_000
 pub const hour_ms = 60 * minute_ms
 
 pub fn minute_of(moment: Moment) -> Minute { moment.ms().floor_div(minute_ms) }
+
+// The last millisecond of a minute on the clock, or the present if that's earlier.
+pub fn end_so_far(minute: Minute, now: Moment) -> Moment {
+  claim if minute >= 0 { result.ms() == min((minute + 1) * minute_ms - 1, now.ms()) }
+
+  min(Moment.epoch() + 1m * minute + 59_999ms, now)
+}
