@@ -268,6 +268,27 @@ test "a reading is filed, and grows old, by the server's clock" {
   })
 }
 
+test "setting the clock back doesn't hide a sensor's last reading or fault" {
+  with_server(() => {
+    steady_morning(5)
+    set_clock("09:10:00")
+    (last, wbgt) = each(("34.0", "34.0"), ("null", "31.5"))
+    expect outcome(send("sensor basement", reading(last))) == "recorded"
+
+    set_clock(each("09:07:00", "07:00:00"))
+    if each(false, true) {
+      expect outcome(send("sensor basement", reading("null"))) == "recorded"
+    }
+
+    expect ask("basement", "rebar", "05:00:00 rest")
+      .contains("\"wbgt\":{wbgt},\"failed_sensors\":[\"basement\"]")
+
+    set_clock("09:08:00")
+    expect outcome(send("sensor basement", reading("24.0"))) == "recorded"
+    expect work_and_rest(ask("basement", "rebar")) == (60, 0)
+  })
+}
+
 test "how long a crew has worked goes by its handheld's clock" {
   with_server(() => {
     steady_morning(20)
