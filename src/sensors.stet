@@ -42,6 +42,15 @@ proof fn SensorLog.spans_its_samples(self, count: Int) {
   if count > 0 { @spans_its_samples(count - 1) }
 }
 
+// These two go by the order in which things were heard, whatever the clock has done since.
+pub spec fn SensorLog.last_read_at_least(self, wbgt: Wbgt) -> Bool {
+  @samples.last()?.wbgt is some(last) and last >= wbgt
+}
+
+pub spec fn SensorLog.ends_in_fault(self) -> Bool {
+  @samples.last() is some(sample) and sample.has_fault
+}
+
 // Records a reading, or a fault if there's none.
 pub fn SensorLog.record(edit self, now: Moment, reading: Wbgt?) {
   claim match reading {

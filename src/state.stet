@@ -86,6 +86,16 @@ pub fn State.record_reading(edit self, sensor: Name, reading: Wbgt?, now: Moment
     none => every fallback: tables.Fallback { not @sensor_log(sensor).is_trusted(now, fallback) }
   }
 
+  // Whatever the clock has done, it's the sensor's last word, and a fault keeps its last reading.
+  claim match reading {
+    some(wbgt) => @sensor_log(sensor).last_read_at_least(wbgt)
+    none => @sensor_log(sensor).ends_in_fault() and every wbgt: Wbgt {
+      if (old self).sensor_log(sensor).last_read_at_least(wbgt) {
+        @sensor_log(sensor).last_read_at_least(wbgt)
+      }
+    }
+  }
+
   // If no more is heard, trust ends just when the silence is longer than the tables allow.
   claim every fallback: tables.Fallback {
     every later: Moment {
@@ -211,6 +221,16 @@ pub fn State.advise(edit self, site: Site, crew: Name, report: Report, now: Mome
           workload: site.tasks[report.task],
           days_in_heat: report.days_in_heat,
         })
+    }
+  }
+
+  // Whatever the clock has done, the heat allows for the last word of each sensor there.
+  claim if succeeds {
+    every sensor in site.locations[report.location].sensors {
+      log = (old self).sensor_log(sensor)
+      (not log.ends_in_fault() or result.wbgt >= site.tables.fallback.wbgt) and every wbgt: Wbgt {
+        if log.last_read_at_least(wbgt) { result.wbgt >= wbgt }
+      }
     }
   }
 
