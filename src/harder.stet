@@ -7,7 +7,8 @@ spec fn State.is_no_cooler_than(self, other: State, site: Site, now: Moment) -> 
     every time: Moment {
       time > now
         or @sensor_log(sensor)
-          .is_no_cooler_than(other.sensor_log(sensor), time, site.tables.fallback)
+          .as_of(now)
+          .is_no_cooler_than(other.sensor_log(sensor).as_of(now), time, site.tables.fallback)
     }
   }
 }
@@ -39,7 +40,7 @@ pub fn harder_never_gets_longer(
   prove every location: Location {
     every time: Moment {
       if time <= now {
-        hot.heat(site, location, time) >= cool.heat(site, location, time)
+        hot.heat(site, location, time, now) >= cool.heat(site, location, time, now)
       }
     }
   } by {
@@ -51,9 +52,9 @@ pub fn harder_never_gets_longer(
     site,
     harder.exposure(crew),
     easier_report,
-    (place, then) => cool.heat(site, place, end_so_far(then, now)),
+    (place, then) => cool.heat(site, place, end_so_far(then, now), now),
     harder_report,
-    (place, then) => hot.heat(site, place, end_so_far(then, now)),
+    (place, then) => hot.heat(site, place, end_so_far(then, now), now),
   )
   prove harder.exposure(crew).keeps(cool.exposure(crew), now)
   prove harder.exposure(crew).includes_all(easier.exposure(crew))
@@ -93,5 +94,5 @@ proof fn no_place_is_cooler(
 ) {
   require hot.is_no_cooler_than(cool, site, now), time <= now
 
-  claim hot.heat(site, location, time) >= cool.heat(site, location, time)
+  claim hot.heat(site, location, time, now) >= cool.heat(site, location, time, now)
 }

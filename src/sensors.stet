@@ -59,7 +59,7 @@ pub fn SensorLog.record(edit self, now: Moment, reading: Wbgt?) {
   }
 
   // A fault doesn't displace the last reading.
-  claim if reading is none { @last_reading(now) == (old self).last_reading(now) }
+  claim if reading is none { @last_reading(now) == (old @samples).last()?.wbgt }
 
   // No minute that a report could still name is changed.
   claim if (old self).is_in_order() {
@@ -70,6 +70,7 @@ pub fn SensorLog.record(edit self, now: Moment, reading: Wbgt?) {
 
   minute = minute_of(now)
   last_ms = now.ms().floor_mod(minute_ms)
+  last_wbgt = @samples.last()?.wbgt
 
   // If the clock was set back, samples from the future would later pass for fresh ones.
   @samples.retain(sample => sample.minute <= minute)
@@ -86,13 +87,13 @@ pub fn SensorLog.record(edit self, now: Moment, reading: Wbgt?) {
 
         latest.has_reading = true
       }
-      none => latest.has_fault = true
+      none => latest = Sample { ..latest, wbgt: last_wbgt, has_fault: true }
     }
 
     return
   }
 
-  wbgt = reading else @samples.last()?.wbgt
+  wbgt = reading else last_wbgt
   @samples.push(Sample {
     minute,
     wbgt,
@@ -106,6 +107,18 @@ pub fn SensorLog.record(edit self, now: Moment, reading: Wbgt?) {
   }
 
   if @samples.size > max_samples { _ = @samples.remove(0) }
+}
+
+// If the clock has been set back since the sensor was last heard, there's no telling how long ago
+// that was. So it counts as having a fault now.
+pub fn SensorLog.as_of(take self, now: Moment) -> SensorLog {
+  claim if every sample in (old self).samples { sample.minute <= minute_of(now) } {
+    result == old self
+  }
+
+  var log = self
+  if log.samples.last() is some(latest) and latest.minute > minute_of(now) { log.record(now, none) }
+  log
 }
 
 fn SensorLog.sample_at(self, minute: Minute) -> Sample? {
@@ -185,7 +198,8 @@ pub fn a_fault_is_no_cooler(
 
   claim result
 
-  spec before = log
+  before = log.as_of(now)
   log.record(now, none)
-  proof_only(log.is_no_cooler_than(before, time, fallback))
+  after = log.as_of(now)
+  proof_only(after.is_no_cooler_than(before, time, fallback))
 }

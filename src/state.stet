@@ -116,16 +116,21 @@ pub fn State.record_reading(edit self, sensor: Name, reading: Wbgt?, now: Moment
   @sensor_logs.put(sensor, log)
 }
 
-fn State.heat(self, site: Site, location: Location, time: Moment) -> Wbgt {
+// How hot a location was at that time, going by what's known now.
+fn State.heat(self, site: Site, location: Location, time: Moment, now: Moment) -> Wbgt {
   spec fallback = site.tables.fallback
   claim every sensor in location.sensors {
-    (@sensor_log(sensor).is_trusted(time, fallback) or result >= fallback.wbgt)
-      and if @sensor_log(sensor).last_reading(time) is some(last) { result >= last }
+    log = @sensor_log(sensor).as_of(now)
+    (log.is_trusted(time, fallback) or result >= fallback.wbgt)
+      and if log.last_reading(time) is some(last) { result >= last }
   }
 
-  claim any sensor in location.sensors { @sensor_log(sensor).reaches(result, time, fallback) }
+  claim any sensor in location.sensors {
+    @sensor_log(sensor).as_of(now).reaches(result, time, fallback)
+  }
 
-  sensors.heat(location.sensors.map(sensor => @sensor_log(sensor)), time, site.tables.fallback)
+  nearby = location.sensors.map(sensor => @sensor_log(sensor).as_of(now))
+  sensors.heat(nearby, time, site.tables.fallback)
 }
 
 // ## Crews
@@ -140,7 +145,11 @@ spec fn State.weighs_into(
   report: Report,
   now: Moment,
 ) -> Bool {
-  report.is_recorded_in(exposure, site, (place, then) => @heat(site, place, end_so_far(then, now)))
+  report.is_recorded_in(
+    exposure,
+    site,
+    (place, then) => @heat(site, place, end_so_far(then, now), now),
+  )
 }
 
 // The crew's exposure once the report has been added.
@@ -161,7 +170,7 @@ fn State.exposure_after(self, site: Site, crew: Name, report: Report, now: Momen
   known.forget_old_work(now)
 
   // A fast handheld may name a minute that the sensors haven't reached.
-  report.weigh(known, site, (place, then) => @heat(site, place, end_so_far(then, now)))
+  report.weigh(known, site, (place, then) => @heat(site, place, end_so_far(then, now), now))
 }
 
 // Adds a report to the crew's exposure, plans its next break, and books a shelter for it.
@@ -195,7 +204,7 @@ pub fn State.advise(edit self, site: Site, crew: Name, report: Report, now: Mome
     }
 
     identical(@exposure(crew), (old self).exposure_after(site, crew, report, now))
-      and result.wbgt == (old self).heat(site, location, now)
+      and result.wbgt == (old self).heat(site, location, now, now)
       and planning.plan(site, @exposure(crew).hour_before(report.sent_at), conditions, now)
         == Plan {
           work_minutes: result.work_minutes,
@@ -261,7 +270,7 @@ pub fn State.advise(edit self, site: Site, crew: Name, report: Report, now: Mome
 
   location = activity.find_location(site, report.location)
   conditions = Conditions {
-    wbgt: @heat(site, location, now),
+    wbgt: @heat(site, location, now, now),
     workload: activity.find_workload(site, report.task),
     days_in_heat: report.days_in_heat,
   }
@@ -294,7 +303,7 @@ pub fn State.advise(edit self, site: Site, crew: Name, report: Report, now: Mome
     }),
     wbgt: conditions.wbgt,
     failed_sensors: location.sensors.filter(
-      sensor => @sensor_log(sensor).has_failed(now, site.tables.fallback)
+      sensor => @sensor_log(sensor).as_of(now).has_failed(now, site.tables.fallback)
     ),
     exposure_percent: (100 * hour.sum()).ceil_div(budget),
   }
