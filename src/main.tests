@@ -568,6 +568,32 @@ test "a request can be repeated until a later one arrives" {
   })
 }
 
+test "a repeated report doesn't give away the place that the crew was told of" {
+  with_server(() => {
+    steady_morning(0)
+    expect shelter(ask("deck", "rebar", workers: 12)) == "deck-cabin"
+    report = example.report(now(), "deck", "rebar", "06:00:00 rest", workers: 12)
+    expect shelter(send("crew steel-2", report)) == "ground-canteen"
+
+    // The cabin comes free, and then a copy of the report arrives, whose reply nobody reads.
+    expect shelter(ask("basement", "rebar")) == "none"
+    _ = send("crew steel-2", report)
+    expect shelter(ask("deck", "rebar", crew: "concrete-1", workers: 20)) == "none"
+  })
+}
+
+test "a repeated reading doesn't make a dead sensor seem to be working" {
+  with_server(() => {
+    set_clock("09:00:00")
+    last = reading("24.0", now() + 59s)
+    expect outcome(send("sensor basement", last)) == "recorded"
+    set_clock("09:01:58")
+    expect outcome(send("sensor basement", last)) == "recorded"
+    set_clock("09:05:01")
+    expect work_and_rest(ask("basement", "rebar")) == (30, 30)
+  })
+}
+
 test "setting the clock back doesn't lock a device out" {
   with_server(() => {
     expect outcome(send("sensor basement", reading("24.5"))) == "recorded"
