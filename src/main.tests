@@ -594,6 +594,70 @@ test "a repeated reading doesn't make a dead sensor seem to be working" {
   })
 }
 
+type Seconds = Int where 0 <= it <= 70
+type Choice = Int where 0 <= it < 3
+
+type Traffic =
+  | wait(Seconds)
+  | read(sensor: Choice, wbgt: Choice)
+  | ask(crew: Choice, task: Choice)
+  | repeat(back: Choice, in_capitals: Bool)
+
+type Burst = List<Traffic> where it.size <= 12
+
+// The devices' clocks only tick during a wait, so that their requests often share a `sent_at`.
+test "a copy of an accepted datagram changes nothing, and gets no different answer" (burst: Burst) {
+  with_server(() => {
+    set_clock("09:00:00")
+    var sent_at = now(), accepted = List<(Text, Text, Text)>()
+    for step in burst {
+      (device, body): (Text, Text) = match step {
+        :wait(seconds) => {
+          move_clock(1s * seconds)
+          sent_at = now()
+          continue
+        }
+        :read(sensor, wbgt) => (
+          "sensor {["deck-east", "deck-west", "basement"][sensor]}",
+          reading(["24.0", "34.0", "null"][wbgt], sent_at),
+        )
+        :ask(crew, task) => (
+          "crew {["steel-1", "steel-2", "concrete-1"][crew]}",
+          example.report(sent_at, "deck", ["survey", "rebar", "digging"][task], "06:00:00 rest"),
+        )
+        :repeat(back, _) => {
+          earlier = accepted.get(accepted.size - 1 - back) else continue
+          (earlier.0, earlier.1)
+        }
+      }
+
+      datagram = signed(device, body)
+      signature = if step is :repeat(_, true) {
+        datagram[..64].upper_ascii()
+      } else {
+        datagram[..64]
+      }
+
+      saved = stored_rows()
+      reply = exchange(device, "{signature}{datagram[64..]}")[65..]
+      position = accepted.find_where(it => it.0 == device and it.1 == body) else {
+        expect outcome(reply) is "advice" | "recorded"
+        accepted.push((device, body, reply))
+        continue
+      }
+
+      expect stored_rows() == saved
+      if now() - json.parse(body).at("sent_at").decode<Moment>() > 60s {
+        expect outcome(reply) == "wrong_clock"
+      } else if accepted[position + 1..].any(it => it.0 == device) {
+        expect outcome(reply) == "superseded"
+      } else {
+        expect reply == accepted[position].2
+      }
+    }
+  })
+}
+
 test "setting the clock back doesn't lock a device out" {
   with_server(() => {
     expect outcome(send("sensor basement", reading("24.5"))) == "recorded"
