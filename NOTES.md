@@ -33,7 +33,8 @@ The spec is a brief, so these are decisions that the safety officer should confi
 - No-work hours that run past midnight belong to the season of the day that they began on. The offset from UTC is fixed, with no daylight saving.
 - A reading is rounded up to a tenth of a degree. Within a minute, a sensor's hottest reading counts, and any fault does too.
 - A sensor that has never reported has failed. So has one whose last report is in a later minute than the server's clock, after that has been set back.
-- Each piece of advice replaces the crew's booking. A crew is never split between shelters, and a tie goes to the shelter that its location lists first.
+- A copy of a report gets the first one's advice, even if the heat has changed in between. Advice can be two minutes old that way, and a report with a new `sent_at` gets it afresh.
+- Each new piece of advice replaces the crew's booking. A crew is never split between shelters, and a tie goes to the shelter that its location lists first.
 - A place is held to the millisecond. If `sent_at` is earlier than the server's time, it's held from that much sooner, since the request may have been delayed.
 - If nowhere has room for a whole break, a crew keeps a place that it already holds for at least the first minute of it, until that booking ends. It loses the place if the site file no longer has room for it there.
 - Exposure and bookings are kept by clock time, so they move if the server's and the devices' clocks are all reset.

@@ -658,6 +658,31 @@ test "a copy of an accepted datagram changes nothing, and gets no different answ
   })
 }
 
+test "up to 64 of a device's requests may share a time" {
+  with_server(() => {
+    sent_at = now()
+    for i in 1..=64 {
+      expect outcome(send("sensor basement", reading("{i}", sent_at))) == "recorded"
+    }
+
+    expect outcome(send("sensor basement", reading("65", sent_at))) == "superseded"
+    expect outcome(send("sensor basement", reading("64", sent_at))) == "recorded"
+    expect outcome(send("sensor basement", reading("65"))) == "recorded"
+  })
+}
+
+// Two copies arrive together, so one may be answered while the other is still being saved.
+test "whatever fails, the advice for a copy of a report isn't forgotten" {
+  with_server(() => {
+    steady_morning(0)
+    datagram = signed("crew steel-1", example.report(now(), "deck", "rebar", "06:00:00 rest"))
+    replies = simulate(() => tasks.map(["first", "second"], route => exchange(route, datagram)))
+    advice = replies.filter(reply => reply.contains(`"advice"`))
+    expect advice.all(reply => reply == advice[0])
+    expect advice.is_empty() or stored_rows("bookings").size == 1
+  })
+}
+
 test "setting the clock back doesn't lock a device out" {
   with_server(() => {
     expect outcome(send("sensor basement", reading("24.5"))) == "recorded"

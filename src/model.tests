@@ -194,7 +194,7 @@ fn play_server(
   faulty: Sensor? = none,
 ) -> List<Advice> {
   var state = State(), second = layout.first_second(), answers = List<Advice>()
-  for step in steps {
+  for index, step in steps {
     second += step.seconds()
     now = layout.moment(second)
     for (sensor, tenths) in step.readings() {
@@ -208,7 +208,10 @@ fn play_server(
 
     :ask(question) = step else continue
     report = activity.parse_report(question.body(layout, second + question.error))
-    state.admit(:crew, "crew-{question.crew}", report.sent_at, now) catch _ { continue }
+    _ = state.admit(:crew, "crew-{question.crew}", [u8(index)], report.sent_at, now) catch _ {
+      continue
+    }
+
     answers.push(state.advise(site, "crew-{question.crew}", report, now))
   }
 

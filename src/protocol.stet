@@ -64,5 +64,8 @@ pub data Advice {
   exposure_percent: Int,
 }
 
+// It's saved just so that it can be sent again.
+pub Advice is Json
+
 pub type Reply = recorded(Receipt) | advice(Advice) | refused(Refusal)
 pub Reply is Json { tag = :member("status") }

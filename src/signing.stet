@@ -29,11 +29,15 @@ pub fn Keyring.load(site: Site) -> Keyring {
   Keyring { keys }
 }
 
+// A request's HMAC. Copies of a request share it, however they spell their signatures.
+pub type Mac = List<u8>
+
 // A request from one of the site's devices. Only `Keyring.open` can make one.
 pub type Signed {
   pub readonly role: Role,
   pub readonly name: Name,
   pub readonly body: Text,
+  pub readonly mac: Mac,
   signature: Text,
   key: DeviceKey,
 }
@@ -45,16 +49,17 @@ pub fn Keyring.open(self, datagram: [u8]) -> Signed? {
     words = it.role.name.bytes + [' '] + it.name.bytes + [' '] + it.body.bytes
     datagram == it.signature.bytes + [' '] + words
       and @keys.get("{it.role.name} {it.name}") == it.key
-      and codec.from_hex(it.signature) is some(mac)
-      and mac == sha256.hmac_of(it.key, words)
+      and codec.from_hex(it.signature) == it.mac
+      and it.mac == sha256.hmac_of(it.key, words)
   }
 
   (signature, message) = try first_word(try datagram.utf8())
   (role, rest) = try first_word(message)
   (name, body) = try first_word(rest)
   key = try @keys.get("{role} {name}")
-  if not sha256.hmac(key, message).matches(try codec.from_hex(signature)) { return none }
-  Signed { role: try Role.from_name(role), name: try Name.of(name), body, signature, key }
+  mac = try codec.from_hex(signature)
+  if not sha256.hmac(key, message).matches(mac) { return none }
+  Signed { role: try Role.from_name(role), name: try Name.of(name), body, mac, signature, key }
 }
 
 fn first_word(text: Str) -> (Str, Str)? {

@@ -10,7 +10,7 @@ import ./planning { Plan, RestMinutes }
 import ./protocol { Advice, Place, Refusal }
 import ./sensors { SensorLog }
 import ./shelters { Booking, Shelter, Stay }
-import ./signing { Role }
+import ./signing { Mac, Role }
 import ./site { Location, Site }
 import ./tables { Conditions }
 import ./units { Millis, Name, Wbgt, end_so_far, minute_ms }
@@ -18,12 +18,18 @@ import ./units { Millis, Name, Wbgt, end_so_far, minute_ms }
 // How far a request's time may be from the server's.
 const max_clock_error = 60s
 
+// How many of a device's requests may share a `sent_at`. That's over one a second, even if its
+// clock only counts minutes.
+const max_ties = 64
+
 // Only names in the site file get rows, so the tables need no quotas.
 pub type State {
   last_sent_at: store.Table<(Text, Text), Moment> = store.Table(),  // by role and name
+  last_macs: store.Table<(Text, Text), List<Mac>> = store.Table(),  // of the requests sent then
   sensor_logs: store.Table<Text, SensorLog> = store.Table(),
   exposures: store.Table<Text, Exposure> = store.Table(),
   bookings: store.Table<Text, Booking> = store.Table(),  // by crew
+  last_advice: store.Table<Text, Advice> = store.Table(),
 }
 
 pub State is store.Tables
@@ -52,27 +58,64 @@ pub State is saved_state.Stored {
   }
 }
 
+pub type Admission = fresh | repeat
+
 // Refuses a request that's stale, or older than one that its device has already had accepted. The
-// latest may be repeated, since its reply may have been lost.
-pub fn State.admit(edit self, role: Role, name: Name, sent_at: Moment, now: Moment) fails Refusal {
+// latest may be repeated, since its reply may have been lost, but it mustn't be acted on again.
+pub fn State.admit(
+  edit self,
+  role: Role,
+  name: Name,
+  mac: Mac,
+  sent_at: Moment,
+  now: Moment,
+) -> Admission fails Refusal {
   spec latest = (old @last_sent_at).row((role.name, name)) else sent_at
+  spec tied = (old self).accepted_at(role, name, sent_at)
   claim succeeds
-    == (now - 60s <= sent_at <= now + 60s and (sent_at >= latest or latest > now + 60s))
-  claim if succeeds { @last_sent_at.row((role.name, name)) == sent_at }
+    == (now - 60s <= sent_at <= now + 60s
+      and (sent_at >= latest or latest > now + 60s)
+      and (tied.last() == mac or (not tied.has(mac) and tied.size < 64)))
+
+  // A request is only fresh once, and nothing else changes anything.
+  claim if succeeds { (result is :fresh) == not tied.has(mac) }
+  claim if succeeds and result is :fresh {
+    @last_sent_at.row((role.name, name)) == sent_at
+      and @accepted_at(role, name, sent_at) == tied + [mac]
+  } else {
+    identical(self, old self)
+  }
+
   claim @last_sent_at.differs_only_at(old @last_sent_at, (role.name, name))
-  claim identical(self, State { ..old self, last_sent_at: @last_sent_at })
+    and @last_macs.differs_only_at(old @last_macs, (role.name, name))
+  claim identical(self, State { ..old self, last_sent_at: @last_sent_at, last_macs: @last_macs })
 
   if not (now - max_clock_error <= sent_at <= now + max_clock_error) {
     fail Refusal { error: :wrong_clock, detail: "the server's time is {now}" }
   }
 
+  macs = @accepted_at(role, name, sent_at)
+  if macs.last() == mac { return :repeat }
+
   // A time far in the future was saved before the clock was set back. It mustn't lock a device out.
-  if @last_sent_at.get((role.name, name)) is some(last)
-      and sent_at < last <= now + max_clock_error {
+  last = @last_sent_at.get((role.name, name)) else sent_at
+  if sent_at < last <= now + max_clock_error or macs.has(mac) {
     fail Refusal { error: :superseded, detail: "a later request has been answered" }
   }
 
+  if macs.size >= max_ties {
+    fail Refusal { error: :superseded, detail: "too many requests have that sent_at" }
+  }
+
   @last_sent_at.put((role.name, name), sent_at)
+  @last_macs.put((role.name, name), macs + [mac])
+  :fresh
+}
+
+// The device's accepted requests that were sent at this time, in order, if it's the latest time.
+fn State.accepted_at(self, role: Role, name: Name, sent_at: Moment) -> List<Mac> {
+  if @last_sent_at.get((role.name, name)) != sent_at { return [] }
+  @last_macs.get((role.name, name)) else []
 }
 
 // ## Sensors
@@ -189,10 +232,17 @@ pub fn State.advise(edit self, site: Site, crew: Name, report: Report, now: Mome
 
   claim if fails { identical(self, old self) }
 
-  // It changes nothing but that crew's exposure and booking.
+  // It changes nothing but that crew's rows, and its advice is saved for a repeat of the report.
+  claim if succeeds { @last_advice.row(crew) == result }
   claim @exposures.differs_only_at(old @exposures, crew)
     and @bookings.differs_only_at(old @bookings, crew)
-  claim identical(self, State { ..old self, exposures: @exposures, bookings: @bookings })
+    and @last_advice.differs_only_at(old @last_advice, crew)
+  claim identical(self, State {
+    ..old self,
+    exposures: @exposures,
+    bookings: @bookings,
+    last_advice: @last_advice,
+  })
 
   // The reply has the plan for the heat there and the exposure that's saved, by the server's clock.
   claim if succeeds {
@@ -293,7 +343,7 @@ pub fn State.advise(edit self, site: Site, crew: Name, report: Report, now: Mome
   break_ms = now.ms() + plan.work_minutes * minute_ms
   booking = @rebook(site, location, crew, stay, break_ms)
 
-  Advice {
+  advice = Advice {
     work_minutes: plan.work_minutes,
     rest_minutes: plan.rest_minutes,
     reason: plan.reason,
@@ -307,6 +357,16 @@ pub fn State.advise(edit self, site: Site, crew: Name, report: Report, now: Mome
     ),
     exposure_percent: (100 * hour.sum()).ceil_div(budget),
   }
+
+  @last_advice.put(crew, advice)
+  advice
+}
+
+// The crew may act on the reply to any copy of its report, so they all have to be the same.
+pub fn State.repeat_advice(self, crew: Name) -> Advice {
+  claim @last_advice.row(crew) == result
+
+  @last_advice.get(crew) else panic("a report is saved along with its advice")
 }
 
 // ## Shelters

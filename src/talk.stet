@@ -36,15 +36,16 @@ fn answer_sensor(site: Site, request: Signed) -> Reply {
   sent_at = protocol.parse_sent_at(request.body)
   reading = protocol.parse_reading(request.body, site.tables.fallback.coolest_credible_wbgt)
   database.change(rules.no_caller(), (state, tx) => {
-    // A reading is filed under the sensor that signed it and the server's time, if it's admitted.
+    // A reading is filed under the sensor that signed it and the server's time, if it's fresh.
     claim before State.record_reading(_, sensor, _, now) {
       sensor == request.name
         and now == old tx.now
-        and State.admit(_, request.role, sensor, sent_at, now) returned _
+        and State.admit(_, request.role, sensor, request.mac, sent_at, now) returned :fresh
     }
 
-    state.admit(request.role, request.name, sent_at, tx.now)
-    state.record_reading(request.name, reading, tx.now)
+    if state.admit(request.role, request.name, request.mac, sent_at, tx.now) is :fresh {
+      state.record_reading(request.name, reading, tx.now)
+    }
   })
 
   :recorded(Receipt { as_fault: reading is none })
@@ -53,15 +54,17 @@ fn answer_sensor(site: Site, request: Signed) -> Reply {
 fn answer_crew(site: Site, request: Signed) -> Reply {
   report = activity.parse_report(request.body)
   advice = database.change(rules.no_caller(), (state, tx) => {
-    // Only an admitted report gets advice, for the crew that signed it and by the server's time.
+    // Only a fresh report gets new advice, for the crew that signed it and by the server's time.
     claim before State.advise(_, _, crew, _, now) {
       crew == request.name
         and now == old tx.now
-        and State.admit(_, request.role, crew, report.sent_at, now) returned _
+        and State.admit(_, request.role, crew, request.mac, report.sent_at, now) returned :fresh
     }
 
-    state.admit(request.role, request.name, report.sent_at, tx.now)
-    state.advise(site, request.name, report, tx.now)
+    match state.admit(request.role, request.name, request.mac, report.sent_at, tx.now) {
+      :fresh => state.advise(site, request.name, report, tx.now)
+      :repeat => state.repeat_advice(request.name)
+    }
   })
 
   :advice(advice)
