@@ -304,6 +304,17 @@ pub fn State.advise(edit self, site: Site, crew: Name, report: Report, now: Mome
       and every time_ms in stay.from..stay.until { @occupancy(place.name, time_ms) <= capacity }
   }
 
+  // It holds just its break in a shelter within reach, or else what it held before, or nothing.
+  claim if succeeds {
+    match @bookings.row(crew) {
+      none => result.shelter is none
+      some(booking) => result.shelter is not none
+        and ((site.locations[report.location].metres_to_shelter.has(booking.shelter)
+            and booking.stay == planned_stay(report, now, result.work_minutes, result.rest_minutes))
+          or (old self).holds(crew, booking))
+    }
+  }
+
   // If any shelter within reach has room for the whole break, it's in one that's no farther.
   claim if succeeds and result.rest_minutes > 0 {
     walks = site.locations[report.location].metres_to_shelter
@@ -384,6 +395,12 @@ spec fn State.has_room(self, site: Site, shelter: Name, crew: Name, stay: Stay) 
   }
 }
 
+spec fn State.holds(self, crew: Name, booking: Booking) -> Bool {
+  @bookings.row(crew) is some(held)
+    and held.shelter == booking.shelter
+    and held.stay == booking.stay
+}
+
 // The crew counts its work from `sent_at`, so if the request was delayed, it stops sooner.
 fn planned_stay(
   report: Report,
@@ -430,6 +447,11 @@ fn State.rebook(
 
   claim if result is some(booking) {
     stay.until > break_ms and booking.covers(Stay { ..stay, until: break_ms + minute_ms })
+  }
+
+  claim if result is some(booking) {
+    (location.metres_to_shelter.has(booking.shelter) and booking.stay == stay)
+      or (old self).holds(crew, booking)
   }
 
   claim every name, walk in location.metres_to_shelter {

@@ -37,10 +37,16 @@ fn answer_sensor(site: Site, request: Signed) -> Reply {
   reading = protocol.parse_reading(request.body, site.tables.fallback.coolest_credible_wbgt)
   database.change(rules.no_caller(), (state, tx) => {
     // A reading is filed under the sensor that signed it and the server's time, if it's fresh.
-    claim before State.record_reading(_, sensor, _, now) {
+    claim before State.record_reading(_, sensor, filed, now) {
       sensor == request.name
+        and filed == reading
         and now == old tx.now
         and State.admit(_, request.role, sensor, request.mac, sent_at, now) returned :fresh
+    }
+
+    // A fresh reading is never confirmed without being filed.
+    claim if succeeds {
+      State.admit returned :repeat or State.record_reading returned _
     }
 
     if state.admit(request.role, request.name, request.mac, sent_at, tx.now) is :fresh {
@@ -55,10 +61,18 @@ fn answer_crew(site: Site, request: Signed) -> Reply {
   report = activity.parse_report(request.body)
   advice = database.change(rules.no_caller(), (state, tx) => {
     // Only a fresh report gets new advice, for the crew that signed it and by the server's time.
-    claim before State.advise(_, _, crew, _, now) {
+    claim before State.advise(_, given_site, crew, given_report, now) {
       crew == request.name
+        and identical(given_site, site)
+        and given_report == report
         and now == old tx.now
         and State.admit(_, request.role, crew, request.mac, report.sent_at, now) returned :fresh
+    }
+
+    // The reply is that advice, or the crew's own last advice if the report is a repeat.
+    claim if succeeds {
+      State.advise returned result
+        or (State.admit returned :repeat and State.repeat_advice(_, request.name) returned result)
     }
 
     match state.admit(request.role, request.name, request.mac, report.sent_at, tx.now) {
