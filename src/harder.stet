@@ -43,8 +43,6 @@ pub fn harder_never_gets_longer(
         hot.heat(site, location, time, now) >= cool.heat(site, location, time, now)
       }
     }
-  } by {
-    no_place_is_cooler(cool, hot, site, location, time, now)
   }
 
   // So the harder exposure has all of the easier report's work, and the easier has nothing more.
@@ -57,7 +55,6 @@ pub fn harder_never_gets_longer(
     (place, then) => hot.heat(site, place, end_so_far(then, now), now),
   )
   prove harder.exposure(crew).keeps(cool.exposure(crew), now)
-  prove harder.exposure(crew).includes_all(easier.exposure(crew))
 
   // So its moving hour is no easier, and its plan is no longer.
   proof harder.exposure(crew).has_no_easier_hour(easier.exposure(crew), easier_report.sent_at)
@@ -82,17 +79,4 @@ pub fn harder_never_gets_longer(
     harder_advice.work_minutes <= easier_advice.work_minutes
       and harder.exposure(crew).includes_all(easier.exposure(crew))
   )
-}
-
-proof fn no_place_is_cooler(
-  cool: State,
-  hot: State,
-  site: Site,
-  location: Location,
-  time: Moment,
-  now: Moment,
-) {
-  require hot.is_no_cooler_than(cool, site, now), time <= now
-
-  claim hot.heat(site, location, time, now) >= cool.heat(site, location, time, now)
 }
