@@ -87,8 +87,10 @@ test "a reading that can't be saved isn't confirmed" {
 
 // ## Crews
 
-// Moves to this time on a summer's day.
-fn set_clock(clock: Str) { move_clock(example.moment("2027-07-01 {clock}") - now()) }
+// This time on a summer's day.
+fn today(clock: Str) -> Moment { example.moment("2027-07-01 {clock}") }
+
+fn set_clock(clock: Str) { move_clock(today(clock) - now()) }
 
 fn send_readings(deck: Str, basement: Str) {
   for (sensor, wbgt) in [("deck-east", deck), ("deck-west", "20.0"), ("basement", basement)] {
@@ -235,6 +237,72 @@ test "whatever fails, work in a report that was answered isn't forgotten" {
     set_clock("09:10:00")
     percent = json.parse(ask("basement", "rebar")).at("exposure_percent").int()
     expect percent == 34 or (percent == 0 and not reply.contains(`"advice"`))
+  })
+}
+
+// ## Asking again
+
+// Both deck sensors read this at the start of each minute from the first to the last.
+fn deck_reads(wbgt: Str, first: Str, last: Str) {
+  var time = today(first)
+  while time <= today(last) {
+    for sensor in ["deck-east", "deck-west"] {
+      move_clock(time - now())
+      expect outcome(send("sensor {sensor}", reading(wbgt, time))) == "recorded"
+    }
+
+    time += 1m
+  }
+}
+
+// Asks about rebar on the deck at just this time, having rested before the activity.
+fn ask_at(clock: Str, activity: Str = "", crew: Str = "steel-1", workers: Int = 8) -> Text {
+  set_clock(clock)
+  ask("deck", "rebar", "06:00:00 rest, {activity}", crew, workers)
+}
+
+// Returns a reply's work, rest and exposure, as in "19/30 at 35%".
+fn period(reply: Str) -> Text {
+  (work, rest) = work_and_rest(reply)
+  "{work}/{rest} at {json.parse(reply).at("exposure_percent").int()}%"
+}
+
+test "asking again doesn't end a working period" {
+  with_server(() => {
+    deck_reads("31.0", "08:00:00", "09:00:00")
+    activity = "08:00:00 rebar deck, 08:30:00 rest, 09:00:00 rebar deck"
+    expect period(ask_at("09:00:00", activity)) == "30/30 at 100%"
+    deck_reads("31.0", "09:01:00", "09:10:00")
+    expect period(ask_at("09:10:30", activity)) == "19/30 at 100%"
+    deck_reads("31.0", "09:11:00", "09:20:00")
+    expect period(ask_at("09:20:45", activity)) == "9/30 at 100%"
+    deck_reads("31.0", "09:21:00", "09:29:00")
+    expect period(ask_at("09:29:30", activity)) == "0/30 at 100%"
+  })
+}
+
+test "a crew waits for just the seconds that are over the budget" {
+  with_server(() => {
+    deck_reads("31.0", "08:00:00", "09:00:00")
+    expect period(ask_at("09:00:00", "08:00:30 rebar deck, 08:30:30 rest", "steel-2"))
+      == "0/1 at 100%"
+
+    overran = "08:00:00 rebar deck, 08:30:05 rest"
+    expect period(ask_at("09:00:00", overran)) == "0/1 at 101%"
+    expect period(ask_at("09:00:05", overran)) == "30/30 at 100%"
+  })
+}
+
+test "ten seconds of forbidden work stop a crew until they have left the moving hour" {
+  with_server(() => {
+    deck_reads("31.0", "08:00:00", "08:29:00")
+    deck_reads("33.0", "08:30:00", "08:30:00")
+    deck_reads("31.0", "08:31:00", "08:40:00")
+    activity = "08:30:00 rebar deck, 08:30:10 rest"
+    expect period(ask_at("08:40:00", activity)) == "0/51 at 101%"
+    deck_reads("31.0", "08:41:00", "09:30:00")
+    expect period(ask_at("09:30:09", activity)) == "0/1 at 101%"
+    expect period(ask_at("09:30:10", activity)) == "30/30 at 0%"
   })
 }
 
