@@ -286,10 +286,10 @@ fn Model.remember(edit self, question: Question, sent_at: Int) {
   }
 }
 
-// The crew's last 60 minutes. A minute on the clock counts at its hardest, from its first second of
-// work to its last, and each of the 60 counts as its hardest second.
+// The crew's last 3,600 seconds. A minute on the clock counts at its hardest, from its first second
+// of work to its last.
 fn Model.timeline(self, crew: Crew, sent_at: Int) -> List<Int> {
-  var timeline = List.filled(60, 0)
+  var timeline = List.filled(3_600, 0)
   start = sent_at - 3_600
   for minute in start / 60..=sent_at / 60 {
     shares = List.filled_by(60, i => @shares.get((crew, 60 * minute + i)) else 0)
@@ -297,19 +297,29 @@ fn Model.timeline(self, crew: Crew, sent_at: Int) -> List<Int> {
     last = shares.find_last_where(it => it > 0) else continue
     hardest = shares.max() else continue
     for second in max(60 * minute + first, start)..min(60 * minute + last + 1, sent_at) {
-      edit counted = timeline[(second - start) / 60]
-      counted = max(counted, hardest)
+      timeline[second - start] = hardest
     }
   }
 
   timeline
 }
 
-// Adds a minute of work to the timeline, unless that would overrun the moving hour.
+fn percent(timeline: List<Int>) -> Int {
+  used = (100 * timeline.sum(it => min(it, whole_hour))).ceil_div(60 * whole_hour)
+  if timeline.has(share(0)) { max(used, 101) } else { used }
+}
+
+// Adds a minute of work to the timeline, unless an hour that ends during it would be overrun.
 fn try_work(edit timeline: List<Int>, allowed: Int) -> Bool {
-  if timeline.last_items(60).sum() > whole_hour { return false }
-  if timeline.last_items(59).sum() + share(allowed) > whole_hour { return false }
-  timeline.push(share(allowed))
+  hour = timeline.last_items(3_600)
+  var used = hour.sum()
+  if allowed == 0 or used > 60 * whole_hour or hour.has(share(0)) { return false }
+  for second in 0..60 {
+    used += share(allowed) - hour[second]
+    if used > 60 * whole_hour { return false }
+  }
+
+  timeline.grow_by(60, share(allowed))
   true
 }
 
@@ -368,16 +378,18 @@ fn Model.ask(edit self, question: Question) -> Advice? {
 
   allowed = @allowed(question.next, question.is_new, @now / 60)
   var timeline = @timeline(question.crew, sent_at)
-  exposure_percent = (100 * timeline.sum()).ceil_div(whole_hour)
+  exposure_percent = percent(timeline)
   var work = 0, rest = if allowed == 0 { 60 } else { 0 }
   while work < 60 and not @is_closed(@now + 60 * work) and try_work(edit timeline, allowed) {
     work += 1
   }
 
-  while not is_recovered(timeline, allowed) or @is_closed(@now + 60 * (work + rest)) {
-    timeline.push(0)
+  while not is_recovered(timeline, allowed) {
+    timeline.grow_by(60, 0)
     rest += 1
   }
+
+  while @is_closed(@now + 60 * (work + rest)) { rest += 1 }
 
   @expect_no_overrun(question.crew, sent_at, work, allowed)
   reason: Reason = if @is_closed(@now + 60 * work) {

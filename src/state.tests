@@ -1,5 +1,8 @@
+import json
+import ./example
 import ./exposure { Effort }
-import ./units { Workers, minute_of }
+import ./tables { Tables }
+import ./units { Workers, hour_ms, minute_of }
 
 test "a change that erases exposure is refused" {
   var before = State {}, exposure = Exposure(), tx = saved_state.fake_tx("", Moment.epoch())
@@ -53,4 +56,63 @@ test may_book {
   "cabin", 12, 2_000, 3_000   => true
   "cabin", 13, 2_000, 3_000   => false
   "canteen", 12, 1_000, 2_000 => true
+}
+
+// ## Asking again
+
+type Period = Int where 1 <= it < 60
+type Elapsed = Int where 0 <= it <= hour_ms
+type Gaps = List<Elapsed> where it.size <= 6
+
+// No sensor reports, so the heat is always the fallback's.
+fn steady_site(period: Period) -> Site {
+  columns = List.filled(4, period)
+  steady = json.decode_strict<Tables>("""
+    \{"days_to_acclimatize": 7,
+      "rows": [\{"up_to_wbgt": 25, "accustomed": [60, 60, 60, 60], "newcomers": [60, 60, 60, 60]},
+        \{"up_to_wbgt": 35, "accustomed": {columns}, "newcomers": {columns}}],
+      "fallback": \{"wbgt": 30, "max_age_minutes": 5, "coolest_credible_wbgt": 5}}
+    """)
+
+  Site { ..example.site(), tables: steady }
+}
+
+fn site_clock(time: Moment) -> Text { "{time + 4h}"[11..].trim_suffix("Z") }
+
+// The crew works three periods, and rests as it's told. It asks again after each of these gaps, or
+// when its advice runs out if that's sooner.
+fn keep_to_advice(period: Period, start_ms: Elapsed, gaps: Gaps) {
+  site = steady_site(period)
+  var state = State(), spells = "00:00:00 rest"
+  var now = example.moment("2027-07-01 06:00:00") + 1ms * start_ms
+  for _ in 0..3 {
+    began = now
+    spells.add(", {site_clock(now)} rebar deck")
+    var stop = now, rest_minutes = 0
+    for gap_ms in [0] + gaps {
+      now = min(now + 1ms * gap_ms, stop)
+      report = activity.parse_report(example.report(now, "deck", "rebar", spells))
+      advice = state.advise(site, "steel-1", report, now)
+      stop = now + 1m * advice.work_minutes
+      rest_minutes = advice.rest_minutes
+      expect 1m * (period - 1) < stop - began <= 1m * period
+      expect advice.exposure_percent <= 100
+    }
+
+    expect rest_minutes == 60 - period
+    spells.add(", {site_clock(stop)} rest")
+    now = stop + 1m * rest_minutes
+  }
+}
+
+test "asking again in steady heat costs less than a minute, and gains nothing" (
+  period: Period,
+  start_ms: Elapsed,
+  gaps: Gaps,
+) {
+  keep_to_advice(period, start_ms, gaps)
+}
+
+test "a millisecond of work counts, whatever the table's period" {
+  for period in 1..60 { keep_to_advice(period, 0, [1]) }
 }
