@@ -23,14 +23,15 @@ The spec is a brief, so these are decisions that the safety officer should confi
 5. If a sensor near us has failed, we get the cautious fallback, or something stricter.
 6. We're sent to the nearest shelter that has room for all of us, and never to one that's full.
 7. Nobody can pass off a reading or a report as another device's.
+8. If we're rested and keep to our advice in steady heat, asking again costs us less than a minute of our period.
 
 ## Other rules that a user would notice
 - The server goes by what a foreman reports. It doesn't assume that a crew worked the minutes that it was offered.
 - The server's clock decides no-work hours, the minute that a reading belongs to, and when a break ends. A handheld's decides how long its crew has worked, and which minute's heat that work had.
 - A sensor's silence is counted from when its last reading arrived. With a `max_age_minutes` of 5, a reading at 09:00:20 is trusted until 09:05:20. Past work gets the fallback for the whole of a minute by whose end the sensor had failed.
-- The moving hour ends at `sent_at`, and its minutes are counted back from there. Each counts as the hardest work in any part of it, so a crew may be stopped a little early but never late. Within a minute on the clock, a pause between two spells of work doesn't count as rest.
+- The moving hour ends at `sent_at`. Reported work in one minute on the clock counts as the hardest work in that minute, and a pause between two spells within it counts as work.
 - A rest counts the same wherever it's taken. The walk to the shelter isn't counted as work.
-- A minute of work where the tables allow none stops a crew until that minute has left the moving hour.
+- Work where the tables allow none, however brief, stops a crew until it has left the moving hour.
 - A crew that has overrun the moving hour doesn't start again until the whole of its last 60 minutes is within it.
 - When it's too hot to work, the rest is 60 minutes. A crew can ask again sooner, and may work if it has cooled.
 - A crew that asks partway through a rest may be offered a shorter period, if the moving hour has room for one.

@@ -2,7 +2,7 @@
 //
 // Its times are those of the crew's handheld, whose clock may be a minute from the server's.
 import server/store
-import ./moving_hour { Hour, Strain }
+import ./moving_hour { Hour, Slot, Span, Strain, no_span, strain_of }
 import ./units { Millis, Minute, hour_ms, minute_ms, minute_of }
 
 // So a report's hour may begin this many minutes before the server's present one.
@@ -14,6 +14,26 @@ type MsOfMinute = Int where 0 <= it < minute_ms
 pub data Effort { strain: Strain, first_ms: MsOfMinute, last_ms: MsOfMinute }
   where strain > 0 and first_ms <= last_ms
 
+pub Effort is store.Row {
+  version = 2
+  fn upgrade(take old: EffortV1) -> Effort { old.upgraded() }
+}
+
+// The first version saved 3,600,000 divided by the allowance and rounded down, or one more than
+// that where no work was allowed.
+type StrainV1 = Int where 0 <= it <= 3_600_001
+
+data EffortV1 { strain: StrainV1, first_ms: MsOfMinute, last_ms: MsOfMinute }
+  where strain > 0 and first_ms <= last_ms
+
+pub EffortV1 is store.Row
+
+// The old type could hold a strain that's lighter than any allowance gives.
+fn EffortV1.upgraded(self) -> Effort {
+  strain = strain_of(min(3_600_000 / @strain, 60))
+  Effort { strain, first_ms: @first_ms, last_ms: @last_ms }
+}
+
 pub type Exposure { efforts: Map<Minute, Effort> = Map() }
 
 pub Exposure is store.Row {
@@ -22,14 +42,14 @@ pub Exposure is store.Row {
 }
 
 // The first version saved whole minutes.
-type ExposureV1 { strains: Map<Minute, Strain> = Map() }
+type ExposureV1 { strains: Map<Minute, StrainV1> = Map() }
 pub ExposureV1 is store.Row
 
 fn ExposureV1.upgraded(self) -> Exposure {
   var efforts = Map<Minute, Effort>()
   for minute, strain in @strains {
     if strain > 0 {
-      efforts[minute] = Effort { strain, first_ms: 0, last_ms: minute_ms - 1 }
+      efforts[minute] = EffortV1 { strain, first_ms: 0, last_ms: minute_ms - 1 }.upgraded()
     }
   }
 
@@ -162,17 +182,37 @@ pub fn Exposure.forget_old_work(edit self, now: Moment) {
   @efforts.retain((minute, _) => minute >= minute_of(now) - kept_minutes)
 }
 
-// The 60 minutes that end at this instant, which needn't begin on the clock's minutes. Each counts
-// as the hardest work in any part of it.
+// The strain of every millisecond from one instant until another, added up.
+pub spec fn Exposure.used(self, from_ms: Int, until_ms: Int) -> Int {
+  range_list(from_ms, until_ms).sum(time_ms => @strain_at(time_ms))
+}
+
+// The 60 minutes that end at this instant, which needn't begin on the clock's minutes.
 pub fn Exposure.hour_before(self, end: Moment) -> Hour {
-  spec start_ms = end.ms() - hour_ms
-  claim every time_ms in start_ms..end.ms() {
-    result[(time_ms - start_ms) / minute_ms] >= @strain_at(time_ms)
+  // Each millisecond counts once, at its own strain.
+  claim every left_ms in 0..=hour_ms {
+    moving_hour.used_from(result, left_ms) == @used(end.ms() - hour_ms + left_ms, end.ms())
+  } by {
+    @counts_each_instant(result, end.ms() - hour_ms, left_ms)
   }
 
-  claim every i in 0..60 { result[i] == @hardest_from(start_ms + i * minute_ms) }
+  List.filled_by(60, i => @slot_from(end.ms() - hour_ms + i * minute_ms))
+}
 
-  List.filled_by(60, i => @hardest_from(end.ms() - hour_ms + i * minute_ms))
+proof fn Exposure.counts_each_instant(self, hour: Hour, start_ms: Millis, left_ms: Int) {
+  require 0 <= left_ms <= hour_ms
+  require every i in 0..60 {
+    every ms in 0..minute_ms {
+      hour[i].strain_at(ms) == @strain_at(start_ms + i * minute_ms + ms)
+    }
+  }
+
+  claim moving_hour.used_from(hour, left_ms) == @used(start_ms + left_ms, start_ms + hour_ms)
+  decreases hour_ms - left_ms
+
+  if left_ms == hour_ms { return }
+  @counts_each_instant(hour, start_ms, left_ms + 1)
+  hour[left_ms / minute_ms].adds_each_instant(left_ms % minute_ms)
 }
 
 pub proof fn Exposure.has_no_easier_hour(self, other: Exposure, end: Moment) {
@@ -181,11 +221,25 @@ pub proof fn Exposure.has_no_easier_hour(self, other: Exposure, end: Moment) {
   claim moving_hour.is_no_easier(@hour_before(end), other.hour_before(end))
 }
 
-// The hardest strain in the 60 seconds from this instant, which may be in two minutes on the clock.
-fn Exposure.hardest_from(self, start_ms: Millis) -> Strain {
+// The work in the 60 seconds from this instant, which may be in two minutes on the clock.
+fn Exposure.slot_from(self, start_ms: Millis) -> Slot {
+  claim every ms in 0..minute_ms { result.strain_at(ms) == @strain_at(start_ms + ms) }
+
   minute = start_ms.floor_div(minute_ms)
   ms = start_ms.floor_mod(minute_ms)
-  early = if @efforts.get(minute) is some(it) and it.last_ms >= ms { it.strain } else { 0 }
-  late = if @efforts.get(minute + 1) is some(it) and it.first_ms < ms { it.strain } else { 0 }
-  max(early, late)
+  Slot {
+    early: @efforts.get(minute).map(it => it.span(-ms)) else no_span,
+    late: @efforts.get(minute + 1).map(it => it.span(minute_ms - ms)) else no_span,
+  }
+}
+
+// The part of it that's in a slot, if its minute on the clock begins this long after the slot.
+fn Effort.span(self, shift_ms: Int) -> Span {
+  require -minute_ms <= shift_ms <= minute_ms
+
+  Span {
+    strain: @strain,
+    from: (@first_ms + shift_ms).clamp(0, minute_ms),
+    until: (@last_ms + 1 + shift_ms).clamp(0, minute_ms),
+  }
 }

@@ -460,10 +460,10 @@ test "a kept place is only offered for as long as the break, if its booking is l
     send_readings(deck: "34.0", basement: "32.0")
     expect ask("deck", "rebar").contains(`"shelter":{"name":"deck-cabin","minutes":60}`)
 
-    // The basement has no shelter of its own, and this break ends 21 minutes before the booking.
+    // The basement has no shelter of its own, and this break ends 20 minutes before the booking.
     expect ask("basement", "survey", "06:00:00 rest, 08:30:00 survey basement, 09:00:00 rest")
       .contains(
-        `"work_minutes":9,"rest_minutes":30,"reason":"exposure","shelter":{"name":"deck-cabin","minutes":30}`
+        `"work_minutes":10,"rest_minutes":30,"reason":"exposure","shelter":{"name":"deck-cabin","minutes":30}`
       )
   })
 }

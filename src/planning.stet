@@ -1,5 +1,5 @@
 // Plans a crew's next working period, and the break that follows it.
-import ./moving_hour { Hour, Minutes, advanced, fits, fits_at, strain_of }
+import ./moving_hour { Hour, Minutes, advanced, fits, strain_of }
 import ./no_work
 import ./site { Site }
 import ./tables { Conditions }
@@ -22,11 +22,10 @@ pub fn plan(site: Site, hour: Hour, conditions: Conditions, now: Moment) -> Plan
 
   // The work keeps to the table, the moving hour and the no-work hours.
   claim worked <= allowed
-  claim every minutes in 1..=worked { fits(hour, strain_of(allowed), minutes) }
-  claim every worked_ms in 0..worked * minute_ms {
-    fits_at(hour, strain_of(allowed), worked_ms)
+  claim every worked_ms in 0..=worked * minute_ms {
+    if worked > 0 { fits(hour, strain_of(allowed), worked_ms) }
   } by {
-    moving_hour.fits_between_minutes(hour, strain_of(allowed), worked, worked_ms)
+    moving_hour.fits_throughout(hour, strain_of(allowed), worked, worked_ms)
   }
 
   claim every time_ms in now.ms()..stop { not site.no_work_hours.covers(time_ms) }

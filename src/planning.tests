@@ -6,7 +6,8 @@ import ./units { Wbgt }
 fn plan_at(clock: Str, wbgt: Wbgt, site: Site? = none) -> (Int, Int, Reason) {
   conditions = Conditions { wbgt, workload: :moderate, days_in_heat: 30 }
   now = moment("2027-07-01 {clock}")
-  planned = plan(site else example.site(), List.filled(60, moving_hour.Strain(0)), conditions, now)
+  planned =
+    plan(site else example.site(), List.filled(60, moving_hour.Slot.steady(0)), conditions, now)
   (planned.work_minutes, planned.rest_minutes, planned.reason)
 }
 

@@ -5,7 +5,7 @@ import server/saved_state
 import server/store
 import ./activity { Report }
 import ./exposure { Exposure }
-import ./moving_hour { Minutes, budget }
+import ./moving_hour { Minutes }
 import ./planning { Plan, RestMinutes }
 import ./protocol { Advice, Place, Refusal }
 import ./sensors { SensorLog }
@@ -366,7 +366,7 @@ pub fn State.advise(edit self, site: Site, crew: Name, report: Report, now: Mome
     failed_sensors: location.sensors.filter(
       sensor => @sensor_log(sensor).as_of(now).has_failed(now, site.tables.fallback)
     ),
-    exposure_percent: (100 * hour.sum()).ceil_div(budget),
+    exposure_percent: moving_hour.percent_used(hour),
   }
 
   @last_advice.put(crew, advice)
