@@ -3,6 +3,7 @@
 // Its times are those of the crew's handheld, whose clock may be a minute from the server's.
 import server/store
 import ./moving_hour { Hour, Slot, Span, Strain, no_span, strain_of }
+import ./tables { Allowance }
 import ./units { Millis, Minute, hour_ms, minute_ms, minute_of }
 
 // So a report's hour may begin this many minutes before the server's present one.
@@ -219,6 +220,52 @@ pub proof fn Exposure.has_no_easier_hour(self, other: Exposure, end: Moment) {
   require @includes_all(other)
 
   claim moving_hour.is_no_easier(@hour_before(end), other.hour_before(end))
+}
+
+// A crew that's given a period, and asks again partway through it, loses less than a minute. That's
+// if its record has gained only that work, at the strain that it was advised for.
+pub proof fn Exposure.asking_again_loses_under_a_minute(
+  self,
+  later: Exposure,
+  began: Moment,
+  asked: Moment,
+  allowance: Allowance,
+) {
+  spec period = moving_hour.work_minutes(@hour_before(began), allowance)
+
+  require began.ms() <= asked.ms() <= began.ms() + period * minute_ms
+  require every time_ms in asked.ms() - hour_ms..asked.ms() {
+    later.strain_at(time_ms)
+      <= if time_ms < began.ms() { @strain_at(time_ms) } else { strain_of(allowance) }
+  }
+
+  claim asked.ms() + (moving_hour.work_minutes(later.hour_before(asked), allowance) + 1) * minute_ms
+    > began.ms() + period * minute_ms
+
+  worked_ms = asked.ms() - began.ms()
+  prove every left_ms in 0..=hour_ms - worked_ms {
+    moving_hour.used_from(later.hour_before(asked), left_ms)
+      <= moving_hour.used_from(@hour_before(began), worked_ms + left_ms)
+        + worked_ms * strain_of(allowance)
+  } by {
+    from_ms = asked.ms() - hour_ms + left_ms
+    prove later.used(from_ms, asked.ms())
+      == later.used(from_ms, began.ms()) + later.used(began.ms(), asked.ms())
+    prove later.used(from_ms, began.ms()) <= @used(from_ms, began.ms())
+    sum_bounds(
+      range_list(began.ms(), asked.ms()),
+      time_ms => later.strain_at(time_ms),
+      0,
+      strain_of(allowance),
+    )
+  }
+
+  moving_hour.asking_again_loses_under_a_minute(
+    @hour_before(began),
+    later.hour_before(asked),
+    allowance,
+    worked_ms,
+  )
 }
 
 // The work in the 60 seconds from this instant, which may be in two minutes on the clock.

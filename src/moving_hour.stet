@@ -263,3 +263,32 @@ pub proof fn harder_never_works_longer(
     }
   }
 }
+
+// Asking again partway through a period loses less than a minute of it, if the later hour has only
+// gained that much of the advised work.
+pub proof fn asking_again_loses_under_a_minute(
+  hour: Hour,
+  later: Hour,
+  allowance: Allowance,
+  worked_ms: Int,
+) {
+  require 0 <= worked_ms <= work_minutes(hour, allowance) * minute_ms
+  require every left_ms in 0..=hour_ms - worked_ms {
+    used_from(later, left_ms)
+      <= used_from(hour, worked_ms + left_ms) + worked_ms * strain_of(allowance)
+  }
+
+  claim worked_ms + (work_minutes(later, allowance) + 1) * minute_ms
+    > work_minutes(hour, allowance) * minute_ms
+
+  // Otherwise the minute that's refused would be within the first period, where every hour fits.
+  period = work_minutes(hour, allowance)
+  more = work_minutes(later, allowance)
+  if worked_ms + (more + 1) * minute_ms <= period * minute_ms {
+    prove every ms in 0..=minute_ms {
+      fits(later, strain_of(allowance), more * minute_ms + ms)
+    } by {
+      fits_throughout(hour, strain_of(allowance), period, worked_ms + more * minute_ms + ms)
+    }
+  }
+}
