@@ -539,6 +539,80 @@ test "crews that ask at once don't overfill a shelter" {
   })
 }
 
+// ## Taking turns in a shelter
+
+// Returns the JSON of a reply's shelter, or "none".
+fn place(reply: Str) -> Text {
+  (_, some(rest)) = reply.cut_text(`"shelter":`) else return "none"
+  "{rest.cut('}').0}}"
+}
+
+// At 09:00, steel-2 takes the cabin until 09:30.
+fn first_turn() {
+  deck_reads("31.0", "08:30:00", "09:00:00")
+  reply = ask_at("09:00:00", "08:30:00 rebar deck", "steel-2")
+  expect work_and_rest(reply) == (0, 30) and place(reply) == `{"name":"deck-cabin","minutes":30}`
+}
+
+// And steel-1 books it from then until 10:00.
+fn both_turns() {
+  first_turn()
+  reply = ask_at("09:00:00")
+  expect work_and_rest(reply) == (30, 30) and place(reply) == `{"name":"deck-cabin","minutes":30}`
+}
+
+test "a crew that asks again waits a few seconds for its place" {
+  with_server(() => {
+    both_turns()
+    deck_reads("31.0", "09:01:00", "09:10:00")
+    reply = ask_at("09:10:30", "09:00:00 rebar deck")
+    expect period(reply) == "19/30 at 35%"
+    expect place(reply) == `{"name":"deck-cabin","wait_seconds":30,"minutes":29}`
+
+    other = ask_at("09:10:31", crew: "concrete-1")
+    expect work_and_rest(other) == (30, 30)
+    expect place(other) == `{"name":"ground-canteen","minutes":30}`
+  })
+}
+
+test "a crew waits for a nearer shelter for 60 seconds at most" {
+  with_server(() => {
+    both_turns()
+    deck_reads("31.0", "09:01:00", "09:10:00")
+    (clock, work, expected) = each(
+      ("09:10:00", 19, `{"name":"deck-cabin","wait_seconds":60,"minutes":29}`),
+      ("09:10:59", 18, `{"name":"ground-canteen","minutes":30}`),
+      ("09:10:59.999", 18, `{"name":"ground-canteen","minutes":30}`),
+    )
+    reply = ask_at(clock, "08:59:00 rebar deck")
+    expect work_and_rest(reply) == (work, 30) and place(reply) == expected
+  })
+}
+
+test "a crew that holds no place can wait for one" {
+  with_server(() => {
+    first_turn()
+    deck_reads("31.0", "09:01:00", "09:29:00")
+    reply = ask_at("09:29:40", "08:59:40 rebar deck")
+    expect work_and_rest(reply) == (0, 30)
+    expect place(reply) == `{"name":"deck-cabin","wait_seconds":20,"minutes":29}`
+  })
+}
+
+test "if nowhere has room, a crew keeps a place that begins later in its break" {
+  with_server(() => {
+    change_site([(`"ground-canteen": 20}`, `"ground-canteen": 0}`)])
+    both_turns()
+    deck_reads("31.0", "09:01:00", "09:19:00")
+    deck_reads("33.0", "09:20:00", "09:20:00")
+    (workers, expected) =
+      each((8, `{"name":"deck-cabin","wait_seconds":600,"minutes":30}`), (9, "none"))
+    reply = ask_at("09:20:00", "09:00:00 rebar deck", workers: workers)
+    expect reply.contains(`"work_minutes":0,"rest_minutes":60,"reason":"too_hot"`)
+    expect place(reply) == expected
+  })
+}
+
 // ## Strangers
 
 test "a datagram that its device didn't sign gets no reply, and changes nothing" {
