@@ -315,17 +315,33 @@ pub fn State.advise(edit self, site: Site, crew: Name, report: Report, now: Mome
     }
   }
 
-  // If any shelter within reach has room for the whole break, it's in one that's no farther.
+  // If a shelter within reach has room from at most 60 seconds into the break until its end, for a
+  // minute or more, the crew's is no farther. If that's the one, its place begins no later.
   claim if succeeds and result.rest_minutes > 0 {
     walks = site.locations[report.location].metres_to_shelter
     stay = planned_stay(report, now, result.work_minutes, result.rest_minutes)
     every name, walk in walks {
-      if (old self).has_room(site, name, crew, stay) {
-        result.shelter is some(place)
-          and place.minutes == result.rest_minutes
-          and walks.get(place.name) is some(chosen)
-          and chosen <= walk
+      every from in stay.from..=min(stay.from + 60_000, stay.until - minute_ms) {
+        if (old self).has_room(site, name, crew, Stay { ..stay, from }) {
+          @bookings.row(crew) is some(booking)
+            and booking.stay.until == stay.until
+            and booking.stay.from <= stay.from + 60_000
+            and walks.get(booking.shelter) is some(chosen)
+            and chosen <= walk
+            and (booking.shelter != name or booking.stay.from <= from)
+        }
       }
+    }
+  }
+
+  // Asking again never leaves a crew with nowhere, if it held a place for a minute of this break.
+  claim if succeeds and (old @bookings).row(crew) is some(held) {
+    break_ms = now.ms() + result.work_minutes * minute_ms
+    until = break_ms + result.rest_minutes * minute_ms
+    if held.stay.workers >= report.workers
+        and min(held.stay.until, until) - max(held.stay.from, break_ms) >= minute_ms
+        and (old self).has_room(site, held.shelter, crew, held.stay) {
+      result.shelter is not none
     }
   }
 
