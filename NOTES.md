@@ -9,7 +9,6 @@ The spec is a brief, so these are decisions that the safety officer should confi
 - **Which sensors are nearby, and which shelter is nearest?** The site file says, for each location. Straight lines mislead on a tower, where a basement can be a few metres from an open deck.
 - **Can a foreman take back work that was reported by mistake?** No. It counts until it has left the moving hour.
 - **Should a crew keep a place in a shelter that its new location doesn't list?** It does if nowhere else has room, since a far shelter seems better than none. It keeps the whole booking, even a part that its new break doesn't need.
-- **Should a crew be offered a shelter that has room for only part of its break?** It isn't, unless it already holds the start of it. So a crew that asks again while it works can lose its place, if its break now begins a few seconds before the shelter comes free. The alternative is a reply that says when the place begins.
 - **Should a crew's old place be held until it has the new advice?** It isn't. If every copy of a reply is lost, or a resting crew asks again and stays put, it may be in a shelter that has been given to others. The alternative is for handhelds to confirm their advice.
 - **Is a minute too much to allow for a wrong clock?** The server can't tell a wrong clock from a delay. A slow handheld can have a minute's work at 34 °C weighted by the 24 °C of the minute before, and miss an hour's rest. A fast one whose request is delayed can bring its crew to a full shelter early. The alternatives are a tighter limit, or a minute's margin on every crew's heat and bookings.
 - **What should happen if all the site's clocks are reset?** Exposure and bookings are kept by clock time, so they move. Until the crews have reported again, a shelter may be booked twice, and only a handheld's own activity restores its crew's exposure. The alternative is to refuse advice for a while.
@@ -21,7 +20,7 @@ The spec is a brief, so these are decisions that the safety officer should confi
 3. Changing location never erases the exposure that we've built up, and nor does a later report or a restart.
 4. We're never told to work in no-work hours.
 5. If a sensor near us has failed, we get the cautious fallback, or something stricter.
-6. We're sent to the nearest shelter that has room for all of us, and never to one that's full.
+6. We're sent to the nearest shelter that has room for all of us, and never to one that's full. No shelter is booked beyond its capacity at any instant.
 7. Nobody can pass off a reading or a report as another device's.
 8. If we're rested and keep to our advice in steady heat, asking again costs us less than a minute of our period.
 
@@ -42,6 +41,6 @@ The spec is a brief, so these are decisions that the safety officer should confi
 - A sensor that has never reported has failed. So has one whose last report is in a later minute than the server's clock, after that has been set back, until it reports again or the clock catches up.
 - A copy of a report gets the first one's advice, even if the heat has changed in between. Advice can be two minutes old that way, and a report with a new `sent_at` gets it afresh.
 - Each new piece of advice replaces the crew's booking. A crew is never split between shelters, and a tie goes to the shelter that its location lists first.
-- A place is held to the millisecond. If `sent_at` is earlier than the server's time, it's held from that much sooner, since the request may have been delayed.
-- If nowhere has room for a whole break, a crew keeps a place that it already holds for at least the first minute of it, until that booking ends. It loses the place if the site file no longer has room for it there.
+- A place is held to the millisecond. If `sent_at` is earlier than the server's time, it's held from that much sooner, since the request may have been delayed. A wait, and the 60 seconds that it may last, count from that sooner time too, but `minutes` never includes it.
+- A crew loses a place that it would have kept if the site file no longer has room for it there.
 - Names are 1 to 32 lower-case letters, digits or hyphens. To revoke a device's key, rename it in the site file. A renamed crew's exposure starts again from its next report.

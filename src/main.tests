@@ -489,9 +489,12 @@ test "a delayed request's place is held from when the crew will stop" {
 
     // The cabin is free from 09:30:10, and this crew has 30 minutes from when it asked.
     set_clock("09:00:50")
-    (delay, expected) = each((30s, "deck-cabin"), (45s, "ground-canteen"))
+    (delay, expected) = each(
+      (30s, `{"name":"deck-cabin","minutes":30}`),
+      (45s, `{"name":"deck-cabin","wait_seconds":5,"minutes":30}`),
+    )
     delayed = example.report(now() - delay, "deck", "rebar", "06:00:00 rest")
-    expect shelter(send("crew steel-2", delayed)) == expected
+    expect place(send("crew steel-2", delayed)) == expected
   })
 }
 
@@ -596,6 +599,28 @@ test "a crew that holds no place can wait for one" {
     reply = ask_at("09:29:40", "08:59:40 rebar deck")
     expect work_and_rest(reply) == (0, 30)
     expect place(reply) == `{"name":"deck-cabin","wait_seconds":20,"minutes":29}`
+  })
+}
+
+test "a wait is rounded up to a whole second" {
+  with_server(() => {
+    first_turn()
+    deck_reads("31.0", "09:01:00", "09:29:00")
+    (clock, began, expected) = each(
+      ("09:29:59.999", "08:59:59.999", `{"name":"deck-cabin","wait_seconds":1,"minutes":29}`),
+      ("09:30:00", "09:00:00", `{"name":"deck-cabin","minutes":30}`),
+    )
+    expect place(ask_at(clock, "{began} rebar deck")) == expected
+  })
+}
+
+test "a crew doesn't wait for less than a minute in a shelter" {
+  with_server(() => {
+    first_turn()
+    deck_reads("31.0", "09:01:00", "09:29:00")
+    reply = ask_at("09:29:40", "08:30:00 rebar deck, 09:00:00 rest")
+    expect work_and_rest(reply) == (0, 1)
+    expect place(reply) == `{"name":"ground-canteen","minutes":1}`
   })
 }
 

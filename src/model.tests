@@ -345,19 +345,34 @@ fn Model.book(edit self, question: Question, work: Int, rest: Int) -> Place? {
   if rest == 0 { return none }
   stop = @now + 60 * work
   from = max(stop + min(question.error, 0), @now)
+  until = stop + 60 * rest
   walks = if question.next.is_on_deck { @layout.deck_walks } else { @layout.basement_walks }
   for shelter in [0, 1][..].filter(it => walks[it] is not none).sorted_by(it => walks[it] else 0) {
-    wanted = Held { shelter, workers: question.workers, from, until: stop + 60 * rest }
-    if @has_room(wanted) {
-      @held[question.crew] = wanted
-      return Place { name: shelter_names[shelter], minutes: rest }
+    for wait in 0..=60 {
+      wanted = Held { shelter, workers: question.workers, from: from + wait, until }
+      if until - wanted.from >= 60 and @has_room(wanted) {
+        @held[question.crew] = wanted
+        return wanted.place(from, stop, until)
+      }
     }
   }
 
   kept = try before
-  if kept.from > from or kept.until < stop + 60 or kept.workers < question.workers { return none }
+  place = kept.place(from, stop, until)
+  if place.minutes == 0 or kept.workers < question.workers { return none }
   @held[question.crew] = kept
-  Place { name: shelter_names[kept.shelter], minutes: min((kept.until - stop) / 60, rest) }
+  place
+}
+
+// The work ends at `stop`, or as early as `from` if the request was delayed.
+fn Held.place(self, from: Int, stop: Int, until: Int) -> Place {
+  var seconds = 0
+  for second in stop..until {
+    if @from <= second < @until { seconds += 1 }
+  }
+
+  wait_seconds: Int? = if @from > from { @from - from } else { none }
+  Place { name: shelter_names[@shelter], wait_seconds, minutes: seconds / 60 }
 }
 
 // Whatever the rounding, no hour that ends during the work may have more than the tables allow.
@@ -438,6 +453,47 @@ test "the server agrees with the model on the example site" (steps: Steps) {
 }
 
 test "the server agrees with the model on other sites" (layout: Layout, steps: Steps) {
+  expect play_server(layout.site(), layout, steps) == play_model(layout, steps)
+}
+
+// Crews that do the same work, and ask when another's break is about to begin or end.
+data Turn {
+  crew: Crew,
+  worked: Seconds,
+  has_worked: Bool,
+  workers: CrewSize,
+  error: ClockError,
+  then: Choice,
+}
+
+type Choice = Int where 0 <= it < 4
+type Turns = List<Turn> where it.size <= 10
+
+fn Turn.steps(self) -> List<Step> {
+  rebar = Work { is_on_deck: true, task: 1 }
+  earlier = Spell { work: none, minutes: 0, seconds: 0 }
+  lately = Spell { work: rebar, minutes: if @has_worked { 30 } else { 0 }, seconds: @worked }
+  question = Question {
+    crew: @crew,
+    next: rebar,
+    earlier,
+    lately,
+    workers: @workers,
+    is_new: false,
+    error: @error,
+  }
+
+  [:ask(question)] + match @then {
+    0 => [:pause(@worked)]
+    1 => [:wait(10)]
+    2 => [:wait(14), :wait(15), :pause(@worked)]
+    else => [:read_all(330, 240)]
+  }
+}
+
+test "the server agrees with the model when crews take turns" (turns: Turns, canteen: Capacity) {
+  layout = Layout { ..example_layout, opens_for: 150, capacities: [13, canteen] }
+  steps = turns.flat_map(turn => turn.steps())
   expect play_server(layout.site(), layout, steps) == play_model(layout, steps)
 }
 

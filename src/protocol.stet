@@ -51,8 +51,9 @@ pub type ErrorCode =
 
 pub data Refusal { error: ErrorCode, detail: Text }
 
-// A place in a shelter, which is held for this many minutes from the start of the break.
-pub data Place { name: Name, minutes: RestMinutes }
+// A place in a shelter, which is held for this many minutes of the break. It has a wait only if it
+// begins after the work ends.
+pub data Place { name: Name, wait_seconds: Int? = none, minutes: RestMinutes }
 
 pub data Advice {
   work_minutes: Minutes,

@@ -122,7 +122,33 @@ pub fn nearest_with_room(shelters: [Shelter], bookings: [Booking], stay: Stay) -
     .min_by(shelter => shelter.walk_metres)
 }
 
-// Whether this booking has a place for the whole crew, for all of that stay.
-pub fn Booking.covers(self, stay: Stay) -> Bool {
-  @stay.workers >= stay.workers and @stay.from <= stay.from and stay.until <= @stay.until
+// Brings the start of a stay that fits forward, as far as there's room, but not before `soonest`.
+pub fn Shelter.earliest_stay(self, bookings: [Booking], latest: Stay, soonest: Millis) -> Stay {
+  proved require soonest <= latest.from <= latest.until and fits(self, bookings, latest)
+
+  claim result == Stay { ..latest, from: result.from } and soonest <= result.from <= latest.from
+  claim fits(self, bookings, result)
+  claim every from in soonest..result.from { not fits(self, bookings, Stay { ..latest, from }) }
+
+  // It fits from `high` on, and not from any instant before `low`.
+  var low = soonest, high = latest.from
+  while low < high {
+    invariant soonest <= low <= high <= latest.from
+    invariant fits(self, bookings, Stay { ..latest, from: high })
+    invariant every from in soonest..low { not fits(self, bookings, Stay { ..latest, from }) }
+
+    middle = low + (high - low) / 2
+    if @has_room(bookings, Stay { ..latest, from: middle, until: high }) {
+      high = middle
+    } else {
+      low = middle + 1
+    }
+  }
+
+  Stay { ..latest, from: high }
+}
+
+// How long this booking and that stay have in common. It's negative if there's a gap between them.
+pub fn Booking.overlap_ms(self, stay: Stay) -> Int {
+  min(@stay.until, stay.until) - max(@stay.from, stay.from)
 }

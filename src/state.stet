@@ -22,6 +22,9 @@ const max_clock_error = 60s
 // clock only counts minutes.
 const max_ties = 64
 
+// How long into its break a crew may be asked to wait for a new place in a shelter.
+const max_wait_ms = 60_000
+
 // Only names in the site file get rows, so the tables need no quotas.
 pub type State {
   last_sent_at: store.Table<(Text, Text), Moment> = store.Table(),  // by role and name
@@ -293,24 +296,35 @@ pub fn State.advise(edit self, site: Site, crew: Name, report: Report, now: Mome
     }
   }
 
-  // A place is saved for the whole crew, for as long as the reply says, and isn't overfilled.
+  // A place is saved for the whole crew, from and for as long as the reply says, and isn't
+  // overfilled. A crew that waits as it's told is never early, and less than a second late.
   claim if succeeds and result.shelter is some(place) {
-    stay = planned_stay(report, now, result.work_minutes, place.minutes)
+    stay = planned_stay(report, now, result.work_minutes, result.rest_minutes)
+    break_ms = now.ms() + result.work_minutes * minute_ms
     1 <= place.minutes <= result.rest_minutes
       and @bookings.row(crew) is some(booking)
       and booking.shelter == place.name
-      and booking.covers(stay)
+      and booking.stay.workers >= report.workers
+      and place.minutes
+        == (min(booking.stay.until, stay.until) - max(booking.stay.from, break_ms)) / minute_ms
+      and match place.wait_seconds {
+        none => booking.stay.from <= stay.from
+        some(wait) => wait > 0 and 0 <= stay.from + 1_000 * wait - booking.stay.from < 1_000
+      }
       and site.shelter_capacity.get(place.name) is some(capacity)
-      and every time_ms in stay.from..stay.until { @occupancy(place.name, time_ms) <= capacity }
+      and every time_ms in booking.stay.from..booking.stay.until {
+        @occupancy(place.name, time_ms) <= capacity
+      }
   }
 
   // It holds just its break in a shelter within reach, or else what it held before, or nothing.
   claim if succeeds {
+    stay = planned_stay(report, now, result.work_minutes, result.rest_minutes)
     match @bookings.row(crew) {
       none => result.shelter is none
       some(booking) => result.shelter is not none
         and ((site.locations[report.location].metres_to_shelter.has(booking.shelter)
-            and booking.stay == planned_stay(report, now, result.work_minutes, result.rest_minutes))
+            and is_after_short_wait(booking.stay, stay))
           or (old self).holds(crew, booking))
     }
   }
@@ -324,8 +338,7 @@ pub fn State.advise(edit self, site: Site, crew: Name, report: Report, now: Mome
       every from in stay.from..=min(stay.from + 60_000, stay.until - minute_ms) {
         if (old self).has_room(site, name, crew, Stay { ..stay, from }) {
           @bookings.row(crew) is some(booking)
-            and booking.stay.until == stay.until
-            and booking.stay.from <= stay.from + 60_000
+            and is_after_short_wait(booking.stay, stay)
             and walks.get(booking.shelter) is some(chosen)
             and chosen <= walk
             and (booking.shelter != name or booking.stay.from <= from)
@@ -376,7 +389,12 @@ pub fn State.advise(edit self, site: Site, crew: Name, report: Report, now: Mome
     reason: plan.reason,
     shelter: booking.map(it => Place {
       name: it.shelter,
-      minutes: (min(it.stay.until, stay.until) - break_ms) / minute_ms,
+      wait_seconds: if it.stay.from > stay.from {
+        (it.stay.from - stay.from).ceil_div(1_000)
+      } else {
+        none
+      },
+      minutes: it.overlap_ms(Stay { ..stay, from: break_ms }) / minute_ms,
     }),
     wbgt: conditions.wbgt,
     failed_sensors: location.sensors.filter(
@@ -417,6 +435,13 @@ spec fn State.holds(self, crew: Name, booking: Booking) -> Bool {
     and held.stay == booking.stay
 }
 
+// It's all of the wanted stay, but for up to 60 seconds at the start.
+spec fn is_after_short_wait(booked: Stay, wanted: Stay) -> Bool {
+  booked.workers == wanted.workers
+    and wanted.from <= booked.from <= wanted.from + 60_000
+    and booked.until == wanted.until
+}
+
 // The crew counts its work from `sent_at`, so if the request was delayed, it stops sooner.
 fn planned_stay(
   report: Report,
@@ -440,8 +465,8 @@ fn State.all_bookings(self) -> List<Booking> {
   @bookings.all().values()
 }
 
-// Replaces the crew's booking. If nowhere has room for the whole break, it keeps a place that it
-// already holds for its first minute, since it may be sitting there.
+// Replaces the crew's booking. If nowhere has room, even after a short wait, it keeps a place that
+// it already holds for any minute of the break.
 fn State.rebook(
   edit self,
   site: Site,
@@ -450,6 +475,7 @@ fn State.rebook(
   stay: Stay,
   break_ms: Millis,
 ) -> Booking? {
+  proved require stay.from <= break_ms
   proved require stay.until == break_ms or stay.until >= break_ms + minute_ms
 
   claim @bookings.differs_only_at(old @bookings, crew) and @bookings.row(crew) == result
@@ -461,47 +487,68 @@ fn State.rebook(
       }
   }
 
+  claim if result is some(booking) { has_a_minute(booking, Stay { ..stay, from: break_ms }) }
   claim if result is some(booking) {
-    stay.until > break_ms and booking.covers(Stay { ..stay, until: break_ms + minute_ms })
-  }
-
-  claim if result is some(booking) {
-    (location.metres_to_shelter.has(booking.shelter) and booking.stay == stay)
+    (location.metres_to_shelter.has(booking.shelter) and is_after_short_wait(booking.stay, stay))
       or (old self).holds(crew, booking)
   }
 
   claim every name, walk in location.metres_to_shelter {
-    if stay.until > break_ms and (old self).has_room(site, name, crew, stay) {
-      result is some(booking)
-        and booking.stay == stay
-        and location.metres_to_shelter.get(booking.shelter) is some(chosen)
-        and chosen <= walk
+    every from in stay.from..=min(stay.from + 60_000, stay.until - minute_ms) {
+      if stay.until > break_ms and (old self).has_room(site, name, crew, Stay { ..stay, from }) {
+        result is some(booking)
+          and is_after_short_wait(booking.stay, stay)
+          and location.metres_to_shelter.get(booking.shelter) is some(chosen)
+          and chosen <= walk
+          and (booking.shelter != name or booking.stay.from <= from)
+      }
     }
+  }
+
+  claim if (old @bookings).row(crew) is some(before)
+      and has_a_minute(before, Stay { ..stay, from: break_ms })
+      and (old self).has_room(site, before.shelter, crew, before.stay) {
+    result is not none
   }
 
   held = @bookings.get(crew)
   @bookings.remove(crew)
   if stay.until == break_ms { return none }
 
+  // A shelter that has room after any wait has it after the longest.
+  latest = Stay { ..stay, from: min(stay.from + max_wait_ms, stay.until - minute_ms) }
   others = @all_bookings()
   nearby = site.shelters_near(location)
   prove every shelter in nearby {
-    if (old self).has_room(site, shelter.name, crew, stay) { shelters.fits(shelter, others, stay) }
+    every from in stay.from..=latest.from {
+      if (old self).has_room(site, shelter.name, crew, Stay { ..stay, from }) {
+        shelters.fits(shelter, others, Stay { ..stay, from })
+          and shelters.fits(shelter, others, latest)
+      }
+    }
   }
 
-  first_minute = Stay { ..stay, until: break_ms + minute_ms }
-  booking = match shelters.nearest_with_room(nearby, others, stay) {
-    some(shelter) => Booking { shelter: shelter.name, stay, capacity: shelter.capacity }
-    none => try kept_place(site, try held, others, first_minute)
+  booking = match shelters.nearest_with_room(nearby, others, latest) {
+    some(shelter) => Booking {
+      shelter: shelter.name,
+      stay: shelter.earliest_stay(others, latest, stay.from),
+      capacity: shelter.capacity,
+    }
+    none => try kept_place(site, try held, others, Stay { ..stay, from: break_ms })
   }
 
   @bookings.put(crew, booking)
   booking
 }
 
+// Whether the booking has a place for the whole crew, for at least a minute of its break.
+fn has_a_minute(booking: Booking, rest: Stay) -> Bool {
+  booking.stay.workers >= rest.workers and booking.overlap_ms(rest) >= minute_ms
+}
+
 // The site file may have changed since the place was booked, so it's checked again.
-fn kept_place(site: Site, held: Booking, others: [Booking], needed: Stay) -> Booking? {
+fn kept_place(site: Site, held: Booking, others: [Booking], rest: Stay) -> Booking? {
   capacity = try site.shelter_capacity.get(held.shelter)
   has_room = shelters.holds_at_most(others, held.shelter, held.stay, capacity - held.stay.workers)
-  if has_room and held.covers(needed) { Booking { ..held, capacity } } else { none }
+  if has_room and has_a_minute(held, rest) { Booking { ..held, capacity } } else { none }
 }
