@@ -869,6 +869,32 @@ test "the server doesn't start without a key" {
   })
 }
 
+test "the server doesn't start if a slip has removed the cautious fallback" {
+  with_server(() => {
+    (original, edited, field) = each(
+      (`"wbgt": 31.5`, `"wbgt": 3.1`, "fallback.wbgt"),
+      (`"wbgt": 31.5`, `"wbgt": 25.0`, "fallback.wbgt"),
+      (`"coolest_credible_wbgt": 5.0`, `"coolest_credible_wbgt": 50.0`, "coolest_credible_wbgt"),
+      (`"coolest_credible_wbgt": 5.0`, `"coolest_credible_wbgt": 31.6`, "coolest_credible_wbgt"),
+    )
+    since = checkpoint()
+    change_site([(original, edited)])
+    expect since.exit_codes() == [0, 2] and since.was_logged(field)
+  })
+}
+
+test "the server starts with a fallback that's only just hot enough" {
+  with_server(() => {
+    change_site([
+      each(
+        (`"wbgt": 31.5`, `"wbgt": 25.1`),
+        (`"coolest_credible_wbgt": 5.0`, `"coolest_credible_wbgt": 31.5`),
+      ),
+    ])
+    expect outcome(ask("deck", "rebar", "00:00:00 rest")) == "advice"
+  })
+}
+
 test "SIGTERM stops the server cleanly" {
   with_server(() => {
     since = checkpoint()
