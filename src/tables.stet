@@ -97,3 +97,20 @@ pub proof fn harder_is_allowed_no_more(tables: Tables, easier: Conditions, harde
   prove tables.allowance(easier)
     == tables.rows[cool].cell(easier.workload, easier.days_in_heat < tables.days_to_acclimatize)
 }
+
+// This holds for any tables that the server accepts.
+pub proof fn the_fallback_is_cautious(tables: Tables, measured: Conditions) {
+  spec failed = Conditions { ..measured, wbgt: tables.fallback.wbgt }
+
+  // A failed sensor counts as hotter than any reading in the coolest row.
+  claim if tables.rows.first() is some(coolest) and measured.wbgt <= coolest.up_to_wbgt {
+    failed.wbgt > measured.wbgt
+  }
+
+  // Taking a reading for a fault never gives a crew more minutes than believing it would.
+  claim if measured.wbgt < tables.fallback.coolest_credible_wbgt {
+    tables.allowance(failed) <= tables.allowance(measured)
+  }
+
+  if measured.wbgt <= failed.wbgt { harder_is_allowed_no_more(tables, measured, failed) }
+}
