@@ -12,7 +12,6 @@ The spec is a brief, so these are decisions that the safety officer should confi
 - **Should a crew's old place be held until it has the new advice?** It isn't. If every copy of a reply is lost, or a resting crew asks again and stays put, it may be in a shelter that has been given to others. The alternative is for handhelds to confirm their advice.
 - **Is a minute too much to allow for a wrong clock?** The server can't tell a wrong clock from a delay. A slow handheld can have a minute's work at 34 °C weighted by the 24 °C of the minute before, and miss an hour's rest. A fast one whose request is delayed can bring its crew to a full shelter early. The alternatives are a tighter limit, or a minute's margin on every crew's heat and bookings.
 - **What should happen if all the site's clocks are reset?** Exposure and bookings are kept by clock time, so they move. Until the crews have reported again, a shelter may be booked twice, and only a handheld's own activity restores its crew's exposure. The alternative is to refuse advice for a while.
-- **Should the fallback have to be hot?** Any `wbgt` is accepted, so a slip such as 3.1 for 31.5 would leave a failed sensor at its last reading. The alternative is to refuse a fallback in the coolest row.
 
 ## Rules that must always hold
 1. Hotter conditions, heavier work or a newcomer never give my crew a longer working period.
@@ -38,6 +37,7 @@ The spec is a brief, so these are decisions that the safety officer should confi
 - A season with only a `first_day` runs to 31 December, and one with only a `last_day` from 1 January.
 - No-work hours that run past midnight belong to the season of the day that they began on. The offset from UTC is fixed, with no daylight saving.
 - A reading is rounded up to a tenth of a degree. Within a minute, a sensor's hottest reading counts, and any fault does too.
+- Tables with no rows allow no work at all, so their fallback has no first row to be above.
 - A sensor that has never reported has failed. So has one whose last report is in a later minute than the server's clock, after that has been set back, until it reports again or the clock catches up.
 - A copy of a report gets the first one's advice, even if the heat has changed in between. Advice can be two minutes old that way, and a report with a new `sent_at` gets it afresh.
 - Each new piece of advice replaces the crew's booking. A crew is never split between shelters, and a tie goes to the shelter that its location lists first.

@@ -80,6 +80,7 @@ type Offset = Int where -720 <= it <= 840
 type MinuteOfDay = Int where 0 <= it < 1_440
 type Length = Int where 1 <= it <= 150
 type Capacity = Int where 8 <= it <= 24
+type FallbackTenths = Int where 251 <= it <= 335  // The server refuses one in the first row.
 type Walk = Int where 1 <= it <= 3
 
 // What varies between sites. Play begins `opens_for` minutes before the no-work hours.
@@ -89,7 +90,7 @@ data Layout {
   closed_for: Length,
   opens_for: Length,
   has_uneven_table: Bool,
-  fallback: Tenths,
+  fallback: FallbackTenths,
   max_age: Gap,
   capacities: [Capacity; 2],
   deck_walks: [Walk?; 2],

@@ -37,8 +37,13 @@ pub data Fallback {
   max_age_minutes: Size,        // A sensor has failed if its last reading is older than this.
   coolest_credible_wbgt: Wbgt,  // A reading below this is a fault.
 }
+  where wbgt >= coolest_credible_wbgt,
+    "must have fallback.wbgt no lower than fallback.coolest_credible_wbgt"
 
 pub type Tables { days_to_acclimatize: Size, rows: Rows, pub readonly fallback: Fallback }
+  where rows.is_empty() or fallback.wbgt > rows[0].up_to_wbgt,
+    "must have fallback.wbgt above the first row's up_to_wbgt"
+
 pub Tables is Json
 
 // What a crew's allowance depends on. `days_in_heat` is for its least accustomed worker.

@@ -30,3 +30,10 @@ test "a table that could reward harder conditions is refused" {
   expect complaint_after("31.5", each("30.0", "29.0")).contains("cool to hot")
   expect complaint_after("[60, 60, 60, 45]", "[61, 60, 60, 45]").contains("0 to 60")
 }
+
+test "tables with no rows allow no work, whatever the fallback" {
+  empty = json.decode_strict<Tables>(
+    `{"days_to_acclimatize":7,"rows":[],"fallback":{"wbgt":5,"max_age_minutes":5,"coolest_credible_wbgt":5}}`
+  )
+  expect empty.allowance(Conditions { wbgt: 5.0, workload: :light, days_in_heat: 30 }) == 0
+}
