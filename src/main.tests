@@ -204,6 +204,37 @@ test "a sensor that goes silent brings the fallback" {
   })
 }
 
+test "a sensor that sends NaN is refused, and counts as silent" {
+  with_server(() => {
+    steady_morning(0)
+    set_clock("09:04:00")
+    expect outcome(send("sensor basement", reading("NaN"))) == "malformed"
+    expect work_and_rest(ask("basement", "rebar")) == (60, 0)
+    set_clock("09:05:01")
+    expect work_and_rest(ask("basement", "rebar")) == (30, 30)
+  })
+}
+
+test "a location whose sensor died on a hot reading stays shut until it's reopened" {
+  with_server(() => {
+    set_clock("09:00:00")
+    send_readings(deck: "34.0", basement: "24.0")
+    set_clock("10:00:00")
+    expect outcome(send("sensor deck-east", reading("null"))) == "recorded"
+    change_site([])
+    expect work_and_rest(ask("deck", "rebar")) == (0, 60)
+
+    set_clock("10:01:00")
+    match each("replace", "rename", "remove") {
+      "replace" => expect outcome(send("sensor deck-east", reading("24.0"))) == "recorded"
+      "rename" => change_site([("deck-east", "deck-east-2")])
+      else => change_site([(`["deck-east", "deck-west"]`, `["deck-west"]`)])
+    }
+
+    expect work_and_rest(ask("deck", "rebar")) == (30, 30)
+  })
+}
+
 test "the midday break applies even in the basement" {
   with_server(() => {
     set_clock("12:59:50")
