@@ -42,6 +42,8 @@ pub fn strain_of(allowance: Allowance) -> Strain {
 
 // A minute that's all at one strain.
 pub fn Slot.steady(strain: Strain) -> Slot {
+  claim every ms in 0..minute_ms { result.strain_at(ms) == strain }
+
   Slot { early: Span { strain, from: 0, until: minute_ms }, late: no_span }
 }
 
