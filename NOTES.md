@@ -1,17 +1,21 @@
 # Notes
 
 ## Open questions
-The spec is a brief, so these are decisions that the safety officer should confirm.
+- **Should advice allow for how its first minute will be counted later?** It doesn't. The two cautions about a minute on the clock apply to reported work, and advised work counts at its own strain. So a crew that resumes, or changes its task, partway through such a minute can keep to its advice and still show over 100% when it next asks. Its real work is within the tables. The alternative is to shorten the advice, which can cost a crew a whole minute for pausing to ask.
+- **Should a kept place's `minutes` allow for a slow handheld?** They don't. A wait counts from `sent_at`, so that a delayed crew is never early. If the handheld was slow instead, its crew arrives late, and may overstay a place that ends before its break does, by up to the clock's error. The alternative is to take the gap off `minutes`, so that any delay could cost a minute.
 
-- **How is mixed work weighted?** A minute of work uses 1/n of the moving hour, where n is the table's minutes per hour for that heat and workload. So an hour of unrestricted work also uses the whole hour, and a crew has to rest before it moves on to restricted work.
-- **What do the earlier hours of activity count for?** Nothing. They're accepted, but the spec only weights a moving hour.
-- **What if a sensor's last reading was hotter than the fallback?** That reading stands until the sensor reports again, however long that takes. Otherwise a failure could lengthen a working period.
-- **Which sensors are nearby, and which shelter is nearest?** The site file says, for each location. Straight lines mislead on a tower, where a basement can be a few metres from an open deck.
-- **Can a foreman take back work that was reported by mistake?** No. It counts until it has left the moving hour.
-- **Should a crew keep a place in a shelter that its new location doesn't list?** It does if nowhere else has room, since a far shelter seems better than none. It keeps the whole booking, even a part that its new break doesn't need.
-- **Should a crew's old place be held until it has the new advice?** It isn't. If every copy of a reply is lost, or a resting crew asks again and stays put, it may be in a shelter that has been given to others. The alternative is for handhelds to confirm their advice.
-- **Is a minute too much to allow for a wrong clock?** The server can't tell a wrong clock from a delay. A slow handheld can have a minute's work at 34 °C weighted by the 24 °C of the minute before, and miss an hour's rest. A fast one whose request is delayed can bring its crew to a full shelter early. The alternatives are a tighter limit, or a minute's margin on every crew's heat and bookings.
-- **What should happen if all the site's clocks are reset?** Exposure and bookings are kept by clock time, so they move. Until the crews have reported again, a shelter may be booked twice, and only a handheld's own activity restores its crew's exposure. The alternative is to refuse advice for a while.
+## Decisions
+The owner has settled these.
+
+- **Mixed work.** A minute of work uses 1/n of the moving hour, where n is the table's minutes per hour for that heat and workload. So an hour of unrestricted work also uses the whole hour, and a crew has to rest before it moves on to restricted work.
+- **Earlier hours of activity** are accepted, and count for nothing.
+- **A last reading that's hotter than the fallback** stands until the sensor reports again, however long that takes. Otherwise a failure could lengthen a working period.
+- **The site file says which sensors are nearby, and which shelter is nearest,** for each location. Straight lines mislead on a tower, where a basement can be a few metres from an open deck.
+- **Work that was reported by mistake** can't be taken back. It counts until it has left the moving hour.
+- **A crew keeps a place in a shelter that its new location doesn't list,** if nowhere else has room. It keeps the whole booking, even a part that its new break doesn't need.
+- **Lost replies.** A crew's old place isn't held until it has the new advice. If every copy of a reply is lost, or a resting crew asks again and stays put, it may be in a shelter that has been given to others.
+- **A device's clock may be 60 seconds out.** The server can't tell a wrong clock from a delay. A slow handheld can have a minute's work at 34 °C weighted by the 24 °C of the minute before, and miss an hour's rest. A fast one whose request is delayed can bring its crew to a full shelter early.
+- **Clock resets.** Exposure and bookings are kept by clock time, so they move if all the site's clocks are reset. Until the crews have reported again, a shelter may be booked twice, and only a handheld's own activity restores its crew's exposure.
 
 ## Rules that must always hold
 1. Hotter conditions, heavier work or a newcomer never give my crew a longer working period.
@@ -41,6 +45,6 @@ The spec is a brief, so these are decisions that the safety officer should confi
 - A sensor that has never reported has failed. So has one whose last report is in a later minute than the server's clock, after that has been set back, until it reports again or the clock catches up.
 - A copy of a report gets the first one's advice, even if the heat has changed in between. Advice can be two minutes old that way, and a report with a new `sent_at` gets it afresh.
 - Each new piece of advice replaces the crew's booking. A crew is never split between shelters, and a tie goes to the shelter that its location lists first.
-- A place is held to the millisecond. If `sent_at` is earlier than the server's time, it's held from that much sooner, since the request may have been delayed. A wait, and the 60 seconds that it may last, count from that sooner time too, but `minutes` never includes it.
+- A place is held to the millisecond. If `sent_at` is earlier than the server's time, it's held from that much sooner, since the request may have been delayed. A wait, and its limit of 60 seconds, count from that sooner time too. `minutes` leaves out the extra time.
 - A crew loses a place that it would have kept if the site file no longer has room for it there.
 - Names are 1 to 32 lower-case letters, digits or hyphens. To revoke a device's key, rename it in the site file. A renamed crew's exposure starts again from its next report.
