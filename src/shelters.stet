@@ -130,6 +130,11 @@ pub fn Shelter.earliest_stay(self, bookings: [Booking], latest: Stay, soonest: M
   claim fits(self, bookings, result)
   claim every from in soonest..result.from { not fits(self, bookings, Stay { ..latest, from }) }
 
+  // Usually there's no wait, and the search can be skipped.
+  if @has_room(bookings, Stay { ..latest, from: soonest, until: latest.from }) {
+    return Stay { ..latest, from: soonest }
+  }
+
   // It fits from `high` on, and not from any instant before `low`.
   var low = soonest, high = latest.from
   while low < high {
