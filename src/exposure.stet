@@ -249,8 +249,6 @@ pub proof fn Exposure.asking_again_loses_under_a_minute(
         + worked_ms * strain_of(allowance)
   } by {
     from_ms = asked.ms() - hour_ms + left_ms
-    prove later.used(from_ms, asked.ms())
-      == later.used(from_ms, began.ms()) + later.used(began.ms(), asked.ms())
     prove later.used(from_ms, began.ms()) <= @used(from_ms, began.ms())
     sum_bounds(
       range_list(began.ms(), asked.ms()),

@@ -129,20 +129,9 @@ fn can_work_minute(hour: Hour, strain: Strain, minute: Minutes) -> Bool {
   room = budget - later - minute * minute_ms * strain
   prove every ms in 0..=minute_ms {
     fits(hour, strain, minute * minute_ms + ms) == hour[minute].fits(strain, room, ms)
-  } by {
-    splits_at(hour, minute, ms)
   }
 
   hour[minute].gives_way(strain, room)
-}
-
-proof fn splits_at(hour: Hour, minute: Minutes, ms: Offset) {
-  require minute < 60
-
-  claim used_from(hour, minute * minute_ms + ms)
-      == hour[minute].used_from(ms) + hour[minute + 1..].sum(slot => slot.used_from(0)) by {
-    cases ms == minute_ms
-  }
 }
 
 pub proof fn fits_throughout(hour: Hour, strain: Strain, minutes: Minutes, worked_ms: Int) {
@@ -184,10 +173,7 @@ pub fn work_minutes(hour: Hour, allowance: Allowance) -> Minutes {
 
   strain = strain_of(allowance)
   for worked in 0..60 {
-    invariant worked <= allowance
-
     if not can_work_minute(hour, strain, worked) { return worked }
-    prove fits(hour, strain, (worked + 1) * minute_ms)
     prove used_from(hour, (worked + 1) * minute_ms) >= 0
   }
 
@@ -254,15 +240,7 @@ pub proof fn harder_never_works_longer(
   // The first minute that doesn't fit the easier hour doesn't fit the harder one either.
   worked = work_minutes(easier_hour, larger)
   if work_minutes(harder_hour, smaller) > worked {
-    prove strain_of(smaller) >= strain_of(larger)
     prove fits_minute(harder_hour, strain_of(smaller), worked)
-    prove every ms in 0..=minute_ms {
-      fits(easier_hour, strain_of(larger), worked * minute_ms + ms)
-    } by {
-      prove fits(harder_hour, strain_of(smaller), worked * minute_ms + ms)
-      prove (worked * minute_ms + ms) * strain_of(smaller)
-        >= (worked * minute_ms + ms) * strain_of(larger)
-    }
   }
 }
 
