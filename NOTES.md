@@ -1,8 +1,8 @@
 # Notes
 
 ## Open questions
-- **Should advice allow for how its first minute will be counted later?** It doesn't. The two cautions about a minute on the clock apply to reported work, and advised work counts at its own strain. So a crew that resumes, or changes its task, partway through such a minute can keep to its advice and still show over 100% when it next asks. Its real work is within the tables. The alternative is to shorten the advice, which can cost a crew a whole minute for pausing to ask.
-- **Should a kept place's `minutes` allow for a slow handheld?** They don't. A wait counts from `sent_at`, so that a delayed crew is never early. If the handheld was slow instead, its crew arrives late, and may overstay a place that ends before its break does, by up to the clock's error. The alternative is to take the gap off `minutes`, so that any delay could cost a minute.
+- **Should a copy of a recalled report get the recall even when it would be refused?** It doesn't. The recall takes the place of the advice, and the rules on clocks and order come first. So a copy that's over 60 seconds old is `wrong_clock`, and one that follows a check-in is `superseded`. The crew can still get its recall by checking in.
+- **Should a crew be recalled for what happened while the server was down, if its period is over by then?** It isn't, since a recall is only made during the period. The same goes for a time when the server couldn't save. So the officer's list doesn't show a crew that worked to the end of its period during an outage.
 
 ## Decisions
 The owner has settled these.
@@ -16,6 +16,8 @@ The owner has settled these.
 - **Lost replies.** A crew's old place isn't held until it has the new advice. If every copy of a reply is lost, or a resting crew asks again and stays put, it may be in a shelter that has been given to others.
 - **A device's clock may be 60 seconds out.** The server can't tell a wrong clock from a delay. A slow handheld can have a minute's work at 34 °C weighted by the 24 °C of the minute before, and miss an hour's rest. A fast one whose request is delayed can bring its crew to a full shelter early.
 - **Clock resets.** Exposure and bookings are kept by clock time, so they move if all the site's clocks are reset. Until the crews have reported again, a shelter may be booked twice, and only a handheld's own activity restores its crew's exposure.
+- **Advised work counts at its own strain.** The two cautions about a minute on the clock apply only to reported work. So a crew that resumes, or changes its task, partway through such a minute can keep to its advice and still show over 100% when it next asks. Its real work is within the tables.
+- **A kept place's `minutes` don't allow for a slow handheld.** A wait counts from `sent_at`, so that a delayed crew is never early. If the handheld was slow instead, its crew arrives late, and may overstay a place that ends before its break does, by up to the clock's error.
 
 ## Rules that must always hold
 1. Hotter conditions, heavier work or a newcomer never give my crew a longer working period.
@@ -24,8 +26,11 @@ The owner has settled these.
 4. We're never told to work in no-work hours.
 5. If a sensor near us has failed, we get the cautious fallback, or something stricter.
 6. We're sent to the nearest shelter that has room for all of us, and never to one that's full. No shelter is booked beyond its capacity at any instant.
-7. Nobody can pass off a reading or a report as another device's.
+7. Nobody can pass off a request as another device's.
 8. If we're rested and keep to our advice in steady heat, asking again costs us less than a minute of our period.
+9. We're recalled if the tables come to allow us less during our period, and never otherwise.
+10. Only our own new report ends a recall early. Cooling, a copy, a check-in, a refused report or a restart doesn't.
+11. A recall, a check-in or an officer's request never changes our exposure or our place in a shelter.
 
 ## Other rules that a user would notice
 - The server goes by what a foreman reports. It doesn't assume that a crew worked the minutes that it was offered.
@@ -43,7 +48,13 @@ The owner has settled these.
 - A reading is rounded up to a tenth of a degree. Within a minute, a sensor's hottest reading counts, and any fault does too.
 - Tables with no rows allow no work at all, so their fallback has no first row to be above.
 - A sensor that has never reported has failed. So has one whose last report is in a later minute than the server's clock, after that has been set back, until it reports again or the clock catches up.
-- A copy of a report gets the first one's advice, even if the heat has changed in between. Advice can be two minutes old that way, and a report with a new `sent_at` gets it afresh.
+- A copy of a report gets the first one's advice unless the crew has been recalled, even if the heat has changed in between. Advice can be two minutes old that way, and a report with a new `sent_at` gets it afresh.
+- A crew that's given no work has no period, so it's never recalled.
+- A sensor's silence recalls crews however briefly it has been too long, even if the late reading is cool.
+- A recall for a lost location has no failed sensors. One for a lost task has its location's heat.
+- A check-in from a new address doesn't bring the next repeat forward. After a restart, the crew's first accepted request does start the repeats at once.
+- Periods and recalls go by the server's clock. If that's set back, they last until it reaches their end again, even if it had already passed it, and a recall that now seems to be in the future has an age of 0.
+- A crew that's taken out of the site file and put back still has its recall, if that stands.
 - Each new piece of advice replaces the crew's booking. A crew is never split between shelters, and a tie goes to the shelter that its location lists first.
 - A place is held to the millisecond. If `sent_at` is earlier than the server's time, it's held from that much sooner, since the request may have been delayed. A wait, and its limit of 60 seconds, count from that sooner time too. `minutes` leaves out the extra time.
 - A crew loses a place that it would have kept if the site file no longer has room for it there.
