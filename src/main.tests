@@ -669,6 +669,91 @@ test "if nowhere has room, a crew keeps a place that begins later in its break" 
   })
 }
 
+// ## Recalls
+
+// Every sensor reads this at the start of each minute from the first to the last, unless it's
+// listed with a reading of its own, or with "" for silence.
+fn site_reads(wbgt: Str, first: Str, last: Str, except: [(Str, Str)] = []) {
+  var time = today(first)
+  while time <= today(last) {
+    for sensor in ["deck-east", "deck-west", "basement"] {
+      value = except.first_where(it => it.0 == sensor)?.1 else wbgt
+      if value.is_empty() { continue }
+      move_clock(time - now())
+      expect outcome(send("sensor {sensor}", reading(value, time))) == "recorded"
+    }
+
+    time += 1m
+  }
+}
+
+fn reads_at(clock: Str, sensor: Str, wbgt: Str) {
+  set_clock(clock)
+  expect outcome(send("sensor {sensor}", reading(wbgt))) == "recorded"
+}
+
+fn first_report(location: Str = "deck", task: Str = "rebar") -> Text {
+  example.report(today("09:00:00"), location, task, "06:00:00 rest")
+}
+
+// Each of the ticket's cases begins with steel-1 asking about rebar on the deck at 09:00:00.
+fn start_work(wbgt: Str = "27.5", expected: (Int, Int) = (60, 0)) {
+  site_reads(wbgt, "09:00:00", "09:00:00")
+  set_clock("09:00:00")
+  expect work_and_rest(send("crew steel-1", first_report())) == expected
+}
+
+fn recall(wbgt: Str, failed: Str = "") -> Text {
+  "\{\"status\":\"recall\",\"wbgt\":{wbgt},\"failed_sensors\":[{failed}]}"
+}
+
+// Returns the recall that's on disk for this crew, as it would be sent.
+fn saved_recall(crew: Str) -> Text? {
+  period = json.parse((try stored_rows("periods").first_where(row => row.key == crew)).value)
+  message = period.at("recalled").at("message")
+  wbgt = try message.at("wbgt").opt_float()
+  failed = message.at("failed_sensors").json()
+  recall(wbgt.to_fixed(1), failed.trim_prefix("[").trim_suffix("]"))
+}
+
+test "a copy of a recalled report gets the recall, with the values from when it was made" {
+  with_server(() => {
+    start_work()
+    reads_at("09:00:10", "deck-east", "28.0")
+    reads_at("09:00:11", "basement", "33.0")
+    expect work_and_rest(send("crew steel-1", first_report())) == (60, 0)
+
+    (wbgt, expected) = each(("33.0", recall("33.0")), ("null", recall("31.5", `"deck-east"`)))
+    reads_at("09:00:20", "deck-east", wbgt)
+    reads_at("09:00:21", "deck-west", "34.0")
+    expect send("crew steel-1", first_report()) == expected
+
+    set_clock("09:01:01")
+    expect outcome(send("crew steel-1", first_report())) == "wrong_clock"
+  })
+}
+
+test "a new report ends a recall, so a copy of it gets its advice" {
+  with_server(() => {
+    start_work()
+    reads_at("09:00:20", "deck-east", each("29.0", "33.0"))
+    report = example.report(now(), "deck", "rebar", "06:00:00 rest")
+    advice = send("crew steel-1", report)
+    expect outcome(advice) == "advice" and send("crew steel-1", report) == advice
+  })
+}
+
+// This runs many times, with a crash, a power loss or a bad disk at each step of the reading.
+test "whatever fails, a hot reading is never saved without its recall" {
+  with_server(() => {
+    start_work()
+    receipt = simulate(() => send("sensor deck-east", reading("33.0")))
+    is_recorded = stored_rows("sensor_logs").any(row => row.value.contains(`"wbgt":33`))
+    expect is_recorded or not receipt.contains(`"recorded"`)
+    expect is_recorded == (saved_recall("steel-1") == recall("33.0"))
+  })
+}
+
 // ## Strangers
 
 test "a datagram that its device didn't sign gets no reply, and changes nothing" {
@@ -804,7 +889,9 @@ type Traffic =
 type Burst = List<Traffic> where it.size <= 12
 
 // The devices' clocks only tick during a wait, so that their requests often share a `sent_at`.
-test "a copy of an accepted datagram changes nothing, and gets no different answer" (burst: Burst) {
+test "a copy of an accepted datagram changes nothing, and only a recall changes its answer" (
+  burst: Burst,
+) {
   with_server(() => {
     set_clock("09:00:00")
     var sent_at = now(), accepted = List<(Text, Text, Text)>()
@@ -850,7 +937,7 @@ test "a copy of an accepted datagram changes nothing, and gets no different answ
       } else if accepted[position + 1..].any(it => it.0 == device) {
         expect outcome(reply) == "superseded"
       } else {
-        expect reply == accepted[position].2
+        expect reply == (saved_recall(device.trim_prefix("crew ")) else accepted[position].2)
       }
     }
   })

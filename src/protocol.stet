@@ -68,5 +68,8 @@ pub data Advice {
 // It's saved just so that it can be sent again.
 pub Advice is Json
 
-pub type Reply = recorded(Receipt) | advice(Advice) | refused(Refusal)
+// It means: stop, and report again. The values are from when the recall was made.
+pub data Recall { wbgt: Wbgt, failed_sensors: List<Name> }
+
+pub type Reply = recorded(Receipt) | advice(Advice) | recall(Recall) | refused(Refusal)
 pub Reply is Json { tag = :member("status") }

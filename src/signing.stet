@@ -38,7 +38,7 @@ pub type Signed {
   pub readonly name: Name,
   pub readonly body: Text,
   pub readonly mac: Mac,
-  signature: Text,
+  pub readonly signature: Text,
   key: DeviceKey,
 }
 

@@ -48,3 +48,8 @@ pub fn Site.shelters_near(self, location: Location) -> List<Shelter> {
     Shelter { name, capacity, walk_metres }
   })
 }
+
+// The locations whose heat depends on this sensor.
+pub fn Site.places_near(self, sensor: Name) -> List<Name> {
+  @locations.filter_map((name, location) => if location.sensors.has(sensor) { name } else { none })
+}

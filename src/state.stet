@@ -1,5 +1,5 @@
 // The saved data, and the changes that requests make to it.
-part harder
+part harder, recalling
 
 import server/saved_state
 import server/store
@@ -7,7 +7,8 @@ import ./activity { Report }
 import ./exposure { Exposure }
 import ./moving_hour { Minutes }
 import ./planning { Plan, RestMinutes }
-import ./protocol { Advice, Place, Refusal }
+import ./protocol { Advice, Place, Recall, Refusal }
+import ./recalls { Period, Recalled }
 import ./sensors { SensorLog }
 import ./shelters { Booking, Shelter, Stay }
 import ./signing { Mac, Role }
@@ -33,6 +34,7 @@ pub type State {
   exposures: store.Table<Text, Exposure> = store.Table(),
   bookings: store.Table<Text, Booking> = store.Table(),  // by crew
   last_advice: store.Table<Text, Advice> = store.Table(),
+  periods: store.Table<Text, Period, store.InMemory, PeriodIndexes> = store.Table(),  // by crew
 }
 
 pub State is store.Tables
@@ -177,6 +179,12 @@ fn State.heat(self, site: Site, location: Location, time: Moment, now: Moment) -
 
   nearby = location.sensors.map(sensor => @sensor_log(sensor).as_of(now))
   sensors.heat(nearby, time, site.tables.fallback)
+}
+
+fn State.failed_sensors(self, site: Site, location: Location, now: Moment) -> List<Name> {
+  location.sensors.filter(
+    sensor => @sensor_log(sensor).as_of(now).has_failed(now, site.tables.fallback)
+  )
 }
 
 // ## Crews
@@ -397,9 +405,7 @@ pub fn State.advise(edit self, site: Site, crew: Name, report: Report, now: Mome
       minutes: it.overlap_ms(Stay { ..stay, from: break_ms }) / minute_ms,
     }),
     wbgt: conditions.wbgt,
-    failed_sensors: location.sensors.filter(
-      sensor => @sensor_log(sensor).as_of(now).has_failed(now, site.tables.fallback)
-    ),
+    failed_sensors: @failed_sensors(site, location, now),
     exposure_percent: moving_hour.percent_used(hour),
   }
 

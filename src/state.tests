@@ -60,12 +60,12 @@ test may_book {
 
 // ## Asking again
 
-type Period = Int where 1 <= it < 60
+type TablePeriod = Int where 1 <= it < 60
 type Elapsed = Int where 0 <= it <= hour_ms
 type Gaps = List<Elapsed> where it.size <= 6
 
 // No sensor reports, so the heat is always the fallback's.
-fn steady_site(period: Period) -> Site {
+fn steady_site(period: TablePeriod) -> Site {
   columns = List.filled(4, period)
   steady = json.decode_strict<Tables>("""
     \{"days_to_acclimatize": 7,
@@ -81,7 +81,7 @@ fn site_clock(time: Moment) -> Text { "{time + 4h}"[11..].trim_suffix("Z") }
 
 // The crew works three periods, and rests as it's told. It asks again after each of these gaps, or
 // when its advice runs out if that's sooner.
-fn keep_to_advice(period: Period, start_ms: Elapsed, gaps: Gaps) {
+fn keep_to_advice(period: TablePeriod, start_ms: Elapsed, gaps: Gaps) {
   site = steady_site(period)
   var state = State(), spells = "00:00:00 rest"
   var now = example.moment("2027-07-01 06:00:00") + 1ms * start_ms
@@ -106,7 +106,7 @@ fn keep_to_advice(period: Period, start_ms: Elapsed, gaps: Gaps) {
 }
 
 test "asking again in steady heat costs less than a minute, and gains nothing" (
-  period: Period,
+  period: TablePeriod,
   start_ms: Elapsed,
   gaps: Gaps,
 ) {

@@ -50,7 +50,7 @@ fn answer_sensor(site: Site, request: Signed) -> Reply {
     }
 
     if state.admit(request.role, request.name, request.mac, sent_at, tx.now) is :fresh {
-      state.record_reading(request.name, reading, tx.now)
+      state.take_reading(site, request.name, reading, tx.now)
     }
   })
 
@@ -59,7 +59,7 @@ fn answer_sensor(site: Site, request: Signed) -> Reply {
 
 fn answer_crew(site: Site, request: Signed) -> Reply {
   report = activity.parse_report(request.body)
-  advice = database.change(rules.no_caller(), (state, tx) => {
+  database.change(rules.no_caller(), (state, tx) => {
     // Only a fresh report gets new advice, for the crew that signed it and by the server's time.
     claim before State.advise(_, given_site, crew, given_report, now) {
       crew == request.name
@@ -69,17 +69,22 @@ fn answer_crew(site: Site, request: Signed) -> Reply {
         and State.admit(_, request.role, crew, request.mac, report.sent_at, now) returned :fresh
     }
 
-    // The reply is that advice, or the crew's own last advice if the report is a repeat.
-    claim if succeeds {
-      State.advise returned result
-        or (State.admit returned :repeat and State.repeat_advice(_, request.name) returned result)
+    // Advice in a reply is that advice, or the crew's own last advice if the report is a repeat.
+    claim if succeeds and result is :advice(given) {
+      State.advise returned given
+        or (State.admit returned :repeat and State.repeat_advice(_, request.name) returned given)
     }
 
     match state.admit(request.role, request.name, request.mac, report.sent_at, tx.now) {
-      :fresh => state.advise(site, request.name, report, tx.now)
-      :repeat => state.repeat_advice(request.name)
+      :fresh => {
+        advice = state.advise(site, request.name, report, tx.now)
+        state.begin_period(site, request.name, report, request.signature, advice, tx.now)
+        Reply.advice(advice)
+      }
+      :repeat => match state.standing_recall(request.name, tx.now) {
+        some(recall) => Reply.recall(recall)
+        none => Reply.advice(state.repeat_advice(request.name))
+      }
     }
   })
-
-  :advice(advice)
 }

@@ -1,0 +1,66 @@
+// The changes that begin a crew's period and recall it.
+part of state
+
+// A reading only has to look at the crews near its sensor.
+data PeriodIndexes { location: store.Index<Text> }
+
+PeriodIndexes is store.Indexes<Text, Period> {
+  fn add_keys(edit self, _crew: Text, period: Period) { @location.add(period.location) }
+}
+
+// Replaces the crew's period with the one that its report has just been given, which ends any
+// recall.
+pub fn State.begin_period(
+  edit self,
+  site: Site,
+  crew: Name,
+  report: Report,
+  signature: Str,
+  advice: Advice,
+  now: Moment,
+) {
+  if advice.work_minutes == 0 { return @periods.remove(crew) }
+  workload = site.tasks.get(report.task) else panic("advice is only given for the site's tasks")
+  conditions = Conditions { wbgt: advice.wbgt, workload, days_in_heat: report.days_in_heat }
+  @periods.put(crew, Period {
+    location: report.location,
+    task: report.task,
+    workers: report.workers,
+    days_in_heat: report.days_in_heat,
+    allowance: site.tables.allowance(conditions),
+    until: now + 1m * advice.work_minutes,
+    signature,
+  })
+}
+
+// What a recall from this place would say now.
+fn State.recall_message(self, site: Site, place: Str, now: Moment) -> Recall {
+  location = site.locations.get(place)
+    else return Recall { wbgt: site.tables.fallback.wbgt, failed_sensors: [] }
+  Recall {
+    wbgt: @heat(site, location, now, now),
+    failed_sensors: @failed_sensors(site, location, now),
+  }
+}
+
+// Recalls the crews at this place that the tables now allow less.
+fn State.recall_from(edit self, site: Site, place: Str, now: Moment) {
+  crews = @periods.all_with_key(it => it.location, place).keys()
+  if crews.is_empty() { return }
+  message = @recall_message(site, place, now)
+  for crew in crews {
+    if @periods.get(crew) is some(period) and period.needs_recall(site, message.wbgt, now) {
+      @periods.put(crew, Period { ..period, recalled: Recalled { at: now, message } })
+    }
+  }
+}
+
+// Records a reading or a fault, and recalls the crews near the sensor that are now allowed less.
+pub fn State.take_reading(edit self, site: Site, sensor: Name, reading: Wbgt?, now: Moment) {
+  @record_reading(sensor, reading, now)
+  for place in site.places_near(sensor) { @recall_from(site, place, now) }
+}
+
+pub fn State.standing_recall(self, crew: Name, now: Moment) -> Recall? {
+  @periods.get(crew)?.standing_recall(now)?.message
+}
