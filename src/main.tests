@@ -754,6 +754,130 @@ test "whatever fails, a hot reading is never saved without its recall" {
   })
 }
 
+// ## Checking in
+
+const no_recall = `{"status":"no_recall"}`
+
+fn check_in() -> Text { "\{\"sent_at\":\"{now()}\",\"check_in\":true}" }
+
+fn check_in_at(clock: Str, crew: Str = "steel-1") -> Text {
+  set_clock(clock)
+  send("crew {crew}", check_in())
+}
+
+test "only the crews that the tables allow less are recalled" {
+  with_server(() => {
+    start_work()
+    set_clock("09:00:00")
+    expect work_and_rest(ask("deck", "survey", crew: "steel-2")) == (60, 0)
+    expect work_and_rest(ask("basement", "concrete", crew: "concrete-1")) == (45, 15)
+    site_reads("27.5", "09:01:00", "09:09:00")
+    site_reads("27.5", "09:10:00", "09:10:00", except: [("deck-east", "29.0")])
+    expect check_in_at("09:10:01") == recall("29.0")
+    for crew in ["steel-2", "concrete-1"] { expect check_in_at("09:10:01", crew) == no_recall }
+    expect work_and_rest(ask_at("09:10:02", "09:00:00 rebar deck")) == (37, 15)
+
+    site_reads("27.5", "09:11:00", "09:14:00", except: [("deck-east", "29.0")])
+    site_reads("27.5", "09:15:00", "09:19:00", except: [("deck-east", "30.0")])
+    for crew in ["steel-1", "steel-2", "concrete-1"] {
+      expect check_in_at("09:19:30", crew) == no_recall
+    }
+
+    site_reads("27.5", "09:20:00", "09:20:00", except: [("deck-east", "30.1")])
+    for crew in ["steel-1", "steel-2"] { expect check_in_at("09:20:01", crew) == recall("30.1") }
+    expect check_in_at("09:20:01", "concrete-1") == no_recall
+  })
+}
+
+test "a crew is only recalled during its period, and keeps its place in the shelter" {
+  with_server(() => {
+    start_work("31.0", (30, 30))
+    site_reads("31.0", "09:01:00", "09:29:00")
+    (clock, expected) = each(("09:29:59", recall("33.0")), ("09:30:00", no_recall))
+    rows = stored_rows("exposures") + stored_rows("bookings")
+    reads_at(clock, "deck-east", "33.0")
+    site_reads("31.0", "09:30:00", "09:30:00")
+    expect check_in_at("09:30:05") == expected
+    expect stored_rows("exposures") + stored_rows("bookings") == rows
+    if expected == no_recall { return }
+
+    other = ask_at("09:30:10", "09:00:10 rebar deck, 09:28:10 rest", "steel-2")
+    expect work_and_rest(other) == (2, 30) and shelter(other) == "ground-canteen"
+  })
+}
+
+test "a period counts from when its report first arrived, whatever the handheld's clock says" {
+  with_server(() => {
+    site_reads("31.0", "09:00:00", "09:00:00")
+    set_clock("09:00:00")
+    report = example.report(now() + each(-30s, 30s), "deck", "rebar", "06:00:00 rest")
+    for clock in ["09:00:00", "09:00:20"] {
+      set_clock(clock)
+      expect work_and_rest(send("crew steel-1", report)) == (30, 30)
+    }
+
+    site_reads("31.0", "09:01:00", "09:29:00")
+    (clock, expected) = each(("09:29:59", recall("33.0")), ("09:30:01", no_recall))
+    reads_at(clock, "deck-east", "33.0")
+    expect check_in_at("09:30:05") == expected
+  })
+}
+
+test "a copy of a check-in is answered as things now stand" {
+  with_server(() => {
+    start_work()
+    body = check_in()
+    expect send("crew steel-1", body) == no_recall
+    reads_at("09:00:20", "deck-east", "33.0")
+    saved = stored_rows()
+    expect send("crew steel-1", body) == recall("33.0") and stored_rows() == saved
+  })
+}
+
+test "a check-in keeps to the rules on clocks and order, and has no other fields" {
+  with_server(() => {
+    start_work()
+    earlier = check_in()
+    expect check_in_at("09:00:10") == no_recall
+    for body in [earlier, first_report()] {
+      expect outcome(send("crew steel-1", body)) == "superseded"
+    }
+
+    for value in ["false", "null", "1", `true,"workers":8`, `true,"skip":0`] {
+      expect outcome(send("crew steel-1", check_in().replace("true", value))) == "malformed"
+    }
+
+    both = example.report(now(), "deck", "rebar", "06:00:00 rest")
+      .replace(`"workers"`, `"check_in":true,"workers"`)
+    for body in [both, `{"check_in":true}`] {
+      expect outcome(send("crew steel-1", body)) == "malformed"
+    }
+
+    set_clock("09:01:01")
+    expect outcome(send("crew steel-1", earlier)) == "wrong_clock"
+    expect check_in_at("09:01:02", "steel-2") == no_recall
+  })
+}
+
+test "a crew that asks as the heat rises is either advised for that heat or recalled" {
+  with_server(() => {
+    site_reads("27.5", "09:00:00", "09:00:00")
+    crews: List<Text> = ["steel-1", "steel-2"]
+    (replies, _) = simulate(
+      only: [],
+      () => tasks.all(
+        () => tasks.map(crews, crew => ask("deck", "rebar", crew: crew)),
+        () => send("sensor deck-east", reading("31.0")),
+      ),
+    )
+
+    for i, crew in crews {
+      expect (work_and_rest(replies[i]).0, send("crew {crew}", check_in()))
+        == if replies[i].contains(`"wbgt":31.0`) { (30, no_recall) } else { (60, recall("31.0")) }
+    }
+  })
+}
+
 // ## Strangers
 
 test "a datagram that its device didn't sign gets no reply, and changes nothing" {

@@ -38,6 +38,17 @@ test "a reading in tenths of a degree is read exactly" {
   }
 }
 
+data MaybeCheckIn is Json { check_in: Bool? }
+
+// Tells a check-in from a report. Either may still be malformed.
+pub fn is_check_in(body: Str) -> Bool { json.try_decode<MaybeCheckIn>(body)?.check_in is not none }
+
+pub data CheckIn is Json { sent_at: Moment, check_in: Bool } where check_in, "must be true"
+
+pub fn parse_check_in(body: Str) -> CheckIn fails Refusal {
+  json.decode_strict<CheckIn>(body) catch e { fail malformed(e) }
+}
+
 pub data Receipt { as_fault: Bool }
 
 pub type ErrorCode =
@@ -71,5 +82,5 @@ pub Advice is Json
 // It means: stop, and report again. The values are from when the recall was made.
 pub data Recall { wbgt: Wbgt, failed_sensors: List<Name> }
 
-pub type Reply = recorded(Receipt) | advice(Advice) | recall(Recall) | refused(Refusal)
+pub type Reply = recorded(Receipt) | advice(Advice) | recall(Recall) | no_recall | refused(Refusal)
 pub Reply is Json { tag = :member("status") }

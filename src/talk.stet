@@ -28,7 +28,8 @@ pub fn answer(site: Site, keyring: Keyring, datagram: [u8]) -> Text? {
 fn answer_device(site: Site, request: Signed) -> Reply {
   match request.role {
     :sensor => answer_sensor(site, request)
-    :crew => answer_crew(site, request)
+    :crew if protocol.is_check_in(request.body) => answer_check_in(request)
+    :crew => answer_report(site, request)
   }
 }
 
@@ -57,7 +58,7 @@ fn answer_sensor(site: Site, request: Signed) -> Reply {
   :recorded(Receipt { as_fault: reading is none })
 }
 
-fn answer_crew(site: Site, request: Signed) -> Reply {
+fn answer_report(site: Site, request: Signed) -> Reply {
   report = activity.parse_report(request.body)
   database.change(rules.no_caller(), (state, tx) => {
     // Only a fresh report gets new advice, for the crew that signed it and by the server's time.
@@ -87,4 +88,14 @@ fn answer_crew(site: Site, request: Signed) -> Reply {
       }
     }
   })
+}
+
+fn answer_check_in(request: Signed) -> Reply {
+  check_in = protocol.parse_check_in(request.body)
+  standing = database.change(rules.no_caller(), (state, tx) => {
+    _ = state.admit(request.role, request.name, request.mac, check_in.sent_at, tx.now)
+    state.standing_recall(request.name, tx.now)
+  })
+
+  if standing is some(recall) { :recall(recall) } else { :no_recall }
 }
