@@ -12,6 +12,7 @@ import ./signing { Keyring }
 import ./site { Site }
 import ./state { database }
 import ./talk
+import ./watching
 
 const max_datagram_size = 65_535
 
@@ -53,8 +54,10 @@ fn listen(address: net.Address, site: Site, keyring: Keyring) {
   _serving = serving.begin()
   socket = net.listen_udp(address.host, address.port)
   Console.line("ready")
-  was_told_to_stop =
-    tasks.cancel_when(() => serve(socket, site, keyring), () => { _ = Signal.wait_for_term() })
+  was_told_to_stop = tasks.cancel_when(
+    () => tasks.cancel_when(() => serve(socket, site, keyring), () => watching.watch_periods(site)),
+    () => { _ = Signal.wait_for_term() },
+  )
   if not was_told_to_stop {
     Log.line("the socket failed")
     tasks.quit(1)

@@ -5,7 +5,7 @@ import sha256
 import ./example { site_file }
 import server/scenarios {
   checkpoint, move_clock, power_loss, send_sigterm, set_disk_fault, start, stored_rows,
-  udp_connect_to, write_bytes, write_file,
+  udp_connect_to, wait, write_bytes, write_file,
 }
 
 with scenarios
@@ -878,6 +878,92 @@ test "a crew that asks as the heat rises is either advised for that heat or reca
   })
 }
 
+// ## Recalls that no reading sets off
+
+// deck-west's last reading is at 09:02:00, and no device sends anything after 09:06:00.
+fn west_goes_silent() {
+  start_work()
+  site_reads("27.5", "09:01:00", "09:02:00")
+  site_reads("27.5", "09:03:00", "09:06:00", except: [("deck-west", "")])
+}
+
+fn wait_until(clock: Str) { wait(today(clock) - now()) }
+
+test "a sensor's silence recalls a crew within a second" {
+  with_server(() => {
+    west_goes_silent()
+    wait_until("09:07:00")
+    expect saved_recall("steel-1") is none
+    wait_until("09:07:01")
+    expect saved_recall("steel-1") == recall("31.5", `"deck-west"`)
+  })
+}
+
+test "a late reading doesn't hide the silence before it" {
+  with_server(() => {
+    west_goes_silent()
+    reads_at("09:07:00.100", "deck-west", "27.5")
+    expect check_in_at("09:07:02") == recall("31.5", `"deck-west"`)
+  })
+}
+
+test "a silence recalls a crew in the last instants of its period, and not after it" {
+  with_server(() => {
+    start_work("29.0", (45, 15))
+    site_reads("29.0", "09:01:00", "09:39:00")
+    (last, expected) =
+      each(("09:39:59.950", recall("31.5", `"deck-west"`)), ("09:40:00.050", no_recall))
+    reads_at(last, "deck-west", "29.0")
+    site_reads("29.0", "09:41:00", "09:44:00", except: [("deck-west", "")])
+    wait_until("09:45:05")
+    expect send("crew steel-1", check_in()) == expected
+  })
+}
+
+test "a restart with a changed site file recalls a crew that it allows less" {
+  with_server(() => {
+    start_work()
+    site_reads("27.5", "09:01:00", "09:02:00")
+    set_clock("09:02:30")
+    (original, edited, expected) = each(
+      (`"rebar": "moderate"`, `"rebar": "heavy"`, recall("27.5")),
+      (`"rebar": "moderate"`, `"rebar": "light"`, no_recall),
+      (`"rebar": "moderate",`, "", recall("27.5")),
+      (`"deck": {`, `"roof": {`, recall("31.5")),
+      ("deck-west", "deck-north", recall("31.5", `"deck-north"`)),
+      (`"days_to_acclimatize": 7`, `"days_to_acclimatize": 31`, recall("27.5")),
+      (`"days_to_acclimatize": 7`, `"days_to_acclimatize": 30`, no_recall),
+      (`"from": "12:30"`, `"from": "09:00"`, recall("27.5")),
+      (`"deck-cabin": 12`, `"deck-cabin": 0`, no_recall),
+    )
+    change_site([(original, edited)])
+    wait(1s)
+    expect send("crew steel-1", check_in()) == expected
+  })
+}
+
+test "no-work hours that were added recall a crew when they begin" {
+  with_server(() => {
+    start_work()
+    change_site([(`"from": "12:30"`, `"from": "09:01"`)])
+    expect check_in_at("09:00:59") == no_recall
+    wait_until("09:01:01")
+    expect send("crew steel-1", check_in()) == recall("27.5")
+  })
+}
+
+test "a recall that couldn't be saved is made once the disk has room" {
+  with_server(() => {
+    west_goes_silent()
+    set_disk_fault(:full)
+    wait_until("09:07:05")
+    expect outcome(send("crew steel-1", check_in())) != "no_recall"
+    set_disk_fault(:ok)
+    wait(1s)
+    expect saved_recall("steel-1") == recall("31.5", `"deck-west"`)
+  })
+}
+
 // ## Strangers
 
 test "a datagram that its device didn't sign gets no reply, and changes nothing" {
@@ -1047,6 +1133,9 @@ test "a copy of an accepted datagram changes nothing, and only a recall changes 
         datagram[..64]
       }
 
+      // A silence may recall a crew. Readings are sent on the second, so none begins during a copy.
+      is_copy = accepted.any(it => it.0 == device and it.1 == body)
+      wait(now().round_up(1s) - now() + if is_copy { 600ms } else { 0s })
       saved = stored_rows()
       reply = exchange(device, "{signature}{datagram[64..]}")[65..]
       position = accepted.find_where(it => it.0 == device and it.1 == body) else {

@@ -55,10 +55,41 @@ fn State.recall_from(edit self, site: Site, place: Str, now: Moment) {
   }
 }
 
+pub fn State.recall_crews(edit self, site: Site, places: [Name], now: Moment) {
+  for place in places { @recall_from(site, place, now) }
+}
+
 // Records a reading or a fault, and recalls the crews near the sensor that are now allowed less.
 pub fn State.take_reading(edit self, site: Site, sensor: Name, reading: Wbgt?, now: Moment) {
+  // The reading mustn't hide a silence that hasn't been noticed yet.
+  places = site.places_near(sensor)
+  @recall_crews(site, places, now)
   @record_reading(sensor, reading, now)
-  for place in site.places_near(sensor) { @recall_from(site, place, now) }
+  @recall_crews(site, places, now)
+}
+
+// The places where a crew needs a recall, including any that the site file has lost.
+pub fn State.places_to_recall(self, site: Site, now: Moment) -> List<Name> {
+  open = @periods.all().values().filter(period => period.is_open(now))
+  var places = List<Name>()
+  for place, periods in open.group_by(period => period.location) {
+    wbgt = @recall_message(site, place, now).wbgt
+    if periods.any(period => period.needs_recall(site, wbgt, now)) { places.push(place) }
+  }
+
+  places
+}
+
+// The next time that the tables may allow less with no word from a sensor. That's when one has been
+// silent for too long, or else the next minute, since no-work hours may begin then.
+pub fn State.next_change(self, site: Site, now: Moment) -> Moment {
+  var next = now.round_down(1m) + 1m
+  for sensor in site.sensors {
+    silent_from = @sensor_log(sensor).silent_from(site.tables.fallback) else continue
+    if silent_from > now { next = min(next, silent_from) }
+  }
+
+  next
 }
 
 pub fn State.standing_recall(self, crew: Name, now: Moment) -> Recall? {

@@ -144,6 +144,12 @@ pub fn SensorLog.has_failed(self, time: Moment, fallback: Fallback) -> Bool {
   sample.has_fault or sample.wbgt is none or silent_ms > i128(fallback.max_age_minutes) * minute_ms
 }
 
+// The first instant at which it will have been silent for too long, if no more is heard.
+pub fn SensorLog.silent_from(self, fallback: Fallback) -> Moment? {
+  sample = try @samples.last()
+  Moment.epoch() + 1m * sample.minute + 1ms * sample.last_ms + 1m * fallback.max_age_minutes + 1ms
+}
+
 // A failed sensor still counts as its last reading if that was hotter than the fallback. Otherwise
 // its failure would let a crew work longer.
 fn SensorLog.heat(self, time: Moment, fallback: Fallback) -> Wbgt {
