@@ -8,6 +8,7 @@ import settings
 import system
 import tasks
 import server/saved_state
+import ./sending
 import ./signing { Keyring }
 import ./site { Site }
 import ./state { database }
@@ -43,11 +44,16 @@ fn serve(socket: net.Socket, site: Site, keyring: Keyring) -> Bool {
     limits: tasks.request_limits,
     () => next_datagram(socket),
     datagram => {
-      reply = talk.answer(site, keyring, datagram.bytes) else return
+      reply = talk.answer(site, keyring, datagram.bytes, datagram.sender) else return
       _ = Udp.reply(socket, datagram.sender, reply)  // If it's lost, the device asks again.
+      sending.has_news.wake_all()
     },
   )
   tasks.is_canceled()
+}
+
+fn call_crews_back(socket: net.Socket, site: Site, keyring: Keyring) {
+  _ = tasks.all(() => watching.watch_periods(site), () => sending.send_recalls(socket, keyring))
 }
 
 fn listen(address: net.Address, site: Site, keyring: Keyring) {
@@ -55,7 +61,10 @@ fn listen(address: net.Address, site: Site, keyring: Keyring) {
   socket = net.listen_udp(address.host, address.port)
   Console.line("ready")
   was_told_to_stop = tasks.cancel_when(
-    () => tasks.cancel_when(() => serve(socket, site, keyring), () => watching.watch_periods(site)),
+    () => tasks.cancel_when(
+      () => serve(socket, site, keyring),
+      () => call_crews_back(socket, site, keyring),
+    ),
     () => { _ = Signal.wait_for_term() },
   )
   if not was_told_to_stop {

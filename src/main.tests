@@ -45,14 +45,18 @@ fn exchange(device: Str, datagram: [u8]) -> Text {
 
 // Returns the JSON of the reply that's signed for this request, or "" if there's none. Like a real
 // device, it passes over any other, such as a late reply to an earlier request.
-fn send(device: Str, body: Str, key: Str = site_key) -> Text {
-  request = signed(device, body, key)
-  var datagram = exchange(device, request)
+fn reply_to(device: Str, request: Str, address: Str, key: Str = site_key) -> Text {
+  var datagram = exchange(address, request)
   loop {
     (signature, some(reply)) = datagram.cut(' ') else return ""
     if signature == hmac(hmac(key, device), "{request[..64]} {reply}") { return reply }
-    datagram = write_bytes(device, [], 2s).bytes().utf8_lossy()
+    datagram = write_bytes(address, [], 2s).bytes().utf8_lossy()
   }
+}
+
+// Each device has an address of its own, unless it's given another.
+fn send(device: Str, body: Str, key: Str = site_key, from: Str? = none) -> Text {
+  reply_to(device, signed(device, body, key), from else device, key)
 }
 
 fn now() -> Moment { Moment.from_ms(checkpoint().at) }
@@ -726,10 +730,12 @@ test "a copy of a recalled report gets the recall, with the values from when it 
     (wbgt, expected) = each(("33.0", recall("33.0")), ("null", recall("31.5", `"deck-east"`)))
     reads_at("09:00:20", "deck-east", wbgt)
     reads_at("09:00:21", "deck-west", "34.0")
-    expect send("crew steel-1", first_report()) == expected
+
+    // At the first address, a repeat of the recall could pass for the reply.
+    expect send("crew steel-1", first_report(), from: "c") == expected
 
     set_clock("09:01:01")
-    expect outcome(send("crew steel-1", first_report())) == "wrong_clock"
+    expect outcome(send("crew steel-1", first_report(), from: "c")) == "wrong_clock"
   })
 }
 
@@ -964,6 +970,132 @@ test "a recall that couldn't be saved is made once the disk has room" {
   })
 }
 
+// ## Recalls that are sent unasked
+
+const address_a = "crew steel-1"
+
+// Listens at an address until this time, and returns the second at which each datagram came. Each
+// has to be this recall, signed as a reply to steel-1's first report.
+fn recalls_at(address: Str, until: Str, expected: Str = recall("33.0")) -> Text {
+  report_signature = signed("crew steel-1", first_report())[..64]
+  signature = hmac(hmac(site_key, "crew steel-1"), "{report_signature} {expected}")
+  var times = List<Text>()
+  while now() < today(until) {
+    datagram = write_bytes(address, [], today(until) - now()).bytes().utf8_lossy()
+    if datagram.is_empty() { continue }
+    expect datagram == "{signature} {expected}"
+    times.push("{now() + 4h}"[11..19])
+  }
+
+  times.join(" ")
+}
+
+test "a recall is sent at once and every 5 seconds, until the crew reports again" {
+  with_server(() => {
+    start_work()
+    site_reads("27.5", "09:01:00", "09:02:00")
+    site_reads("27.5", "09:03:00", "09:04:00", except: [("deck-east", "28.0")])
+    expect recalls_at(address_a, "09:05:00") == ""
+    site_reads("27.5", "09:05:00", "09:05:00", except: [("deck-east", "33.0")])
+    expect recalls_at(address_a, "09:05:12") == "09:05:00 09:05:05 09:05:10"
+
+    reply = ask_at("09:05:12", "09:00:00 rebar deck")
+    expect reply.contains(`"work_minutes":0,"rest_minutes":60,"reason":"too_hot"`)
+    expect shelter(reply) == "deck-cabin"
+    expect recalls_at(address_a, "09:06:00") == ""
+  })
+}
+
+test "a recall for a silent sensor is sent, though no device is sending anything" {
+  with_server(() => {
+    west_goes_silent()
+    expect recalls_at(address_a, "09:07:00") == ""
+    expect recalls_at(address_a, "09:07:01", recall("31.5", `"deck-west"`)) == "09:07:00"
+  })
+}
+
+test "a recall for a fault is sent at once" {
+  with_server(() => {
+    start_work()
+    site_reads("27.5", "09:01:00", "09:02:00")
+    reads_at("09:03:00", "deck-west", "null")
+    expect recalls_at(address_a, "09:03:00.300", recall("31.5", `"deck-west"`)) == "09:03:00"
+  })
+}
+
+test "a recall follows a check-in to its address, and not a copy of one" {
+  with_server(() => {
+    start_work()
+    set_clock("09:00:10")
+    body = check_in()
+    expect send("crew steel-1", body, from: "b") == no_recall
+    set_clock("09:00:15")
+    expect send("crew steel-1", body, from: "c") == no_recall
+    reads_at("09:00:20", "deck-east", "33.0")
+    expect recalls_at("b", "09:00:26") == "09:00:20 09:00:25"
+    expect recalls_at(address_a, "09:00:27") == "" and recalls_at("c", "09:00:28") == ""
+
+    expect send("crew steel-1", check_in(), from: "c") == recall("33.0")
+    expect recalls_at("c", "09:00:36") == "09:00:30 09:00:35"
+    expect recalls_at("b", "09:00:37") == ""
+  })
+}
+
+test "a recall doesn't follow a copy of the report, or a request that's refused" {
+  with_server(() => {
+    start_work()
+    reads_at("09:00:20", "deck-east", "33.0")
+    expect recalls_at(address_a, "09:00:32") == "09:00:20 09:00:25 09:00:30"
+    expect send("crew steel-1", first_report(), from: "c") == recall("33.0")
+    welding = example.report(now(), "deck", "welding", "06:00:00 rest")
+    expect outcome(send("crew steel-1", welding, from: "c")) == "unknown_task"
+    expect recalls_at(address_a, "09:00:41") == "09:00:35 09:00:40"
+    expect recalls_at("c", "09:00:42") == ""
+  })
+}
+
+test "after a restart, sending waits for the crew's next accepted request" {
+  with_server(() => {
+    start_work()
+    site_reads("27.5", "09:01:00", "09:02:00")
+    set_clock("09:02:30")
+    change_site([])
+    site_reads("27.5", "09:03:00", "09:04:00")
+    site_reads("27.5", "09:05:00", "09:05:00", except: [("deck-east", "33.0")])
+    expect recalls_at(address_a, "09:05:20") == ""
+    body = check_in()
+    expect send("crew steel-1", body, from: "b") == recall("33.0")
+    expect recalls_at("b", "09:05:31") == "09:05:20 09:05:25 09:05:30"
+
+    power_loss()
+    start([])
+    expect send("crew steel-1", body, from: "b") == recall("33.0")
+    expect recalls_at("b", "09:06:00") == "" and recalls_at(address_a, "09:06:01") == ""
+  })
+}
+
+test "repeats keep time until the period ends, however it has cooled" {
+  with_server(() => {
+    start_work()
+    site_reads("27.5", "09:01:00", "09:58:00")
+    reads_at("09:58:55", "deck-east", "33.0")
+    expect recalls_at(address_a, "09:59:01") == "09:58:55 09:59:00"
+    reads_at("09:59:01", "deck-east", "27.5")
+    expect recalls_at(address_a, "10:00:30")
+      == List.filled_by(11, i => "09:59:{(5 * i + 5).zero_pad(2)}").join(" ")
+  })
+}
+
+test "setting the clock back doesn't stop the repeats" {
+  with_server(() => {
+    start_work()
+    reads_at("09:00:20", "deck-east", "33.0")
+    expect recalls_at(address_a, "09:00:21") == "09:00:20"
+    move_clock(-1h)
+    expect recalls_at(address_a, "08:00:31") == "08:00:25 08:00:30"
+  })
+}
+
 // ## Strangers
 
 test "a datagram that its device didn't sign gets no reply, and changes nothing" {
@@ -1137,7 +1269,8 @@ test "a copy of an accepted datagram changes nothing, and only a recall changes 
       is_copy = accepted.any(it => it.0 == device and it.1 == body)
       wait(now().round_up(1s) - now() + if is_copy { 600ms } else { 0s })
       saved = stored_rows()
-      reply = exchange(device, "{signature}{datagram[64..]}")[65..]
+      reply =
+        reply_to(device, "{signature}{datagram[64..]}", if is_copy { "copier" } else { device })
       position = accepted.find_where(it => it.0 == device and it.1 == body) else {
         expect outcome(reply) is "advice" | "recorded"
         accepted.push((device, body, reply))

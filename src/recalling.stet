@@ -1,11 +1,17 @@
 // The changes that begin a crew's period and recall it.
 part of state
 
-// A reading only has to look at the crews near its sensor.
-data PeriodIndexes { location: store.Index<Text> }
+// With these, a request needn't look at every crew.
+data PeriodIndexes {
+  location: store.Index<Text>,
+  recalled: store.Index<Moment>,  // by the end of the period
+}
 
 PeriodIndexes is store.Indexes<Text, Period> {
-  fn add_keys(edit self, _crew: Text, period: Period) { @location.add(period.location) }
+  fn add_keys(edit self, _crew: Text, period: Period) {
+    @location.add(period.location)
+    if period.recalled is not none { @recalled.add(period.until) }
+  }
 }
 
 // Replaces the crew's period with the one that its report has just been given, which ends any
@@ -94,4 +100,23 @@ pub fn State.next_change(self, site: Site, now: Moment) -> Moment {
 
 pub fn State.standing_recall(self, crew: Name, now: Moment) -> Recall? {
   @periods.get(crew)?.standing_recall(now)?.message
+}
+
+// ## Sending recalls
+
+// Only call this for a fresh request. Anyone can send a copy, from anywhere.
+pub fn State.set_address(edit self, crew: Name, address: net.Peer) { @addresses.put(crew, address) }
+
+// A recall to send unasked, as a reply to the report that had this signature.
+pub data Call { address: net.Peer, signature: Text, recall: Recall }
+
+pub fn State.call_to(self, crew: Str, now: Moment) -> Call? {
+  period = try @periods.get(crew)
+  recall = try period.recall_to_send(now)
+  Call { address: try @addresses.get(crew), signature: period.signature, recall }
+}
+
+// The recalled crews whose periods haven't ended.
+pub fn State.crews_to_call(self, now: Moment) -> List<Text> {
+  @periods.all_by(it => it.recalled).after(now).keys()
 }

@@ -36,3 +36,8 @@ pub fn Period.needs_recall(self, site: Site, wbgt: Wbgt, now: Moment) -> Bool {
 pub fn Period.standing_recall(self, now: Moment) -> Recalled? {
   if now < @until + 1h { @recalled } else { none }
 }
+
+// It's only sent unasked while the period lasts.
+pub fn Period.recall_to_send(self, now: Moment) -> Recall? {
+  if now < @until { @recalled?.message } else { none }
+}

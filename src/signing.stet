@@ -69,7 +69,15 @@ fn first_word(text: Str) -> (Str, Str)? {
   (word, try rest)
 }
 
+pub fn Signed.reply_with(self, body: Str) -> Text { signed_reply(@key, @signature, body) }
+
+// Another reply to the crew's earlier request that had this signature.
+pub fn Keyring.reply_to_crew(self, crew: Str, signature: Str, body: Str) -> Text {
+  key = @keys.get("crew {crew}") else panic("the crew has been heard from since the server started")
+  signed_reply(key, signature, body)
+}
+
 // The signature covers the request's too, so an old reply can't be passed off as this one.
-pub fn Signed.reply_with(self, body: Str) -> Text {
-  "{codec.hex(sha256.hmac(@key, "{@signature} {body}").to_send())} {body}"
+fn signed_reply(key: DeviceKey, request_signature: Str, body: Str) -> Text {
+  "{codec.hex(sha256.hmac(key, "{request_signature} {body}").to_send())} {body}"
 }

@@ -1,6 +1,7 @@
 // The saved data, and the changes that requests make to it.
 part harder, recalling
 
+import net
 import server/saved_state
 import server/store
 import ./activity { Report }
@@ -35,6 +36,7 @@ pub type State {
   bookings: store.Table<Text, Booking> = store.Table(),  // by crew
   last_advice: store.Table<Text, Advice> = store.Table(),
   periods: store.Table<Text, Period, store.InMemory, PeriodIndexes> = store.Table(),  // by crew
+  addresses: store.Table<Text, net.Peer, store.Unsaved> = store.Table(),              // by crew
 }
 
 pub State is store.Tables

@@ -1,6 +1,7 @@
 // Answers one datagram. A reply is only sent once what it confirms is on disk.
 import error
 import json
+import net
 import server/rules
 import ./activity
 import ./protocol { Receipt, Refusal, Reply }
@@ -10,9 +11,9 @@ import ./state { State, database }
 
 // Returns none for a datagram that isn't from one of the site's devices. Its sender's address may
 // be forged, so a reply could be used to flood someone else.
-pub fn answer(site: Site, keyring: Keyring, datagram: [u8]) -> Text? {
+pub fn answer(site: Site, keyring: Keyring, datagram: [u8], sender: net.Peer) -> Text? {
   request = try keyring.open(datagram)
-  reply: Reply = answer_device(site, request) catch e {
+  reply: Reply = answer_device(site, request, sender) catch e {
     match e {
       Refusal(refusal) => :refused(refusal)
       error.Error(failure) => {
@@ -25,11 +26,11 @@ pub fn answer(site: Site, keyring: Keyring, datagram: [u8]) -> Text? {
   request.reply_with(json.encode(reply))
 }
 
-fn answer_device(site: Site, request: Signed) -> Reply {
+fn answer_device(site: Site, request: Signed, sender: net.Peer) -> Reply {
   match request.role {
     :sensor => answer_sensor(site, request)
-    :crew if protocol.is_check_in(request.body) => answer_check_in(request)
-    :crew => answer_report(site, request)
+    :crew if protocol.is_check_in(request.body) => answer_check_in(request, sender)
+    :crew => answer_report(site, request, sender)
   }
 }
 
@@ -58,7 +59,7 @@ fn answer_sensor(site: Site, request: Signed) -> Reply {
   :recorded(Receipt { as_fault: reading is none })
 }
 
-fn answer_report(site: Site, request: Signed) -> Reply {
+fn answer_report(site: Site, request: Signed, sender: net.Peer) -> Reply {
   report = activity.parse_report(request.body)
   database.change(rules.no_caller(), (state, tx) => {
     // Only a fresh report gets new advice, for the crew that signed it and by the server's time.
@@ -80,6 +81,7 @@ fn answer_report(site: Site, request: Signed) -> Reply {
       :fresh => {
         advice = state.advise(site, request.name, report, tx.now)
         state.begin_period(site, request.name, report, request.signature, advice, tx.now)
+        state.set_address(request.name, sender)
         Reply.advice(advice)
       }
       :repeat => match state.standing_recall(request.name, tx.now) {
@@ -90,10 +92,13 @@ fn answer_report(site: Site, request: Signed) -> Reply {
   })
 }
 
-fn answer_check_in(request: Signed) -> Reply {
+fn answer_check_in(request: Signed, sender: net.Peer) -> Reply {
   check_in = protocol.parse_check_in(request.body)
   standing = database.change(rules.no_caller(), (state, tx) => {
-    _ = state.admit(request.role, request.name, request.mac, check_in.sent_at, tx.now)
+    if state.admit(request.role, request.name, request.mac, check_in.sent_at, tx.now) is :fresh {
+      state.set_address(request.name, sender)
+    }
+
     state.standing_recall(request.name, tx.now)
   })
 

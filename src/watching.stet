@@ -1,6 +1,7 @@
 // The work that no request sets off.
 import tasks
 import server/rules
+import ./sending
 import ./site { Site }
 import ./state { database }
 import ./units { Name }
@@ -28,4 +29,6 @@ fn recall_from(site: Site, places: [Name]) {
   }) catch e {
     Log.line("can't save a recall: {e}")
   }
+
+  sending.has_news.wake_all()
 }
