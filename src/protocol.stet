@@ -2,7 +2,7 @@
 import json { Json }
 import ./moving_hour { Minutes }
 import ./planning { Reason, RestMinutes }
-import ./units { Name, Wbgt }
+import ./units { Name, Wbgt, Workers }
 
 // The message can quote the request, so it's cut short to keep the reply within one packet.
 pub fn malformed(e: json.Error) -> Refusal {
@@ -49,6 +49,15 @@ pub fn parse_check_in(body: Str) -> CheckIn fails Refusal {
   json.decode_strict<CheckIn>(body) catch e { fail malformed(e) }
 }
 
+pub type Skip = Int where it >= 0
+
+// An officer's request for the recalls that stand.
+pub data Inquiry is Json { sent_at: Moment, skip: Skip = 0 }
+
+pub fn parse_inquiry(body: Str) -> Inquiry fails Refusal {
+  json.decode_strict<Inquiry>(body) catch e { fail malformed(e) }
+}
+
 pub data Receipt { as_fault: Bool }
 
 pub type ErrorCode =
@@ -82,5 +91,17 @@ pub Advice is Json
 // It means: stop, and report again. The values are from when the recall was made.
 pub data Recall { wbgt: Wbgt, failed_sensors: List<Name> }
 
-pub type Reply = recorded(Receipt) | advice(Advice) | recall(Recall) | no_recall | refused(Refusal)
+// `seconds` is the age of its recall.
+pub data RecalledCrew { crew: Text, location: Name, workers: Workers, seconds: Int }
+
+pub data RecallList { total: Size, crews: List<RecalledCrew> }
+
+pub type Reply =
+  | recorded(Receipt)
+  | advice(Advice)
+  | recall(Recall)
+  | no_recall
+  | recalls(RecallList)
+  | refused(Refusal)
+
 pub Reply is Json { tag = :member("status") }

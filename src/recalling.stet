@@ -120,3 +120,26 @@ pub fn State.call_to(self, crew: Str, now: Moment) -> Call? {
 pub fn State.crews_to_call(self, now: Moment) -> List<Text> {
   @periods.all_by(it => it.recalled).after(now).keys()
 }
+
+// ## The safety officer
+
+// The recalls that stand for the site's crews, from the oldest, with ties by name.
+pub fn State.list_recalls(self, site: Site, skip: Skip, now: Moment) -> RecallList {
+  standing = @periods.all().to_list().filter_map(((crew, period)) => {
+    recalled = try period.standing_recall(now)
+    if not site.crews.has(crew) { return none }
+
+    // If the clock has been set back, the recall may seem to be in the future.
+    seconds = max(now - recalled.at, 0s).seconds()
+    (
+      recalled.at,
+      RecalledCrew { crew, location: period.location, workers: period.workers, seconds },
+    )
+  })
+
+  oldest_first = standing.sorted_by(((at, listed)) => (at, listed.crew[..])).map(it => it.1)
+  RecallList {
+    total: standing.size,
+    crews: oldest_first[min(skip, standing.size)..].first_items(max_listed_crews),
+  }
+}

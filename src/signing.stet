@@ -8,7 +8,7 @@ import server/config
 import ./site { Site }
 import ./units { Name }
 
-pub type Role = sensor | crew
+pub type Role = sensor | crew | officer
 
 type DeviceKey = Text where it.size > 0
 
@@ -20,7 +20,10 @@ pub type Keyring { keys: Map<Text, DeviceKey> }
 pub fn Keyring.load(site: Site) -> Keyring {
   site_key = Keys.get_signing_key("SITE_KEY") else fail config.invalid("SITE_KEY", "isn't set")
   var keys = Map<Text, DeviceKey>()
-  for device in site.sensors.map(name => "sensor {name}") + site.crews.map(name => "crew {name}") {
+  devices = site.sensors.map(name => "sensor {name}")
+    + site.crews.map(name => "crew {name}")
+    + site.officers.map(name => "officer {name}")
+  for device in devices {
     :ok(key) = Keys.sign(site_key, device)
       else fail config.invalid("SITE_KEY", "must have at least 16 bytes")
     keys[device] = codec.hex(key)

@@ -22,6 +22,7 @@ pub data Site is Json {
   tasks: Tasks,
   crews: Set<Name>,
   sensors: Set<Name>,
+  officers: Set<Name> = Set(),
   shelter_capacity: Map<Name, Size>,
   locations: Map<Name, Location>,
 }

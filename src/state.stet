@@ -8,7 +8,7 @@ import ./activity { Report }
 import ./exposure { Exposure }
 import ./moving_hour { Minutes }
 import ./planning { Plan, RestMinutes }
-import ./protocol { Advice, Place, Recall, Refusal }
+import ./protocol { Advice, Place, Recall, RecallList, RecalledCrew, Refusal, Skip }
 import ./recalls { Period, Recalled }
 import ./sensors { SensorLog }
 import ./shelters { Booking, Shelter, Stay }
@@ -26,6 +26,9 @@ const max_ties = 64
 
 // How long into its break a crew may be asked to wait for a new place in a shelter.
 const max_wait_ms = 60_000
+
+// How many crews an officer is told of at once, which keeps the reply within one packet.
+const max_listed_crews = 8
 
 // Only names in the site file get rows, so the tables need no quotas.
 pub type State {

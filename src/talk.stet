@@ -31,6 +31,7 @@ fn answer_device(site: Site, request: Signed, sender: net.Peer) -> Reply {
     :sensor => answer_sensor(site, request)
     :crew if protocol.is_check_in(request.body) => answer_check_in(request, sender)
     :crew => answer_report(site, request, sender)
+    :officer => answer_officer(site, request)
   }
 }
 
@@ -103,4 +104,14 @@ fn answer_check_in(request: Signed, sender: net.Peer) -> Reply {
   })
 
   if standing is some(recall) { :recall(recall) } else { :no_recall }
+}
+
+fn answer_officer(site: Site, request: Signed) -> Reply {
+  inquiry = protocol.parse_inquiry(request.body)
+  list = database.change(rules.no_caller(), (state, tx) => {
+    _ = state.admit(request.role, request.name, request.mac, inquiry.sent_at, tx.now)
+    state.list_recalls(site, inquiry.skip, tx.now)
+  })
+
+  :recalls(list)
 }
