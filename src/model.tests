@@ -3,7 +3,7 @@
 import json
 import ./activity
 import ./example
-import ./protocol { Advice, Place }
+import ./protocol { Advice, Place, Recall, RecalledCrew }
 import ./planning { Reason }
 import ./site { Site }
 import ./state { State }
@@ -152,7 +152,8 @@ fn Layout.site(self) -> Site {
       "no_work_hours": \{"utc_offset_minutes": {@utc_offset},
         "periods": [\{"from": "{clock(@closes_at)}", "until": "{clock(@closes_at + @closed_for)}"}]},
       "tasks": \{"survey": "light", "rebar": "moderate", "concrete": "heavy", "digging": "very_heavy"},
-      "crews": [], "sensors": ["deck-east", "deck-west", "basement"],
+      "crews": ["crew-0", "crew-1", "crew-2"],
+      "sensors": ["deck-east", "deck-west", "basement"],
       "shelter_capacity": \{"deck-cabin": {@capacities[0]}, "ground-canteen": {@capacities[1]}},
       "locations": \{
         "deck": \{"sensors": ["deck-east", "deck-west"], "metres_to_shelter": \{{walks_json(@deck_walks)}}},
@@ -225,14 +226,17 @@ const whole_hour = 3_600_000  // Each of the ladders' allowances divides this.
 
 data Heard { second: Int, sensor: Sensor, tenths: Tenths? }
 data Held { shelter: Int, workers: Int, from: Int, until: Int }
+data Shift { question: Question, allowed: Int, until: Int, recall: (Int, Recall)? = none }
 
 type Model {
   layout: Layout,
   now: Int,
+  extra_ms: Int = 0,  // since that second began
   heard: List<Heard> = [],
   last_sent_at: Map<Crew, Int> = Map(),
   shares: Map<(Crew, Int), Int> = Map(),  // for each second, what a minute of its work would use
   held: Map<Crew, Held> = Map(),
+  shifts: Map<Crew, Shift> = Map(),
 }
 
 // Returns the sensor's heat, and whether it had failed by the end of that minute, or by now.
@@ -241,7 +245,7 @@ fn Model.sensor(self, sensor: Sensor, minute: Int) -> (Int, Bool) {
   last_good = heard.last_where(it => it.tenths is not none) else return (@layout.fallback, true)
   lately = heard.filter(it => it.second / 60 >= last_good.second / 60)
   hottest = lately.filter_map(it => it.tenths).max() else panic("there's one")
-  silent_ms = min(60_000 * minute + 59_999, 1_000 * @now) - 1_000 * last_good.second
+  silent_ms = min(60_000 * minute + 59_999, 1_000 * @now + @extra_ms) - 1_000 * last_good.second
   has_failed = lately.any(it => it.tenths is none) or silent_ms > 60_000 * @layout.max_age
   (if has_failed { max(hottest, @layout.fallback) } else { hottest }, has_failed)
 }
@@ -252,6 +256,10 @@ fn Work.sensors(self) -> List<Sensor> {
 
 fn Model.heat(self, work: Work, minute: Int) -> Int {
   work.sensors().map(it => @sensor(it, minute).0).max() else panic("there's one")
+}
+
+fn Model.failed_sensors(self, work: Work) -> List<Name> {
+  work.sensors().filter(it => @sensor(it, @now / 60).1).map(it => sensor_names[it])
 }
 
 fn Model.allowed(self, work: Work, is_new: Bool, minute: Int) -> Int {
@@ -408,6 +416,7 @@ fn Model.ask(edit self, question: Question) -> Advice? {
   while @is_closed(@now + 60 * (work + rest)) { rest += 1 }
 
   @expect_no_overrun(question.crew, sent_at, work, allowed)
+  @shifts[question.crew] = Shift { question, allowed, until: @now + 60 * work }
   reason: Reason = if @is_closed(@now + 60 * work) {
     :no_work_hours
   } else if allowed == 0 {
@@ -424,9 +433,7 @@ fn Model.ask(edit self, question: Question) -> Advice? {
     reason,
     shelter: @book(question, work, rest),
     wbgt: Wbgt.units(@heat(question.next, @now / 60)),
-    failed_sensors: question.next.sensors()
-      .filter(it => @sensor(it, @now / 60).1)
-      .map(it => sensor_names[it]),
+    failed_sensors: @failed_sensors(question.next),
     exposure_percent,
   }
 }
@@ -517,4 +524,158 @@ test "with a faulty sensor, the same reports never get a longer working period" 
   for i, working in play_server(layout.site(), layout, steps) {
     expect failed[i].work_minutes <= working.work_minutes
   }
+}
+
+// ## Recalls
+
+// What the officer sees, with what each of those crews would get for a check-in.
+type Standing = List<(RecalledCrew, Recall?)>
+
+// The site file that the server is restarted with, just before one of the steps.
+data Restart {
+  before_step: Gap,
+  has_uneven_table: Bool,
+  fallback: FallbackTenths,
+  closes_in: Length,
+}
+
+fn Restart.applied_to(self, layout: Layout, second: Int) -> Layout {
+  Layout {
+    ..layout,
+    has_uneven_table: @has_uneven_table,
+    fallback: @fallback,
+    closes_at: (second / 60 + @closes_in - 1) % 1_440,
+  }
+}
+
+// Time passes as it does in watching.stet, but with no wakes other than those that it asks for.
+fn State.watch(edit self, site: Site, from: Moment, until: Moment) {
+  var now = from
+  while now <= until {
+    @recall_crews(site, @places_to_recall(site, now), now)
+    now = @next_change(site, now)
+  }
+}
+
+fn server_recalls(first_layout: Layout, steps: [Step], restart: Restart?) -> List<Standing> {
+  var layout = first_layout, site = layout.site(), second = layout.first_second()
+  var state = State(), seen = List<Standing>()
+  for index, step in steps {
+    if restart is some(it) and it.before_step == index {
+      layout = it.applied_to(layout, second)
+      site = layout.site()
+    }
+
+    state.watch(site, layout.moment(second), layout.moment(second + step.seconds()))
+    second += step.seconds()
+    now = layout.moment(second)
+    for (sensor, tenths) in step.readings() {
+      state.take_reading(site, sensor_names[sensor], tenths.map(it => Wbgt.units(it)), now)
+    }
+
+    if step is :ask(question) {
+      crew: Name = "crew-{question.crew}"
+      report = activity.parse_report(question.body(layout, second + question.error))
+      if (state.admit(:crew, crew, [u8(index)], report.sent_at, now) is :fresh) catch _ { false } {
+        state.begin_period(site, crew, report, "", state.advise(site, crew, report, now), now)
+      }
+    }
+
+    listed = state.list_recalls(site, 0, now).crews
+    seen.push(listed.map(it => (it, state.standing_recall(it.crew, now))))
+  }
+
+  seen
+}
+
+fn Model.recall_crews(edit self) {
+  for crew in @shifts.keys() {
+    shift = @shifts[crew]
+    if shift.recall is not none or @now >= shift.until { continue }
+    work = shift.question.next
+    is_closed = @is_closed(@now / 60 * 60)
+    allowed = if is_closed { 0 } else { @allowed(work, shift.question.is_new, @now / 60) }
+    if allowed >= shift.allowed { continue }
+    recall = Recall {
+      wbgt: Wbgt.units(@heat(work, @now / 60)),
+      failed_sensors: @failed_sensors(work),
+    }
+
+    @shifts[crew].recall = (1_000 * @now + @extra_ms, recall)
+  }
+}
+
+// A silence becomes too long just after a second begins, and no-work hours begin on one.
+fn Model.pass_second(edit self) {
+  @extra_ms = 1
+  @recall_crews()
+  @extra_ms = 0
+  @now += 1
+  @recall_crews()
+}
+
+fn Model.standing(self) -> Standing {
+  var recalls = List<(Int, Crew, Shift, Recall)>()
+  for crew, shift in @shifts {
+    if shift.recall is some((made_ms, recall)) and @now < shift.until + 3_600 {
+      recalls.push((made_ms, crew, shift, recall))
+    }
+  }
+
+  recalls.sorted_by(it => (it.0, it.1)).map(((made_ms, crew, shift, recall)) => {
+    listed = RecalledCrew {
+      crew: "crew-{crew}",
+      location: shift.question.next.place(),
+      workers: shift.question.workers,
+      seconds: (1_000 * @now - made_ms) / 1_000,
+    }
+
+    (listed, some(recall))
+  })
+}
+
+fn model_recalls(layout: Layout, steps: [Step], restart: Restart?) -> List<Standing> {
+  var model = Model { layout, now: layout.first_second() }, seen = List<Standing>()
+  for index, step in steps {
+    if restart is some(it) and it.before_step == index {
+      model.layout = it.applied_to(model.layout, model.now)
+      model.recall_crews()
+    }
+
+    for _ in 0..step.seconds() { model.pass_second() }
+    for (sensor, tenths) in step.readings() {
+      model.heard.push(Heard { second: model.now, sensor, tenths })
+      model.recall_crews()
+    }
+
+    if step is :ask(question) { _ = model.ask(question) }
+    seen.push(model.standing())
+  }
+
+  seen
+}
+
+// A cool start and rested crews give long periods, and so plenty to recall.
+test "the server recalls the crews that the model does, when it does" (
+  layout: Layout,
+  first_tasks: [Work; 3],
+  later: Steps,
+  restart: Restart?,
+) {
+  rested = Spell { work: none, minutes: 0, seconds: 0 }
+  var steps: List<Step> = [:read_all(270, 270)]
+  for crew in 0..3 {
+    steps.push(:ask(Question {
+      crew,
+      next: first_tasks[crew],
+      earlier: rested,
+      lately: rested,
+      workers: 8,
+      is_new: crew == 0,
+      error: 0,
+    }))
+  }
+
+  steps += later
+  expect server_recalls(layout, steps, restart) == model_recalls(layout, steps, restart)
 }
