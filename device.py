@@ -1,46 +1,96 @@
 #!/usr/bin/env python3
-"""Plays a sensor or a foreman's handheld, and prints the server's reply.
+"""Plays a sensor, a foreman's handheld or an officer's, and prints the server's reply.
 
-usage: DEVICE_KEY=... device.py HOST:PORT ROLE NAME JSON
+usage: DEVICE_KEY=... device.py [--wait] HOST:PORT ROLE NAME JSON
+
+With --wait, a crew that's given work keeps listening and checking in. It exits when its period
+ends, or when it has printed a recall.
 """
 import hmac
 import json
 import os
 import socket
 import sys
+import time
 from datetime import datetime, timezone
+
+CHECK_IN_SECONDS = 30
 
 
 def sign(key, text):
     return hmac.new(key.encode(), text.encode(), "sha256").hexdigest()
 
 
-def send(address, key, device, fields, attempts=5):
-    """Stamps and signs a request, and repeats it until the reply to it arrives."""
+def stamp(key, device, fields):
+    """Returns a request's signature and its datagram."""
     sent_at = datetime.now(timezone.utc).isoformat(timespec="milliseconds")
     message = f"{device} {json.dumps({'sent_at': sent_at, **fields})}"
     signature = sign(key, message)
-    with socket.socket(type=socket.SOCK_DGRAM) as udp:
-        udp.settimeout(2)
-        for _ in range(attempts):
-            udp.sendto(f"{signature} {message}".encode(), address)
-            try:
-                given, _, reply = udp.recv(65535).partition(b" ")
-            except socket.timeout:
-                continue
-            reply = reply.decode(errors="replace")
-            if hmac.compare_digest(given, sign(key, f"{signature} {reply}").encode()):
-                return json.loads(reply)
+    return signature, f"{signature} {message}".encode()
+
+
+def replies(udp, key, signatures, seconds):
+    """Yields each reply to one of those requests that arrives in this time."""
+    deadline = time.monotonic() + seconds
+    while (left := deadline - time.monotonic()) > 0:
+        udp.settimeout(left)
+        try:
+            given, _, reply = udp.recv(65535).partition(b" ")
+        except socket.timeout:
+            return
+        reply = reply.decode(errors="replace")
+        if any(hmac.compare_digest(given, sign(key, f"{it} {reply}").encode()) for it in signatures):
+            yield json.loads(reply)
+
+
+def ask(udp, address, key, device, fields, attempts=5):
+    """Repeats a request until the reply to it arrives. Returns its signature and that reply."""
+    signature, datagram = stamp(key, device, fields)
+    for _ in range(attempts):
+        udp.sendto(datagram, address)
+        for reply in replies(udp, key, [signature], 2):
+            return signature, reply
     raise TimeoutError("no reply: check the address, the device's name and its key")
 
 
-if __name__ == "__main__":
-    if len(sys.argv) != 5 or "DEVICE_KEY" not in os.environ:
-        sys.exit(__doc__)
-    server, role, name, body = sys.argv[1:]
+def send(address, key, device, fields):
+    with socket.socket(type=socket.SOCK_DGRAM) as udp:
+        return ask(udp, address, key, device, fields)[1]
+
+
+def wait_for_recall(udp, address, key, device, report_signature, seconds):
+    """Returns the recall, or None if the time passes without one."""
+    deadline = time.monotonic() + seconds
+    signatures = [report_signature]
+    while (left := deadline - time.monotonic()) > 0:
+        for reply in replies(udp, key, signatures, min(left, CHECK_IN_SECONDS)):
+            if reply["status"] == "recall":
+                return reply
+        if left > CHECK_IN_SECONDS:
+            signature, datagram = stamp(key, device, {"check_in": True})
+            signatures = [report_signature, signature]
+            udp.sendto(datagram, address)
+    return None
+
+
+def main(key, server, role, name, body, should_wait):
     host, _, port = server.rpartition(":")
+    address, device = (host, int(port)), f"{role} {name}"
+    with socket.socket(type=socket.SOCK_DGRAM) as udp:
+        began = time.monotonic()
+        signature, answer = ask(udp, address, key, device, json.loads(body))
+        print(json.dumps(answer), flush=True)
+        if should_wait and answer["status"] == "advice":
+            left = began + 60 * answer["work_minutes"] - time.monotonic()
+            if recall := wait_for_recall(udp, address, key, device, signature, left):
+                print(json.dumps(recall))
+
+
+if __name__ == "__main__":
+    arguments = [it for it in sys.argv[1:] if it != "--wait"]
+    if len(arguments) != 4 or "DEVICE_KEY" not in os.environ:
+        sys.exit(__doc__)
     try:
-        answer = send((host, int(port)), os.environ["DEVICE_KEY"], f"{role} {name}", json.loads(body))
+        main(os.environ["DEVICE_KEY"], *arguments, should_wait="--wait" in sys.argv)
     except TimeoutError as error:
         sys.exit(str(error))
-    print(json.dumps(answer))

@@ -1,16 +1,18 @@
 #!/usr/bin/env python3
-"""Checks the built server on real sockets: bad settings, a kill, and a very large site.
+"""Checks the built server on real sockets: bad settings, a kill, recalls and a very large site.
 
 The test runner starts this in an empty folder, and sets PROGRAM and PORT.
 """
 import json
 import os
+import resource
+import socket
 import subprocess
 import sys
 import time
 from collections import Counter
 from concurrent.futures import ThreadPoolExecutor
-from contextlib import contextmanager
+from contextlib import ExitStack, contextmanager
 from datetime import datetime, timedelta, timezone
 from pathlib import Path
 
@@ -117,6 +119,72 @@ def check_large_site():
     assert crews_in == {name: 16 for name in site["shelter_capacity"]}, crews_in
 
 
+RESTED = {"task": "rebar", "workers": 8, "days_in_heat": 30, "activity": [spell(7200, "rest")]}
+RECALL = {"status": "recall", "wbgt": 33.0, "failed_sensors": []}
+
+
+def check_waiting_device():
+    """The sample device waits for a recall, as README.md shows."""
+    command = [sys.executable, PROJECT / "device.py", "--wait", f"127.0.0.1:{PORT}", "crew", "steel-1"]
+    report = json.dumps({**RESTED, "location": "basement"})
+    environment = {**os.environ, "DEVICE_KEY": device.sign(SITE_KEY, "crew steel-1")}
+    with started(example_site(), "waiting"):
+        handheld = subprocess.Popen([*command, report], env=environment, stdout=subprocess.PIPE)
+        try:
+            assert json.loads(handheld.stdout.readline())["work_minutes"] == 30
+            send("sensor basement", {"wbgt": 33})
+            assert handheld.wait(20) == 0 and json.loads(handheld.stdout.read()) == RECALL
+        finally:
+            handheld.kill()
+
+
+def check_large_recall():
+    """A thousand crews at one location are recalled by one reading, and the server keeps answering."""
+    _, most_files = resource.getrlimit(resource.RLIMIT_NOFILE)
+    resource.setrlimit(resource.RLIMIT_NOFILE, (min(most_files, 4096), most_files))
+    site = example_site()
+    site["crews"] = [f"crew-{i:027}" for i in range(1000)]
+    site["officers"] = ["safety-1"]
+    location = "l" * 32
+    site["locations"][location] = site["locations"]["basement"]
+
+    with started(site, "recalls"), ThreadPoolExecutor(16) as pool, ExitStack() as sockets:
+
+        def start_work(crew, udp):
+            key = device.sign(SITE_KEY, f"crew {crew}")
+            report = {**RESTED, "location": location, "workers": 2**62}
+            signature, advice = device.ask(udp, ("127.0.0.1", PORT), key, f"crew {crew}", report)
+            assert advice["work_minutes"] == 60, advice
+            return udp, key, [signature]
+
+        send("sensor basement", {"wbgt": 27.5})
+        udps = [sockets.enter_context(socket.socket(type=socket.SOCK_DGRAM)) for _ in site["crews"]]
+        handhelds = list(pool.map(start_work, site["crews"], udps))
+
+        began = time.monotonic()
+        assert send("sensor basement", {"wbgt": 33})["status"] == "recorded"
+        page = send("officer safety-1", {"skip": 992})
+        assert page["total"] == 1000 and [it["crew"] for it in page["crews"]] == site["crews"][992:]
+        assert len(json.dumps(page, separators=",:")) < 1200, page
+        for handheld in handhelds:
+            assert next(device.replies(*handheld, 4)) == RECALL
+        took = time.monotonic() - began
+        print(f"1,000 recalls took {took:.2f} s")
+        assert took < 4  # So those weren't repeats.
+
+        # Check-ins are answered without a pause, through the next round of repeats.
+        slowest = 0
+        while (asked := time.monotonic()) < began + 6:
+            assert send(f"crew {site['crews'][0]}", {"check_in": True}) == RECALL
+            slowest = max(slowest, time.monotonic() - asked)
+        print(f"the slowest check-in took {slowest:.3f} s")
+        assert slowest < 2  # A device would send it again after that.
+        for handheld in handhelds[1:]:
+            assert next(device.replies(*handheld, 3)) == RECALL
+
+
 check_bad_settings()
 check_kill()
 check_large_site()
+check_waiting_device()
+check_large_recall()
