@@ -3,14 +3,17 @@ part of state
 
 // With these, a request needn't look at every crew.
 data PeriodIndexes {
-  location: store.Index<Text>,
+  unrecalled: store.Index<Text>,  // by location
   recalled: store.Index<Moment>,  // by the end of the period
 }
 
 PeriodIndexes is store.Indexes<Text, Period> {
   fn add_keys(edit self, _crew: Text, period: Period) {
-    @location.add(period.location)
-    if period.recalled is not none { @recalled.add(period.until) }
+    if period.recalled is none {
+      @unrecalled.add(period.location)
+    } else {
+      @recalled.add(period.until)
+    }
   }
 }
 
@@ -51,7 +54,7 @@ fn State.recall_message(self, site: Site, place: Str, now: Moment) -> Recall {
 
 // Recalls the crews at this place that the tables now allow less.
 fn State.recall_from(edit self, site: Site, place: Str, now: Moment) {
-  crews = @periods.all_with_key(it => it.location, place).keys()
+  crews = @periods.all_with_key(it => it.unrecalled, place).keys()
   if crews.is_empty() { return }
   message = @recall_message(site, place, now)
   for crew in crews {

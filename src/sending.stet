@@ -8,6 +8,9 @@ import ./state { database }
 
 const repeat_every = 5s
 
+// Each pass looks at every recall, so on a busy server one pass has to serve many wakes.
+const min_pause = 20ms
+
 // Wake this after anything that may have made a recall, or given the address for one.
 pub const has_news = tasks.Notify.new()
 
@@ -23,8 +26,9 @@ pub fn send_recalls(socket: net.Socket, keyring: Keyring) {
   loop {
     end = has_news.watch(watch => {
       turns = send_due(socket, keyring, turns)
-      next = turns.values().min() else Clock.now()
-      watch.wait((next + repeat_every - Clock.now()).clamp(0s, repeat_every))
+      _ = tasks.sleep(min_pause)
+      oldest = turns.values().min() else Clock.now()
+      watch.wait((oldest + repeat_every - Clock.now()).clamp(0s, repeat_every))
     })
 
     if end is :canceled | :malformed { return }
