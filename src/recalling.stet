@@ -28,6 +28,26 @@ pub fn State.begin_period(
   advice: Advice,
   now: Moment,
 ) {
+  // The period is the advice's, from now, for the report's own work. No work makes no period.
+  claim match @periods.row(crew) {
+    none => advice.work_minutes == 0
+    some(period) => advice.work_minutes > 0
+      and period.recalled is none
+      and period.until == now + 1m * advice.work_minutes
+      and (period.location, period.task) == (report.location, report.task)
+      and (period.workers, period.days_in_heat) == (report.workers, report.days_in_heat)
+      and period.signature == signature
+      and site.tasks.get(report.task) is some(workload)
+      and period.allowance == site.tables.allowance(Conditions {
+        wbgt: advice.wbgt,
+        workload,
+        days_in_heat: report.days_in_heat,
+      })
+  }
+
+  claim @periods.differs_only_at(old @periods, crew)
+  claim identical(self, State { ..old self, periods: @periods })
+
   if advice.work_minutes == 0 { return @periods.remove(crew) }
   workload = site.tasks.get(report.task) else panic("advice is only given for the site's tasks")
   conditions = Conditions { wbgt: advice.wbgt, workload, days_in_heat: report.days_in_heat }
@@ -52,12 +72,47 @@ fn State.recall_message(self, site: Site, place: Str, now: Moment) -> Recall {
   }
 }
 
+// Whether the period lasts, has no recall yet, and is allowed less than its advice was based on.
+spec fn State.owes_recall(self, site: Site, period: Period, now: Moment) -> Bool {
+  allowed = if site.locations.get(period.location) is some(location)
+      and site.tasks.get(period.task) is some(workload)
+      and not site.no_work_hours.covers(now.ms()) {
+    wbgt = @heat(site, location, now, now)
+    site.tables.allowance(Conditions { wbgt, workload, days_in_heat: period.days_in_heat })
+  } else {
+    0
+  }
+
+  period.recalled is none and now < period.until and allowed < period.allowance
+}
+
+// The period once it has any recall that's owed.
+spec fn State.reviewed(self, site: Site, period: Period, now: Moment) -> Period {
+  if not @owes_recall(site, period, now) { return period }
+  message = @recall_message(site, period.location, now)
+  Period { ..period, recalled: Recalled { at: now, message } }
+}
+
 // Recalls the crews at this place that the tables now allow less.
 fn State.recall_from(edit self, site: Site, place: Str, now: Moment) {
+  claim identical(self, State { ..old self, periods: @periods })
+  claim every crew: Text {
+    @periods.row(crew) == (old @periods).row(crew).map(was => {
+      if was.location == place { (old self).reviewed(site, was, now) } else { was }
+    })
+  }
+
   crews = @periods.all_with_key(it => it.unrecalled, place).keys()
   if crews.is_empty() { return }
   message = @recall_message(site, place, now)
-  for crew in crews {
+  for done, crew in crews {
+    invariant identical(self, State { ..old self, periods: @periods })
+    invariant every other: Text {
+      @periods.row(other) == (old @periods).row(other).map(was => {
+        if crews[..done].has(other) { (old self).reviewed(site, was, now) } else { was }
+      })
+    }
+
     if @periods.get(crew) is some(period) and period.needs_recall(site, message.wbgt, now) {
       @periods.put(crew, Period { ..period, recalled: Recalled { at: now, message } })
     }
@@ -65,11 +120,40 @@ fn State.recall_from(edit self, site: Site, place: Str, now: Moment) {
 }
 
 pub fn State.recall_crews(edit self, site: Site, places: [Name], now: Moment) {
+  // Each crew at those places gets the recall that it's owed, and nothing else changes.
+  claim identical(self, State { ..old self, periods: @periods })
+  claim every crew: Text {
+    @periods.row(crew) == (old @periods).row(crew).map(was => {
+      if places.has(was.location) { (old self).reviewed(site, was, now) } else { was }
+    })
+  }
+
   for place in places { @recall_from(site, place, now) }
 }
 
 // Records a reading or a fault, and recalls the crews near the sensor that are now allowed less.
 pub fn State.take_reading(edit self, site: Site, sensor: Name, reading: Wbgt?, now: Moment) {
+  claim identical(self, State { ..old self, sensor_logs: @sensor_logs, periods: @periods })
+
+  // No crew near the sensor is left working on advice that the tables no longer allow.
+  claim every crew: Text {
+    if @periods.row(crew) is some(period)
+        and site.locations.get(period.location) is some(location)
+        and location.sensors.has(sensor) {
+      not @owes_recall(site, period, now)
+    }
+  }
+
+  // A period only changes by getting a recall that was owed, just before the reading or after it.
+  claim every crew: Text {
+    match (old @periods).row(crew) {
+      none => @periods.row(crew) is none
+      some(was) => @periods.row(crew) == was
+        or @periods.row(crew) == (old self).reviewed(site, was, now)
+        or @periods.row(crew) == @reviewed(site, was, now)
+    }
+  }
+
   // The reading mustn't hide a silence that hasn't been noticed yet.
   places = site.places_near(sensor)
   @recall_crews(site, places, now)
@@ -79,14 +163,28 @@ pub fn State.take_reading(edit self, site: Site, sensor: Name, reading: Wbgt?, n
 
 // The places where a crew needs a recall, including any that the site file has lost.
 pub fn State.places_to_recall(self, site: Site, now: Moment) -> List<Name> {
-  open = @periods.all().values().filter(period => period.is_open(now))
-  var places = List<Name>()
-  for place, periods in open.group_by(period => period.location) {
-    wbgt = @recall_message(site, place, now).wbgt
-    if periods.any(period => period.needs_recall(site, wbgt, now)) { places.push(place) }
+  claim every crew: Text {
+    if @periods.row(crew) is some(period) and @owes_recall(site, period, now) {
+      result.has(period.location)
+    }
   }
 
-  places
+  open = @periods.all().values().filter(period => period.is_open(now))
+  Set.of(open.map(period => period.location)).keys().filter(place => @is_owing_at(site, place, now))
+}
+
+fn State.is_owing_at(self, site: Site, place: Str, now: Moment) -> Bool {
+  claim every crew: Text {
+    if @periods.row(crew) is some(period)
+        and period.location == place
+        and @owes_recall(site, period, now) {
+      result
+    }
+  }
+
+  wbgt = @recall_message(site, place, now).wbgt
+  crews = @periods.all_with_key(it => it.unrecalled, place).keys()
+  crews.any(crew => @periods.get(crew) is some(period) and period.needs_recall(site, wbgt, now))
 }
 
 // The next time that the tables may allow less with no word from a sensor. That's when one has been
@@ -102,6 +200,13 @@ pub fn State.next_change(self, site: Site, now: Moment) -> Moment {
 }
 
 pub fn State.standing_recall(self, crew: Name, now: Moment) -> Recall? {
+  claim result
+    == if @periods.row(crew) is some(period) and now < period.until + 1h {
+      period.recalled?.message
+    } else {
+      none
+    }
+
   @periods.get(crew)?.standing_recall(now)?.message
 }
 
@@ -114,6 +219,19 @@ pub fn State.set_address(edit self, crew: Name, address: net.Peer) { @addresses.
 pub data Call { address: net.Peer, signature: Text, recall: Recall }
 
 pub fn State.call_to(self, crew: Str, now: Moment) -> Call? {
+  // It's the crew's own recall, to its own address, and only while its period lasts.
+  claim match result {
+    some(call) => @periods.row(crew) is some(period)
+      and now < period.until
+      and period.recalled?.message == call.recall
+      and period.signature == call.signature
+      and @addresses.row(crew) == call.address
+    none => @addresses.row(crew) is none
+      or not (@periods.row(crew) is some(period)
+        and now < period.until
+        and period.recalled is not none)
+  }
+
   period = try @periods.get(crew)
   recall = try period.recall_to_send(now)
   Call { address: try @addresses.get(crew), signature: period.signature, recall }

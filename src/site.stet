@@ -52,5 +52,7 @@ pub fn Site.shelters_near(self, location: Location) -> List<Shelter> {
 
 // The locations whose heat depends on this sensor.
 pub fn Site.places_near(self, sensor: Name) -> List<Name> {
+  claim every name, location in @locations { result.has(name) == location.sensors.has(sensor) }
+
   @locations.filter_map((name, location) => if location.sensors.has(sensor) { name } else { none })
 }
