@@ -144,6 +144,22 @@ pub fn State.take_reading(edit self, site: Site, sensor: Name, reading: Wbgt?, n
     }
   }
 
+  // Whatever the other sensors say, nobody near it is left with more than this reading allows, or
+  // than the fallback does after a fault.
+  claim every crew: Text {
+    if @periods.row(crew) is some(period)
+        and period.is_open(now)
+        and site.locations.get(period.location) is some(location)
+        and location.sensors.has(sensor) {
+      wbgt = reading else site.tables.fallback.wbgt
+      period.allowance <= match site.tasks.get(period.task) {
+        some(workload) =>
+          site.tables.allowance(Conditions { wbgt, workload, days_in_heat: period.days_in_heat })
+        none => 0
+      }
+    }
+  }
+
   // A period only changes by getting a recall that was owed, just before the reading or after it.
   claim every crew: Text {
     match (old @periods).row(crew) {
@@ -159,6 +175,16 @@ pub fn State.take_reading(edit self, site: Site, sensor: Name, reading: Wbgt?, n
   @recall_crews(site, places, now)
   @record_reading(sensor, reading, now)
   @recall_crews(site, places, now)
+
+  prove every easier: Conditions {
+    every harder: Conditions {
+      if harder.is_no_easier_than(easier) {
+        site.tables.allowance(harder) <= site.tables.allowance(easier)
+      }
+    }
+  } by {
+    tables.harder_is_allowed_no_more(site.tables, easier, harder)
+  }
 }
 
 // The places where a crew needs a recall, including any that the site file has lost.
@@ -210,10 +236,38 @@ pub fn State.standing_recall(self, crew: Name, now: Moment) -> Recall? {
   @periods.get(crew)?.standing_recall(now)?.message
 }
 
+// Nobody's exposure, place in a shelter, period or recall is different.
+pub spec fn State.has_same_crews_as(self, other: State) -> Bool {
+  identical(@exposures, other.exposures)
+    and identical(@bookings, other.bookings)
+    and identical(@periods, other.periods)
+}
+
+// A crew is never recalled for the conditions that it has just been advised on.
+pub fn new_advice_stands(
+  edit state: State,
+  site: Site,
+  crew: Name,
+  report: Report,
+  now: Moment,
+) -> ProofOnly<Bool> {
+  claim result
+
+  advice = state.advise(site, crew, report, now) catch _ { return proof_only(true) }
+  state.begin_period(site, crew, report, "", advice, now)
+  period = state.periods.get(crew) else return proof_only(true)
+  proof_only(not state.owes_recall(site, period, now))
+}
+
 // ## Sending recalls
 
 // Only call this for a fresh request. Anyone can send a copy, from anywhere.
-pub fn State.set_address(edit self, crew: Name, address: net.Peer) { @addresses.put(crew, address) }
+pub fn State.set_address(edit self, crew: Name, address: net.Peer) {
+  claim @addresses.row(crew) == address and @addresses.differs_only_at(old @addresses, crew)
+  claim identical(self, State { ..old self, addresses: @addresses })
+
+  @addresses.put(crew, address)
+}
 
 // A recall to send unasked, as a reply to the report that had this signature.
 pub data Call { address: net.Peer, signature: Text, recall: Recall }

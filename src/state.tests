@@ -116,3 +116,18 @@ test "asking again in steady heat costs less than a minute, and gains nothing" (
 test "a millisecond of work counts, whatever the table's period" {
   for period in 1..60 { keep_to_advice(period, 0, [1]) }
 }
+
+// ## Recalls
+
+// Earlier builds saved advice with no period.
+test "advice that was saved before there were recalls is never recalled" {
+  site = example.site()
+  now = example.moment("2027-07-01 09:00:00")
+  var state = State()
+  report = activity.parse_report(example.report(now, "deck", "rebar", "06:00:00 rest"))
+  expect state.advise(site, "steel-1", report, now).work_minutes == 30
+
+  state.take_reading(site, "deck-east", 33.0, now + 1s)
+  expect state.standing_recall("steel-1", now + 1s) is none
+  expect state.places_to_recall(site, now + 1s).is_empty()
+}

@@ -47,9 +47,11 @@ fn answer_sensor(site: Site, request: Signed) -> Reply {
         and State.admit(_, request.role, sensor, request.mac, sent_at, now) returned :fresh
     }
 
-    // A fresh reading is never confirmed without being filed.
+    // A fresh reading is never confirmed without being filed, along with its recalls.
+    claim before State.take_reading(_, given_site, _, _, _) { identical(given_site, site) }
     claim if succeeds {
-      State.admit returned :repeat or State.record_reading returned _
+      State.admit returned :repeat
+        or (State.record_reading returned _ and State.take_reading returned _)
     }
 
     if state.admit(request.role, request.name, request.mac, sent_at, tx.now) is :fresh {
@@ -78,6 +80,30 @@ fn answer_report(site: Site, request: Signed, sender: net.Peer) -> Reply {
         or (State.admit returned :repeat and State.repeat_advice(_, request.name) returned given)
     }
 
+    // Any other reply is the crew's own recall, which a repeat gets whenever one stands.
+    claim if succeeds and State.admit returned :repeat {
+      match state.standing_recall(request.name, tx.now) {
+        some(recall) => result == :recall(recall)
+        none => result is :advice(_)
+      }
+    }
+
+    // New advice always begins a period, and nothing else does. A repeat changes nothing.
+    claim before State.begin_period(_, given_site, crew, given_report, signature, advice, now) {
+      (crew, given_report, now) == (request.name, report, old tx.now)
+        and identical(given_site, site)
+        and signature == request.signature
+        and State.advise returned advice
+    }
+
+    claim if succeeds {
+      if State.admit returned :repeat {
+        identical(state, old state)
+      } else {
+        result is :advice(_) and State.begin_period returned _
+      }
+    }
+
     match state.admit(request.role, request.name, request.mac, report.sent_at, tx.now) {
       :fresh => {
         advice = state.advise(site, request.name, report, tx.now)
@@ -96,6 +122,10 @@ fn answer_report(site: Site, request: Signed, sender: net.Peer) -> Reply {
 fn answer_check_in(request: Signed, sender: net.Peer) -> Reply {
   check_in = protocol.parse_check_in(request.body)
   standing = database.change(rules.no_caller(), (state, tx) => {
+    claim state.has_same_crews_as(old state)
+    claim if succeeds { result == state.standing_recall(request.name, tx.now) }
+    claim if fails or State.admit returned :repeat { identical(state, old state) }
+
     if state.admit(request.role, request.name, request.mac, check_in.sent_at, tx.now) is :fresh {
       state.set_address(request.name, sender)
     }
@@ -109,6 +139,9 @@ fn answer_check_in(request: Signed, sender: net.Peer) -> Reply {
 fn answer_officer(site: Site, request: Signed) -> Reply {
   inquiry = protocol.parse_inquiry(request.body)
   list = database.change(rules.no_caller(), (state, tx) => {
+    claim state.has_same_crews_as(old state)
+    claim if fails or State.admit returned :repeat { identical(state, old state) }
+
     _ = state.admit(request.role, request.name, request.mac, inquiry.sent_at, tx.now)
     state.list_recalls(site, inquiry.skip, tx.now)
   })
