@@ -135,11 +135,14 @@ pub fn Shelter.earliest_stay(self, bookings: [Booking], latest: Stay, soonest: M
     return Stay { ..latest, from: soonest }
   }
 
-  // It fits from `high` on, and not from any instant before `low`.
   var low = soonest, high = latest.from
   while low < high {
     invariant soonest <= low <= high <= latest.from
+
+    // It fits from `high` on.
     invariant fits(self, bookings, Stay { ..latest, from: high })
+
+    // It doesn't fit from any instant before `low`.
     invariant every from in soonest..low { not fits(self, bookings, Stay { ..latest, from }) }
 
     middle = low + (high - low) / 2
