@@ -878,8 +878,15 @@ test "a crew that asks as the heat rises is either advised for that heat or reca
     )
 
     for i, crew in crews {
-      expect (work_and_rest(replies[i]).0, send("crew {crew}", check_in()))
-        == if replies[i].contains(`"wbgt":31.0`) { (30, no_recall) } else { (60, recall("31.0")) }
+      // A recall can overtake the advice that it takes back.
+      var advice = replies[i]
+      if advice == recall("31.0") {
+        advice = write_bytes("crew {crew}", [], 2s).bytes().utf8_lossy()[65..]
+        expect work_and_rest(advice) == (60, 0)
+      }
+
+      expect (work_and_rest(advice).0, send("crew {crew}", check_in()))
+        == if advice.contains(`"wbgt":31.0`) { (30, no_recall) } else { (60, recall("31.0")) }
     }
   })
 }
