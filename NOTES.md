@@ -1,8 +1,7 @@
 # Notes
 
 ## Open questions
-- **Should a copy of a recalled report get the recall even when it would be refused?** It doesn't. The recall takes the place of the advice, and the rules on clocks and order come first. So a copy that's over 60 seconds old is `wrong_clock`, and one that follows a check-in is `superseded`. The crew can still get its recall by checking in.
-- **Should a crew be recalled for what happened while the server was down, if its period is over by then?** It isn't, since a recall is only made during the period. The same goes for a time when the server couldn't save. So the officer's list doesn't show a crew that worked to the end of its period during an outage.
+- **Should a reading above `hottest_credible_wbgt` leave a location open at the fallback, as a reading that's too cool does?** It doesn't, because that would break rule 1. On the example site, 45.0 stops all work, and 45.1 would then allow 30 minutes of rebar. So the sensor is named as failed, but counts as the limit, which is the `wbgt` that's shown. Nobody works near it until it sends a good reading, and work that was done meanwhile counts as forbidden. To let crews work on beside a damaged probe, rule 1 needs an exception.
 
 ## Decisions
 The owner has settled these.
@@ -18,6 +17,8 @@ The owner has settled these.
 - **Clock resets.** Exposure and bookings are kept by clock time, so they move if all the site's clocks are reset. Until the crews have reported again, a shelter may be booked twice, and only a handheld's own activity restores its crew's exposure.
 - **Advised work counts at its own strain.** The two cautions about a minute on the clock apply only to reported work. So a crew that resumes, or changes its task, partway through such a minute can keep to its advice and still show over 100% when it next asks. Its real work is within the tables.
 - **A kept place's `minutes` don't allow for a slow handheld.** A wait counts from `sent_at`, so that a delayed crew is never early. If the handheld was slow instead, its crew arrives late, and may overstay a place that ends before its break does, by up to the clock's error.
+- **A copy of a recalled report can still be refused.** The rules on clocks and order come first, so a copy that's over 60 seconds old is `wrong_clock`, and one that follows a check-in is `superseded`. The crew can still get its recall by checking in.
+- **A recall is only made during the period.** A crew whose period ends while the server is down, or can't save, isn't recalled afterward, and the officer's list doesn't show it.
 
 ## Rules that must always hold
 1. Hotter conditions, heavier work or a newcomer never give my crew a longer working period.
@@ -31,6 +32,7 @@ The owner has settled these.
 9. We're recalled if the tables come to allow us less during our period, and never otherwise.
 10. Only our own new report ends a recall early. Cooling, a copy, a check-in, a refused report or a restart doesn't.
 11. A recall, a check-in or an officer's request never changes our exposure or our place in a shelter.
+12. A sensor near us that reads above the limit is named as failed, until it sends a good reading in a later minute.
 
 ## Other rules that a user would notice
 - The server goes by what a foreman reports. It doesn't assume that a crew worked the minutes that it was offered.
@@ -46,6 +48,7 @@ The owner has settled these.
 - A season with only a `first_day` runs to 31 December, and one with only a `last_day` from 1 January.
 - No-work hours that run past midnight belong to the season of the day that they began on. The offset from UTC is fixed, with no daylight saving.
 - A reading is rounded up to a tenth of a degree. Within a minute, a sensor's hottest reading counts, and any fault does too.
+- A reading above the limit is kept as the limit of that time. Changing or removing the limit later doesn't alter it, or the reply to a copy of it.
 - Tables with no rows allow no work at all, so their fallback has no first row to be above.
 - A sensor that has never reported has failed. So has one whose last report is in a later minute than the server's clock, after that has been set back, until it reports again or the clock catches up.
 - A copy of a report gets the first one's advice unless the crew has been recalled, even if the heat has changed in between. Advice can be two minutes old that way, and a report with a new `sent_at` gets it afresh.
