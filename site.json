@@ -8,7 +8,12 @@
       {"up_to_wbgt": 31.5, "accustomed": [45, 30, 15, 0], "newcomers": [30, 15, 0, 0]},
       {"up_to_wbgt": 32.5, "accustomed": [30, 15, 0, 0], "newcomers": [15, 0, 0, 0]}
     ],
-    "fallback": {"wbgt": 31.5, "max_age_minutes": 5, "coolest_credible_wbgt": 5.0}
+    "fallback": {
+      "wbgt": 31.5,
+      "max_age_minutes": 5,
+      "coolest_credible_wbgt": 5.0,
+      "hottest_credible_wbgt": 45.0
+    }
   },
   "no_work_hours": {
     "utc_offset_minutes": 240,

@@ -1474,6 +1474,25 @@ test "the server starts with a fallback that's only just hot enough" {
   })
 }
 
+test "the server only starts if the limit is above every row, and no lower than the fallback" {
+  with_server(() => {
+    (fallback, limit, should_start) = each(
+      ("31.5", "32.5", false),
+      ("31.5", "32.6", true),
+      ("34.0", "33.9", false),
+      ("34.0", "34.0", true),
+      ("31.5", `"hot"`, false),
+    )
+    since = checkpoint()
+    change_site([(`"wbgt": 31.5`, "\"wbgt\": {fallback}"), ("45.0", limit)])
+    if should_start {
+      expect outcome(ask("deck", "rebar", "00:00:00 rest")) == "advice"
+    } else {
+      expect since.exit_codes() == [0, 2] and since.was_logged("hottest_credible_wbgt")
+    }
+  })
+}
+
 test "SIGTERM stops the server cleanly" {
   with_server(() => {
     since = checkpoint()

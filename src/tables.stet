@@ -33,16 +33,26 @@ fn is_in_order(rows: [Row]) -> Bool {
 }
 
 pub data Fallback {
-  wbgt: Wbgt,                   // A failed sensor counts as at least this hot.
-  max_age_minutes: Size,        // A sensor has failed if its last reading is older than this.
+  wbgt: Wbgt,  // A failed sensor counts as at least this hot.
+  max_age_minutes: Size,  // A sensor has failed if its last reading is older than this.
   coolest_credible_wbgt: Wbgt,  // A reading below this is a fault.
+  hottest_credible_wbgt: Wbgt? = none,  // So is one above this.
 }
   where wbgt >= coolest_credible_wbgt,
-    "must have fallback.wbgt no lower than fallback.coolest_credible_wbgt"
+    "must have fallback.wbgt no lower than fallback.coolest_credible_wbgt",
+    (hottest_credible_wbgt else wbgt) >= wbgt,
+    "must have fallback.hottest_credible_wbgt no lower than fallback.wbgt"
 
 pub type Tables { days_to_acclimatize: Size, rows: Rows, pub readonly fallback: Fallback }
   where rows.is_empty() or fallback.wbgt > rows[0].up_to_wbgt,
-    "must have fallback.wbgt above the first row's up_to_wbgt"
+    "must have fallback.wbgt above the first row's up_to_wbgt",
+    is_above_every_row(fallback.hottest_credible_wbgt, rows),
+    "must have fallback.hottest_credible_wbgt above every row's up_to_wbgt"
+
+fn is_above_every_row(limit: Wbgt?, rows: [Row]) -> Bool {
+  wbgt = limit else return true
+  rows.all(row => wbgt > row.up_to_wbgt)
+}
 
 pub Tables is Json
 
