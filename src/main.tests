@@ -1211,6 +1211,142 @@ test "an officer's request keeps to the rules on keys, clocks and order, and has
   })
 }
 
+// ## Readings that are too hot to believe
+
+const no_limit: (Str, Str) = (",\n      \"hottest_credible_wbgt\": 45.0", "")
+
+fn is_taken_as_fault(clock: Str, wbgt: Str) -> Bool {
+  set_clock(clock)
+  json.parse(send("sensor deck-east", reading(wbgt))).at("as_fault").bool()
+}
+
+// deck-east reads this at 09:00:00, and the others read 27.5.
+fn east_reads(wbgt: Str) {
+  site_reads("27.5", "09:00:00", "09:00:00", except: [("deck-east", wbgt)])
+}
+
+// Returns the gist of some advice, as in "0/60 too_hot at 45.0, failed: deck-east, to deck-cabin".
+fn gist(reply: Str) -> Text {
+  fields = json.parse(reply)
+  (work, rest) = work_and_rest(reply)
+  failed = fields.at("failed_sensors").items().map(it => it.text()).join(" ")
+  "{work}/{rest} {fields.at("reason").text()} at {fields.at("wbgt").json()}, "
+    + "failed: {if failed.is_empty() { "none" } else { failed }}, to {shelter(reply)}"
+}
+
+const shut_by_east = "0/60 too_hot at 45.0, failed: deck-east, to deck-cabin"
+
+test "a reading is a fault if it's above the limit once it's rounded" {
+  with_server(() => {
+    for i, wbgt in ["44.91", "45.0", "45.01", "85", "4.9"] {
+      expect is_taken_as_fault("09:00:0{i}", wbgt) == (i >= 2)
+    }
+  })
+}
+
+test "a reading at the limit is believed" {
+  with_server(() => {
+    east_reads("45.0")
+    expect gist(ask("deck", "rebar")) == "0/60 too_hot at 45.0, failed: none, to deck-cabin"
+  })
+}
+
+// The fallback alone would allow 30 minutes of rebar, and 45 of surveying.
+test "a sensor that reads above the limit has failed, and allows no more work than at the limit" {
+  with_server(() => {
+    east_reads(each("45.1", "85.0", "1e99", "1e999"))
+    expect gist(ask("deck", each("digging", "rebar", "survey"))) == shut_by_east
+    expect gist(ask("basement", "concrete", crew: "concrete-1"))
+      == "45/15 exposure at 27.5, failed: none, to ground-canteen"
+  })
+}
+
+test "a sensor that read above the limit has failed until a good reading in a later minute" {
+  with_server(() => {
+    east_reads("85.0")
+    expect not is_taken_as_fault("09:00:30", "27.5")
+    set_clock("09:00:40")
+    expect gist(ask("deck", "digging")) == shut_by_east
+    site_reads("27.5", "09:01:00", "09:01:00")
+    expect gist(ask("deck", "rebar")) == "60/0 no_break_due at 27.5, failed: none, to none"
+  })
+}
+
+test "silence or another fault doesn't reopen a location after a reading above the limit" {
+  with_server(() => {
+    east_reads("85.0")
+    site_reads("27.5", "09:01:00", "09:10:00", except: [("deck-east", each("", "null", "4.9"))])
+    expect gist(ask("deck", "rebar")) == shut_by_east
+  })
+}
+
+test "work during a reading above the limit weighs as much as it would at the limit" {
+  with_server(() => {
+    east_reads(each("45.0", "85.0"))
+    site_reads("27.5", "09:01:00", "09:01:00")
+    expect period(ask_at("09:01:01", "09:00:00 rebar deck, 09:00:10 rest")) == "0/60 at 101%"
+  })
+}
+
+test "a reading above the limit recalls the crews near it at once" {
+  with_server(() => {
+    start_work()
+    expect work_and_rest(ask("basement", "concrete", crew: "concrete-1")) == (45, 15)
+    site_reads("27.5", "09:01:00", "09:04:00")
+    site_reads("27.5", "09:05:00", "09:05:00", except: [("deck-east", "85.0")])
+    expect recalls_at(address_a, "09:05:00.300", recall("45.0", `"deck-east"`)) == "09:05:00"
+    expect check_in_at("09:05:01", "concrete-1") == no_recall
+  })
+}
+
+test "a reading above the limit recalls a crew that's already working to the fallback" {
+  with_server(() => {
+    start_work("31.5", (30, 30))
+    reads_at("09:00:20", "deck-east", "85.0")
+    expect check_in_at("09:00:21") == recall("45.0", `"deck-east"`)
+  })
+}
+
+test "a reading above the limit is still a fault after a restart" {
+  with_server(() => {
+    site_reads("27.5", "09:00:00", "09:00:00", except: [
+      ("deck-east", "85.0"),
+      ("deck-west", "33.0"),
+    ])
+    set_clock("09:00:20")
+    change_site([])
+    expect gist(ask_at("09:00:30")) == shut_by_east
+  })
+}
+
+test "with no limit, an impossibly hot reading is believed" {
+  with_server(() => {
+    change_site([no_limit])
+    east_reads("27.5")
+    expect not is_taken_as_fault("09:00:00", "85.0")
+    expect gist(ask("deck", "rebar")) == "0/60 too_hot at 85.0, failed: none, to deck-cabin"
+  })
+}
+
+test "changing or removing the limit doesn't change an earlier reading" {
+  with_server(() => {
+    east_reads("85.0")
+    change_site([each(no_limit, ("45.0", "90.0"), ("45.0", "40.0"))])
+    expect gist(ask_at("09:00:30")) == shut_by_east
+  })
+}
+
+test "adding a limit affects only later readings" {
+  with_server(() => {
+    change_site([no_limit])
+    east_reads("85.0")
+    change_site([])
+    expect gist(ask_at("09:00:30")) == "0/60 too_hot at 85.0, failed: none, to deck-cabin"
+    expect is_taken_as_fault("09:01:00", "85.0")
+    expect gist(ask_at("09:01:01")) == shut_by_east
+  })
+}
+
 // ## Strangers
 
 test "a datagram that its device didn't sign gets no reply, and changes nothing" {

@@ -5,6 +5,7 @@ import ./activity
 import ./example
 import ./protocol { Advice, Place, Recall, RecalledCrew }
 import ./planning { Reason }
+import ./sensors { Reading }
 import ./site { Site }
 import ./state { State }
 import ./units { Name, Wbgt }
@@ -167,6 +168,10 @@ fn Work.place(self) -> Str {
   if @is_on_deck { "deck" } else { "basement" }
 }
 
+fn reading(site: Site, tenths: Int?) -> Reading {
+  Reading.of(Wbgt.units(tenths else return :fault), site.tables.fallback)
+}
+
 fn Question.body(self, layout: Layout, sent_at: Int) -> Text {
   spells = @spells(sent_at).map(((work, from, _)) => {
     fields = json.object().put("from", layout.moment(from))
@@ -202,10 +207,10 @@ fn play_server(
     for (sensor, tenths) in step.readings() {
       state.record_reading(
         sensor_names[sensor],
-        tenths.map(it => Wbgt.units(it + extra_tenths)),
+        reading(site, tenths.map(it => it + extra_tenths)),
         now,
       )
-      if faulty == sensor { state.record_reading(sensor_names[sensor], none, now) }
+      if faulty == sensor { state.record_reading(sensor_names[sensor], :fault, now) }
     }
 
     :ask(question) = step else continue
@@ -570,7 +575,7 @@ fn server_recalls(first_layout: Layout, steps: [Step], restart: Restart?) -> Lis
     second += step.seconds()
     now = layout.moment(second)
     for (sensor, tenths) in step.readings() {
-      state.take_reading(site, sensor_names[sensor], tenths.map(it => Wbgt.units(it)), now)
+      state.take_reading(site, sensor_names[sensor], reading(site, tenths), now)
     }
 
     if step is :ask(question) {

@@ -2,6 +2,8 @@
 import json { Json }
 import ./moving_hour { Minutes }
 import ./planning { Reason, RestMinutes }
+import ./sensors { Reading }
+import ./tables { Fallback }
 import ./units { Name, Wbgt, Workers }
 
 // The message can quote the request, so it's cut short to keep the reply within one packet.
@@ -17,24 +19,29 @@ pub fn parse_sent_at(body: Str) -> Moment fails Refusal {
   stamp.sent_at
 }
 
-data Reading is Json { wbgt: F64? }
+data Measurement is Json { wbgt: F64? }
 
-// Returns none if the sensor reports a fault, or sends anything but a credible temperature. Extra
-// decimal places are rounded up, so that rounding never makes a place seem cooler.
-pub fn parse_reading(body: Str, coolest_credible: Wbgt) -> Wbgt? {
-  degrees = try (try json.try_decode<Reading>(body)).wbgt
-  wbgt = Wbgt.units(try (degrees * 10.0).ceil().to_int())
-  if wbgt >= coolest_credible { wbgt } else { none }
+// Returns none if the sensor reports a fault, or sends anything but a number.
+fn parse_degrees(body: Str) -> F64? {
+  if json.try_decode<Measurement>(body) is some(measurement) { return measurement.wbgt }
+
+  // JSON allows numbers that are too large for an F64.
+  :number(digits) = (try json.parse_object(body)).member("wbgt") else return none
+  if digits.to_float() is none and not digits.starts_with("-") { F64.infinity() } else { none }
 }
 
-expect parse_reading(`{"wbgt":31.2}`, 5.0) == 31.2
-expect parse_reading(`{"wbgt":31.201}`, 5.0) == 31.3
-expect parse_reading(`{"wbgt":4.9}`, 5.0) is none
-expect parse_reading(each(`{"wbgt":null}`, `{"wbgt":"hot"}`, `{"wbgt":1e99}`, `{}`), 5.0) is none
+// Extra decimal places are rounded up, so that rounding never makes a place seem cooler.
+pub fn parse_reading(body: Str, fallback: Fallback) -> Reading {
+  degrees = parse_degrees(body) else return :fault
+  if (degrees * 10.0).ceil().to_int() is some(tenths) {
+    return Reading.of(Wbgt.units(tenths), fallback)
+  }
 
-test "a reading in tenths of a degree is read exactly" {
-  for tenths in -500..=1_000 {
-    expect parse_reading("\{\"wbgt\":{Wbgt.units(tenths)}}", -50.0) == Wbgt.units(tenths)
+  // One that's too large for a Wbgt is above any limit.
+  if degrees > 0.0 and fallback.hottest_credible_wbgt is some(limit) {
+    :too_hot(limit)
+  } else {
+    :fault
   }
 }
 

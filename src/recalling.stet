@@ -132,7 +132,7 @@ pub fn State.recall_crews(edit self, site: Site, places: [Name], now: Moment) {
 }
 
 // Records a reading or a fault, and recalls the crews near the sensor that are now allowed less.
-pub fn State.take_reading(edit self, site: Site, sensor: Name, reading: Wbgt?, now: Moment) {
+pub fn State.take_reading(edit self, site: Site, sensor: Name, reading: Reading, now: Moment) {
   claim identical(self, State { ..old self, sensor_logs: @sensor_logs, periods: @periods })
 
   // No crew near the sensor is left working on advice that the tables no longer allow.
@@ -151,7 +151,7 @@ pub fn State.take_reading(edit self, site: Site, sensor: Name, reading: Wbgt?, n
         and period.is_open(now)
         and site.locations.get(period.location) is some(location)
         and location.sensors.has(sensor) {
-      wbgt = reading else site.tables.fallback.wbgt
+      wbgt = reading.wbgt() else site.tables.fallback.wbgt
       period.allowance <= match site.tasks.get(period.task) {
         some(workload) =>
           site.tables.allowance(Conditions { wbgt, workload, days_in_heat: period.days_in_heat })

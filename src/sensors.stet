@@ -9,7 +9,26 @@ const max_samples = 62
 
 type MsOfMinute = Int where 0 <= it < minute_ms
 
-// `wbgt` is the minute's hottest reading. If it had only faults, it's the last reading before them.
+// How a sensor's word is taken. A reading that's too hot to believe is a fault, but it counts as
+// the limit that it was above. With just the fallback, a hotter reading would let a crew work
+// longer.
+pub type Reading = good(Wbgt) | too_hot(limit: Wbgt) | fault
+
+pub fn Reading.of(wbgt: Wbgt, fallback: Fallback) -> Reading {
+  if fallback.hottest_credible_wbgt is some(limit) and wbgt > limit { return :too_hot(limit) }
+  if wbgt >= fallback.coolest_credible_wbgt { :good(wbgt) } else { :fault }
+}
+
+pub fn Reading.is_fault(self) -> Bool { self is not :good(_) }
+
+pub fn Reading.wbgt(self) -> Wbgt? {
+  match self {
+    :good(wbgt) | :too_hot(wbgt) => wbgt
+    :fault => none
+  }
+}
+
+// `wbgt` is the minute's hottest reading. If it had none, it's the last reading before its faults.
 data Sample {
   minute: Minute,
   wbgt: Wbgt?,
@@ -51,15 +70,14 @@ pub spec fn SensorLog.ends_in_fault(self) -> Bool {
   @samples.last() is some(sample) and sample.has_fault
 }
 
-// Records a reading, or a fault if there's none.
-pub fn SensorLog.record(edit self, now: Moment, reading: Wbgt?) {
-  claim match reading {
-    some(wbgt) => @last_reading(now) is some(last) and last >= wbgt
-    none => @sample_at(minute_of(now)) is some(sample) and sample.has_fault
+pub fn SensorLog.record(edit self, now: Moment, reading: Reading) {
+  claim if reading.wbgt() is some(wbgt) { @last_reading(now) is some(last) and last >= wbgt }
+  claim if reading.is_fault() {
+    @sample_at(minute_of(now)) is some(sample) and sample.has_fault
   }
 
   // A fault doesn't displace the last reading.
-  claim if reading is none { @last_reading(now) == (old @samples).last()?.wbgt }
+  claim if reading is :fault { @last_reading(now) == (old @samples).last()?.wbgt }
 
   // No minute that a report could still name is changed.
   claim if (old self).is_in_order() {
@@ -77,7 +95,8 @@ pub fn SensorLog.record(edit self, now: Moment, reading: Wbgt?) {
 
   if edit @samples.last() is some(latest) and latest.minute == minute {
     latest.last_ms = last_ms
-    match reading {
+    if reading.is_fault() { latest.has_fault = true }
+    match reading.wbgt() {
       some(wbgt) => {
         latest.wbgt = if latest.has_reading and latest.wbgt is some(earlier) {
           max(wbgt, earlier)
@@ -87,18 +106,18 @@ pub fn SensorLog.record(edit self, now: Moment, reading: Wbgt?) {
 
         latest.has_reading = true
       }
-      none => latest = Sample { ..latest, wbgt: last_wbgt, has_fault: true }
+      none => latest.wbgt = last_wbgt
     }
 
     return
   }
 
-  wbgt = reading else last_wbgt
+  wbgt = reading.wbgt() else last_wbgt
   @samples.push(Sample {
     minute,
     wbgt,
-    has_reading: reading is not none,
-    has_fault: reading is none,
+    has_reading: reading.wbgt() is not none,
+    has_fault: reading.is_fault(),
     last_ms,
   })
 
@@ -117,7 +136,10 @@ pub fn SensorLog.as_of(take self, now: Moment) -> SensorLog {
   }
 
   var log = self
-  if log.samples.last() is some(latest) and latest.minute > minute_of(now) { log.record(now, none) }
+  if log.samples.last() is some(latest) and latest.minute > minute_of(now) {
+    log.record(now, :fault)
+  }
+
   log
 }
 
@@ -205,7 +227,7 @@ pub fn a_fault_is_no_cooler(
   claim result
 
   before = log.as_of(now)
-  log.record(now, none)
+  log.record(now, :fault)
   after = log.as_of(now)
   proof_only(after.is_no_cooler_than(before, time, fallback))
 }

@@ -2,7 +2,10 @@ fn at(minute: Minute) -> Moment { Moment.epoch() + 1m * minute }
 
 fn log_of(readings: [(Minute, Wbgt?)]) -> SensorLog {
   var log = SensorLog()
-  for (minute, reading) in readings { log.record(at(minute), reading) }
+  for (minute, reading) in readings {
+    log.record(at(minute), if reading is some(wbgt) { :good(wbgt) } else { :fault })
+  }
+
   log
 }
 
@@ -26,7 +29,7 @@ test "samples from the future are dropped when the clock is set back" {
 
 test "a log keeps the last hour, and no more" {
   var log = SensorLog()
-  for minute in 0..=200 { log.record(at(minute), 30.0) }
+  for minute in 0..=200 { log.record(at(minute), :good(30.0)) }
   expect log.samples.size == 62 and log.samples[0].minute == 139
 }
 

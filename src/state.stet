@@ -10,7 +10,7 @@ import ./moving_hour { Minutes }
 import ./planning { Plan, RestMinutes }
 import ./protocol { Advice, Place, Recall, RecallList, RecalledCrew, Refusal, Skip }
 import ./recalls { Period, Recalled }
-import ./sensors { SensorLog }
+import ./sensors { Reading, SensorLog }
 import ./shelters { Booking, Shelter, Stay }
 import ./signing { Mac, Role }
 import ./site { Location, Site }
@@ -132,17 +132,21 @@ fn State.accepted_at(self, role: Role, name: Name, sent_at: Moment) -> List<Mac>
 
 fn State.sensor_log(self, sensor: Name) -> SensorLog { @sensor_logs.get(sensor) else SensorLog() }
 
-pub fn State.record_reading(edit self, sensor: Name, reading: Wbgt?, now: Moment) {
+pub fn State.record_reading(edit self, sensor: Name, reading: Reading, now: Moment) {
   // It counts at once.
-  claim match reading {
-    some(wbgt) => @sensor_log(sensor).last_reading(now) is some(last) and last >= wbgt
-    none => every fallback: tables.Fallback { not @sensor_log(sensor).is_trusted(now, fallback) }
+  claim if reading.wbgt() is some(wbgt) {
+    @sensor_log(sensor).last_reading(now) is some(last) and last >= wbgt
+  }
+
+  claim if reading.is_fault() {
+    every fallback: tables.Fallback { not @sensor_log(sensor).is_trusted(now, fallback) }
   }
 
   // Whatever the clock has done, it's the sensor's last word, and a fault keeps its last reading.
-  claim match reading {
+  claim if reading.is_fault() { @sensor_log(sensor).ends_in_fault() }
+  claim match reading.wbgt() {
     some(wbgt) => @sensor_log(sensor).last_read_at_least(wbgt)
-    none => @sensor_log(sensor).ends_in_fault() and every wbgt: Wbgt {
+    none => every wbgt: Wbgt {
       if (old self).sensor_log(sensor).last_read_at_least(wbgt) {
         @sensor_log(sensor).last_read_at_least(wbgt)
       }

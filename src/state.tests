@@ -127,7 +127,7 @@ test "advice that was saved before there were recalls is never recalled" {
   report = activity.parse_report(example.report(now, "deck", "rebar", "06:00:00 rest"))
   expect state.advise(site, "steel-1", report, now).work_minutes == 30
 
-  state.take_reading(site, "deck-east", 33.0, now + 1s)
+  state.take_reading(site, "deck-east", :good(33.0), now + 1s)
   expect state.standing_recall("steel-1", now + 1s) is none
   expect state.places_to_recall(site, now + 1s).is_empty()
 }

@@ -37,7 +37,7 @@ fn answer_device(site: Site, request: Signed, sender: net.Peer) -> Reply {
 
 fn answer_sensor(site: Site, request: Signed) -> Reply {
   sent_at = protocol.parse_sent_at(request.body)
-  reading = protocol.parse_reading(request.body, site.tables.fallback.coolest_credible_wbgt)
+  reading = protocol.parse_reading(request.body, site.tables.fallback)
   database.change(rules.no_caller(), (state, tx) => {
     // A reading is filed under the sensor that signed it and the server's time, if it's fresh.
     claim before State.record_reading(_, sensor, filed, now) {
@@ -59,7 +59,7 @@ fn answer_sensor(site: Site, request: Signed) -> Reply {
     }
   })
 
-  :recorded(Receipt { as_fault: reading is none })
+  :recorded(Receipt { as_fault: reading.is_fault() })
 }
 
 fn answer_report(site: Site, request: Signed, sender: net.Peer) -> Reply {

@@ -1,0 +1,34 @@
+import ./example
+
+fn taken_as(wbgt: Str, limit: Wbgt? = none, coolest: Wbgt = 5.0) -> Reading {
+  parse_reading("\{\"wbgt\":{wbgt}}", Fallback {
+    wbgt: 31.5,
+    max_age_minutes: 5,
+    coolest_credible_wbgt: coolest,
+    hottest_credible_wbgt: limit,
+  })
+}
+
+test "a reading is rounded up, and anything but a credible number is a fault" {
+  limit: Wbgt? = each(none, some(45.0))
+  expect taken_as("31.2", limit) == :good(31.2)
+  expect taken_as("31.201", limit) == :good(31.3)
+  expect taken_as(each("4.9", "-1e99", "-1e999", "null", `"hot"`, `"85"`, `"NaN"`), limit) == :fault
+  expect parse_reading(`{}`, example.site().tables.fallback) == :fault
+}
+
+test "a reading in tenths of a degree is read exactly" {
+  for tenths in -500..=1_000 {
+    expect taken_as("{Wbgt.units(tenths)}", coolest: -50.0) == :good(Wbgt.units(tenths))
+  }
+}
+
+test "a reading is too hot if it's above the limit once it's rounded, however large it is" {
+  expect taken_as(each("44.91", "45"), 45.0) == :good(45.0)
+  expect taken_as(each("45.01", "85", "1e99", "1e308", "1e999"), 45.0) == :too_hot(45.0)
+}
+
+test "with no limit, a reading is believed unless it's too large to hold" {
+  expect taken_as("85") == :good(85.0)
+  expect taken_as(each("1e99", "1e999")) == :fault
+}
