@@ -1347,6 +1347,21 @@ test "adding a limit affects only later readings" {
   })
 }
 
+test "a copy of a reading gets the first reply, whatever has become of the limit" {
+  with_server(() => {
+    limits: List<(Str, Str)> = [no_limit, ("45.0", "45.0"), ("45.0", "90.0")]
+    change_site([limits[each(0..3)]])
+    reads_at("09:00:00", "deck-east", "99.0")
+    body = reading(each("27.5", "85.0", "4.9", "1e99"))
+    receipt = send("sensor deck-east", body)
+    expect outcome(receipt) == "recorded"
+
+    change_site([limits[each(0..3)]])
+    saved = stored_rows()
+    expect send("sensor deck-east", body) == receipt and stored_rows() == saved
+  })
+}
+
 // ## Strangers
 
 test "a datagram that its device didn't sign gets no reply, and changes nothing" {

@@ -37,7 +37,11 @@ data Sample {
   last_ms: MsOfMinute = 0,  // when the sensor was last heard. Older rows didn't save this.
 }
 
-pub type SensorLog { samples: List<Sample> = [] }
+pub type SensorLog {
+  samples: List<Sample> = [],
+  pub readonly was_too_hot: Bool = false,  // whether the last thing heard was above the limit
+}
+
 pub SensorLog is store.Row
 
 pub fn SensorLog.new() -> SensorLog {
@@ -86,6 +90,7 @@ pub fn SensorLog.record(edit self, now: Moment, reading: Reading) {
     }
   }
 
+  @was_too_hot = reading is :too_hot(_)
   minute = minute_of(now)
   last_ms = now.ms().floor_mod(minute_ms)
   last_wbgt = @samples.last()?.wbgt

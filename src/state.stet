@@ -132,6 +132,8 @@ fn State.accepted_at(self, role: Role, name: Name, sent_at: Moment) -> List<Mac>
 
 fn State.sensor_log(self, sensor: Name) -> SensorLog { @sensor_logs.get(sensor) else SensorLog() }
 
+pub fn State.was_too_hot(self, sensor: Name) -> Bool { @sensor_log(sensor).was_too_hot }
+
 pub fn State.record_reading(edit self, sensor: Name, reading: Reading, now: Moment) {
   // It counts at once.
   claim if reading.wbgt() is some(wbgt) {

@@ -8,6 +8,7 @@ import ./protocol { Receipt, Refusal, Reply }
 import ./signing { Keyring, Signed }
 import ./site { Site }
 import ./state { State, database }
+import ./tables { Fallback }
 
 // Returns none for a datagram that isn't from one of the site's devices. Its sender's address may
 // be forged, so a reply could be used to flood someone else.
@@ -38,7 +39,7 @@ fn answer_device(site: Site, request: Signed, sender: net.Peer) -> Reply {
 fn answer_sensor(site: Site, request: Signed) -> Reply {
   sent_at = protocol.parse_sent_at(request.body)
   reading = protocol.parse_reading(request.body, site.tables.fallback)
-  database.change(rules.no_caller(), (state, tx) => {
+  as_fault = database.change(rules.no_caller(), (state, tx) => {
     // A reading is filed under the sensor that signed it and the server's time, if it's fresh.
     claim before State.record_reading(_, sensor, filed, now) {
       sensor == request.name
@@ -54,12 +55,20 @@ fn answer_sensor(site: Site, request: Signed) -> Reply {
         or (State.record_reading returned _ and State.take_reading returned _)
     }
 
-    if state.admit(request.role, request.name, request.mac, sent_at, tx.now) is :fresh {
-      state.take_reading(site, request.name, reading, tx.now)
+    match state.admit(request.role, request.name, request.mac, sent_at, tx.now) {
+      :fresh => {
+        state.take_reading(site, request.name, reading, tx.now)
+        reading.is_fault()
+      }
+      :repeat => {
+        // A copy goes by the limit that it first arrived under, which a restart may have changed.
+        no_limit = Fallback { ..site.tables.fallback, hottest_credible_wbgt: none }
+        state.was_too_hot(request.name) or protocol.parse_reading(request.body, no_limit).is_fault()
+      }
     }
   })
 
-  :recorded(Receipt { as_fault: reading.is_fault() })
+  :recorded(Receipt { as_fault })
 }
 
 fn answer_report(site: Site, request: Signed, sender: net.Peer) -> Reply {
