@@ -13,6 +13,7 @@ import ./units { Name, Wbgt }
 type Sensor = Int where 0 <= it < 3
 type Crew = Int where 0 <= it < 3
 type Tenths = Int where 240 <= it <= 335
+type HotTenths = Int where 435 <= it <= 465  // These are around the limits that sites have.
 type Gap = Int where 1 <= it <= 25
 type Seconds = Int where 0 <= it < 60
 type Task = Int where 0 <= it < 4
@@ -41,6 +42,7 @@ type Step =
   | pause(Seconds)
   | read_all(deck: Tenths, basement: Tenths)
   | read_one(Sensor, Tenths?)
+  | read_hot(Sensor, HotTenths)
   | ask(Question)
 
 const sensor_names: [Name; 3] = ["deck-east", "deck-west", "basement"]
@@ -48,10 +50,11 @@ const task_names: [Name; 4] = ["survey", "rebar", "concrete", "digging"]
 const shelter_names: [Name; 2] = ["deck-cabin", "ground-canteen"]
 const row_tops = [250, 280, 300, 315, 325]
 
-fn Step.readings(self) -> List<(Sensor, Tenths?)> {
+fn Step.readings(self) -> List<(Sensor, Int?)> {
   match self {
     :read_all(deck, basement) => [(0, deck), (1, 240), (2, basement)]
     :read_one(sensor, tenths) => [(sensor, tenths)]
+    :read_hot(sensor, tenths) => [(sensor, tenths)]
     :wait(_) | :pause(_) | :ask(_) => []
   }
 }
@@ -60,7 +63,7 @@ fn Step.seconds(self) -> Int {
   match self {
     :wait(minutes) => 60 * minutes
     :pause(seconds) => seconds
-    :read_all(..) | :read_one(..) | :ask(_) => 0
+    :read_all(..) | :read_one(..) | :read_hot(..) | :ask(_) => 0
   }
 }
 
@@ -92,6 +95,7 @@ data Layout {
   opens_for: Length,
   has_uneven_table: Bool,
   fallback: FallbackTenths,
+  limit: HotTenths?,
   max_age: Gap,
   capacities: [Capacity; 2],
   deck_walks: [Walk?; 2],
@@ -106,6 +110,7 @@ const example_layout: Layout = Layout {
   opens_for: 90,
   has_uneven_table: false,
   fallback: 315,
+  limit: 450,
   max_age: 5,
   capacities: [12, 20],
   deck_walks: [1, 2],
@@ -147,9 +152,10 @@ fn Layout.site(self) -> Site {
       """
   })
 
+  limit = @limit.map(it => "\"hottest_credible_wbgt\": {Wbgt.units(it)},") else ""
   json.decode_strict<Site>("""
-    \{"tables": \{"days_to_acclimatize": 7, "rows": [{rows.join(", ")}], "fallback":
-        \{"wbgt": {Wbgt.units(@fallback)}, "max_age_minutes": {@max_age}, "coolest_credible_wbgt": 5}},
+    \{"tables": \{"days_to_acclimatize": 7, "rows": [{rows.join(", ")}], "fallback": \{{limit}
+        "wbgt": {Wbgt.units(@fallback)}, "max_age_minutes": {@max_age}, "coolest_credible_wbgt": 5}},
       "no_work_hours": \{"utc_offset_minutes": {@utc_offset},
         "periods": [\{"from": "{clock(@closes_at)}", "until": "{clock(@closes_at + @closed_for)}"}]},
       "tasks": \{"survey": "light", "rebar": "moderate", "concrete": "heavy", "digging": "very_heavy"},
@@ -229,7 +235,7 @@ fn play_server(
 
 const whole_hour = 3_600_000  // Each of the ladders' allowances divides this.
 
-data Heard { second: Int, sensor: Sensor, tenths: Tenths? }
+data Heard { second: Int, sensor: Sensor, tenths: Int?, is_fault: Bool }
 data Held { shelter: Int, workers: Int, from: Int, until: Int }
 data Shift { question: Question, allowed: Int, until: Int, recall: (Int, Recall)? = none }
 
@@ -244,6 +250,17 @@ type Model {
   shifts: Map<Crew, Shift> = Map(),
 }
 
+// A reading above the limit is a fault, and the place is still taken to be as hot as the limit.
+fn Model.hear(edit self, sensor: Sensor, tenths: Int?) {
+  @heard.push(
+    if tenths is some(read) and @layout.limit is some(limit) and read > limit {
+      Heard { second: @now, sensor, tenths: limit, is_fault: true }
+    } else {
+      Heard { second: @now, sensor, tenths, is_fault: tenths is none }
+    }
+  )
+}
+
 // Returns the sensor's heat, and whether it had failed by the end of that minute, or by now.
 fn Model.sensor(self, sensor: Sensor, minute: Int) -> (Int, Bool) {
   heard = @heard.filter(it => it.sensor == sensor and it.second / 60 <= minute)
@@ -251,7 +268,7 @@ fn Model.sensor(self, sensor: Sensor, minute: Int) -> (Int, Bool) {
   lately = heard.filter(it => it.second / 60 >= last_good.second / 60)
   hottest = lately.filter_map(it => it.tenths).max() else panic("there's one")
   silent_ms = min(60_000 * minute + 59_999, 1_000 * @now + @extra_ms) - 1_000 * last_good.second
-  has_failed = lately.any(it => it.tenths is none) or silent_ms > 60_000 * @layout.max_age
+  has_failed = lately.any(it => it.is_fault) or silent_ms > 60_000 * @layout.max_age
   (if has_failed { max(hottest, @layout.fallback) } else { hottest }, has_failed)
 }
 
@@ -447,9 +464,7 @@ fn play_model(layout: Layout, steps: [Step]) -> List<Advice> {
   var model = Model { layout, now: layout.first_second() }, answers = List<Advice>()
   for step in steps {
     model.now += step.seconds()
-    for (sensor, tenths) in step.readings() {
-      model.heard.push(Heard { second: model.now, sensor, tenths })
-    }
+    for (sensor, tenths) in step.readings() { model.hear(sensor, tenths) }
 
     if step is :ask(question) and model.ask(question) is some(advice) { answers.push(advice) }
   }
@@ -531,6 +546,14 @@ test "with a faulty sensor, the same reports never get a longer working period" 
   }
 }
 
+test "a limit changes nobody's work, rest, shelter or exposure" (layout: Layout, steps: Steps) {
+  limited = play_server(layout.site(), layout, steps)
+  for i, believed in play_server(Layout { ..layout, limit: none }.site(), layout, steps) {
+    expect limited[i]
+      == Advice { ..believed, wbgt: limited[i].wbgt, failed_sensors: limited[i].failed_sensors }
+  }
+}
+
 // ## Recalls
 
 // What the officer sees, with what each of those crews would get for a check-in.
@@ -541,6 +564,7 @@ data Restart {
   before_step: Gap,
   has_uneven_table: Bool,
   fallback: FallbackTenths,
+  limit: HotTenths?,
   closes_in: Length,
 }
 
@@ -549,6 +573,7 @@ fn Restart.applied_to(self, layout: Layout, second: Int) -> Layout {
     ..layout,
     has_uneven_table: @has_uneven_table,
     fallback: @fallback,
+    limit: @limit,
     closes_at: (second / 60 + @closes_in - 1) % 1_440,
   }
 }
@@ -649,7 +674,7 @@ fn model_recalls(layout: Layout, steps: [Step], restart: Restart?) -> List<Stand
 
     for _ in 0..step.seconds() { model.pass_second() }
     for (sensor, tenths) in step.readings() {
-      model.heard.push(Heard { second: model.now, sensor, tenths })
+      model.hear(sensor, tenths)
       model.recall_crews()
     }
 
