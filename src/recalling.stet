@@ -64,6 +64,12 @@ pub fn State.begin_period(
 
 // What a recall from this place would say now.
 fn State.recall_message(self, site: Site, place: Str, now: Moment) -> Recall {
+  claim if site.locations.get(place) is some(there) {
+    every sensor in there.sensors {
+      if @sensor_log(sensor).ends_in_fault() { result.failed_sensors.has(sensor) }
+    }
+  }
+
   location = site.locations.get(place)
     else return Recall { wbgt: site.tables.fallback.wbgt, failed_sensors: [] }
   Recall {

@@ -15,6 +15,12 @@ type MsOfMinute = Int where 0 <= it < minute_ms
 pub type Reading = good(Wbgt) | too_hot(limit: Wbgt) | fault
 
 pub fn Reading.of(wbgt: Wbgt, fallback: Fallback) -> Reading {
+  // It's believed, as it is, just when it's within the limits.
+  spec is_too_hot = fallback.hottest_credible_wbgt is some(hottest) and wbgt > hottest
+  claim result.is_fault() == (is_too_hot or wbgt < fallback.coolest_credible_wbgt)
+  claim if not result.is_fault() { result.wbgt() == wbgt }
+  claim if is_too_hot { result.wbgt() == fallback.hottest_credible_wbgt }
+
   if fallback.hottest_credible_wbgt is some(limit) and wbgt > limit { return :too_hot(limit) }
   if wbgt >= fallback.coolest_credible_wbgt { :good(wbgt) } else { :fault }
 }
@@ -78,6 +84,16 @@ pub fn SensorLog.record(edit self, now: Moment, reading: Reading) {
   claim if reading.wbgt() is some(wbgt) { @last_reading(now) is some(last) and last >= wbgt }
   claim if reading.is_fault() {
     @sample_at(minute_of(now)) is some(sample) and sample.has_fault
+  }
+
+  // Nothing clears a fault within its minute, and a good reading in a later minute does.
+  claim if (old @samples).last() is some(before) and before.minute == minute_of(now) {
+    if before.has_fault { @ends_in_fault() }
+  }
+
+  claim if not reading.is_fault()
+      and every sample in old @samples { sample.minute < minute_of(now) } {
+    not @ends_in_fault()
   }
 
   // A fault doesn't displace the last reading.
@@ -235,4 +251,24 @@ pub fn a_fault_is_no_cooler(
   log.record(now, :fault)
   after = log.as_of(now)
   proof_only(after.is_no_cooler_than(before, time, fallback))
+}
+
+// Nor does a hotter reading, on whichever side of the limit the two are.
+pub fn a_hotter_reading_is_no_cooler(
+  log: SensorLog,
+  cooler: Wbgt,
+  hotter: Wbgt,
+  now: Moment,
+  time: Moment,
+  fallback: Fallback,
+) -> ProofOnly<Bool> {
+  proved require fallback.coolest_credible_wbgt <= cooler <= hotter
+  proved require log.is_in_order() and now - 61m <= time
+
+  claim result
+
+  var cool = copy log, hot = copy log
+  cool.record(now, Reading.of(cooler, fallback))
+  hot.record(now, Reading.of(hotter, fallback))
+  proof_only(hot.is_no_cooler_than(cool, time, fallback))
 }

@@ -193,6 +193,11 @@ fn State.heat(self, site: Site, location: Location, time: Moment, now: Moment) -
 }
 
 fn State.failed_sensors(self, site: Site, location: Location, now: Moment) -> List<Name> {
+  // A sensor there is named if its last word was a fault, however long ago.
+  claim every sensor in location.sensors {
+    if @sensor_log(sensor).ends_in_fault() { result.has(sensor) }
+  }
+
   location.sensors.filter(
     sensor => @sensor_log(sensor).as_of(now).has_failed(now, site.tables.fallback)
   )
@@ -312,6 +317,13 @@ pub fn State.advise(edit self, site: Site, crew: Name, report: Report, now: Mome
       (not log.ends_in_fault() or result.wbgt >= site.tables.fallback.wbgt) and every wbgt: Wbgt {
         if log.last_read_at_least(wbgt) { result.wbgt >= wbgt }
       }
+    }
+  }
+
+  // A sensor there whose last word was a fault is named.
+  claim if succeeds {
+    every sensor in site.locations[report.location].sensors {
+      if (old self).sensor_log(sensor).ends_in_fault() { result.failed_sensors.has(sensor) }
     }
   }
 

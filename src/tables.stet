@@ -129,3 +129,10 @@ pub proof fn the_fallback_is_cautious(tables: Tables, measured: Conditions) {
 
   if measured.wbgt <= failed.wbgt { harder_is_allowed_no_more(tables, measured, failed) }
 }
+
+// A reading that's too hot to believe counts as the limit, so it never lets a crew work.
+pub proof fn the_limit_allows_no_work(tables: Tables, conditions: Conditions) {
+  require tables.fallback.hottest_credible_wbgt is some(limit) and conditions.wbgt >= limit
+
+  claim tables.allowance(conditions) == 0 and conditions.wbgt >= tables.fallback.wbgt
+}

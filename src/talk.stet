@@ -48,6 +48,9 @@ fn answer_sensor(site: Site, request: Signed) -> Reply {
         and State.admit(_, request.role, sensor, request.mac, sent_at, now) returned :fresh
     }
 
+    // Its receipt says how it was taken.
+    claim if succeeds and State.admit returned :fresh { result == reading.is_fault() }
+
     // A fresh reading is never confirmed without being filed, along with its recalls.
     claim before State.take_reading(_, given_site, _, _, _) { identical(given_site, site) }
     claim if succeeds {
