@@ -87,6 +87,17 @@ def check_kill():
         assert server.wait(20) == 0
 
 
+def check_damaged_probe():
+    """A number of 4,000 digits is above the limit, even after a kill."""
+    with started(example_site(), "probe"):
+        assert send("sensor basement", {"wbgt": 10**4000})["as_fault"]
+
+    with started(example_site(), "probe"):
+        advice = ask("steel-1", "basement", [spell(7200, "rest")])
+        assert (advice["work_minutes"], advice["wbgt"]) == (0, 45.0), advice
+        assert advice["failed_sensors"] == ["basement"], advice
+
+
 def check_large_site():
     """A thousand crews need the longest break that there can be, and there's room for 800."""
     site = example_site([{"from": "00:00", "until": "12:00"}, {"from": "12:00", "until": "00:00"}])
@@ -185,6 +196,7 @@ def check_large_recall():
 
 check_bad_settings()
 check_kill()
+check_damaged_probe()
 check_large_site()
 check_waiting_device()
 check_large_recall()
