@@ -30,3 +30,33 @@ These look deliberate, or follow from a rule in README.md or NOTES.md, but could
 9. **Nobody is told when a shelter shrinks.** A crew of 20 had a place in ground-canteen. After a restart with a capacity of 5, its check-in got `no_recall`.
 
 I also tried a slow handheld, a resting crew that asks again and stays put, and a good reading after the clock is set back. They went as README.md and NOTES.md say.
+
+## 2027-01-09, of c42c1dd
+The code is the same as in the review above, so its bugs are still open. This one looked at what that one left out: small steps of the server's clock, refused datagrams that are sent again, and edits to the site file while crews are at work. Cases with a set time of day ran the unchanged `main` on a simulated clock and network, on 1 July, and the rest ran the built server. The site and the crews are as above.
+
+I found nothing wrong with upgrading data from five earlier builds, a data folder that's removed or replaced while in use, odd JSON, times, keys and site files, or a recall for silence and its repeats in real time. 4,000 crews that competed for two shelters were answered in under 5 s. Over 3.5 million requests, memory stayed near 13 MB, and the data under 6 MB whenever I looked.
+
+### Bugs
+**1. If the server's clock is set back by under a minute, a crew can be told to work in no-work hours, and a hot reading can be refused.**
+- **Input A:** every sensor reads 27.5 at 15:00:05. The clock is then corrected by 50 seconds, to 14:59:15, and steel-1 asks about rebar on the deck with that `sent_at`.
+- **Right answer:** no work, for `no_work_hours`. That's rule 4, and NOTES.md says that "the server's clock decides no-work hours". It also says that a sensor has failed if its last report is in a later minute than that clock.
+- **What happened:** 60/0 with no failed sensors, 45 seconds before the midday break ends. A step of 70 seconds gave 0/2 for `no_work_hours`, with both sensors failed.
+- **Input B:** basement reads 24.0 at 09:00:00, and steel-1 gets 60/0 for rebar there at 09:02:00. The clock is then corrected to 09:01:10, and basement sends 40.0 with a `sent_at` of 09:00:55.
+- **Right answer:** it's recorded, and steel-1 is recalled. It's in order, and 15 seconds from the server's clock, where README.md allows 60.
+- **What happened:** `wrong_clock`, with a `detail` that gave the server's time as 09:02:00. steel-2 then got 60/0 there, at a `wbgt` of 24.0. After a step of 70 seconds, a reading that was 15 seconds slow was recorded, and steel-1 was recalled.
+
+**2. A copy of a reading gets the opposite reply once `coolest_credible_wbgt` has changed.** This one is minor.
+- **Input:** basement sends 4.9, and gets `as_fault` true. The server restarts with a `coolest_credible_wbgt` of 4.0, and the same datagram arrives again within the minute.
+- **Right answer:** `as_fault` true. README.md says that a copy of a reading "gets the same reply", and that `as_fault` "says how the reading was taken".
+- **What happened:** `as_fault` false, while advice still named basement as failed. The other way round, a copy of 6.0 got `as_fault` true after a change to 10.0, while a crew got 60/0 at a `wbgt` of 6.0 with no failed sensors.
+
+### For the owner to decide
+These follow from README.md or NOTES.md, but could hurt a crew. I saw each of them. The worst comes first.
+
+1. **A stranger with no key can override a sensor whose clock was once fast.** From 06:00, basement sent 24.0 each minute with a clock that was four hours fast, as when Dubai time is sent as UTC. All ten readings were refused, and the clock was mended. From 09:59:05 a stranger sent those datagrams again, each 55 seconds before its `sent_at`. All were recorded, and all ten of the sensor's real readings of 40.0 were refused as `superseded`. A crew that had been given 0/60 then got 60/0, at 24.0 with no failed sensors. Should a request that was refused as too early stay refused, or should README.md say to give such a device a new key?
+2. **Taking a sensor off a location's list erases the heat of work that hasn't been reported yet.** deck-east read 31.0 and deck-west 24.0, while two crews did 30 minutes of rebar. steel-2 reported it and got 0/30. deck-east was then taken off the list, and steel-1 got 60/0 for the same activity, at 51% where steel-2 had 101%. A crew usually reports its work only after doing it. Should past work go by the sensors that its location had then? Rule 3 suggests so.
+3. **After a clock reset, a handheld's activity doesn't restore all of its exposure.** The deck read 24.0 until 09:10, and then 31.0 while steel-1 did 30 minutes of rebar. All the clocks were set back by 30 minutes, and its report in the new time got 14/30 at 51%. Before the reset, the same work got 0/30. The settled note on clock resets doesn't say that past heat moves too. Should it count as at least the fallback?
+4. **Renaming a shelter lets it be booked twice.** A crew of 12 had all of deck-cabin for an hour. After a restart with it renamed deck-hut, another crew of 12 was sent there for the same hour. Should README.md warn of that?
+5. **A crew whose key is revoked is shut out by its own booking.** A crew of 15 had 0/60 in ground-canteen, and was renamed as NOTES.md says. It then got 0/60 with no shelter, though nobody else had a booking. Should a booking lapse when the site file loses its crew?
+6. **A hot reading is ignored just after a sensor's clock is corrected.** basement sent 24.0 with a clock that was 50 seconds fast, which is allowed. Thirty seconds later it sent 40.0 with the right time, and got `superseded`. A crew on 60/0 got `no_recall`. This belongs with question 2 of the review above.
+7. **Work that kept to the tables can later count as forbidden, and cost an hour.** A crew dug for 10 minutes at 24.0, and a second sensor was then added to its location. Though that read 24.0 too, the crew got 0/60 even for a survey, at 1,001%. Another dug for 5 minutes at 29.0, and then reported that a newcomer had joined. It went from 39/16 to 0/60, and still got 0/60 without the newcomer. Both err on the safe side, but the second gives foremen a reason to leave newcomers out.
