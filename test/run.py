@@ -1,5 +1,6 @@
 #!/usr/bin/env python3
-"""Checks the built server on real sockets: bad settings, a kill, recalls and a very large site.
+"""Checks the built server on real sockets: bad settings, a kill, recalls, a full disk and a very
+large site.
 
 The test runner starts this in an empty folder, and sets PROGRAM and PORT.
 """
@@ -149,6 +150,64 @@ def check_waiting_device():
             handheld.kill()
 
 
+@contextmanager
+def waiting_handheld(port=PORT):
+    """Runs the sample device as steel-1, with check-ins that are a fifth of a second apart."""
+    script = "import device, sys; device.CHECK_IN_SECONDS = 0.2; device.main(*sys.argv[1:], True)"
+    key, report = device.sign(SITE_KEY, "crew steel-1"), json.dumps({**RESTED, "location": "basement"})
+    command = [sys.executable, "-B", "-c", script, key, f"127.0.0.1:{port}", "crew", "steel-1", report]
+    handheld = subprocess.Popen(command, cwd=PROJECT, stdout=subprocess.PIPE, bufsize=0)
+    try:
+        yield handheld
+    finally:
+        handheld.kill()
+        handheld.wait()
+
+
+def leave_room(server, data, room):
+    """Lets the server's journal grow by only this many bytes, or by any number if it's None."""
+    _, most = resource.prlimit(server.pid, resource.RLIMIT_FSIZE)
+    used = max(len(it.read_bytes().rstrip(b"\0")) for it in Path(data).iterdir())
+    resource.prlimit(server.pid, resource.RLIMIT_FSIZE, (most if room is None else used + room, most))
+
+
+UNAVAILABLE = {"status": "refused", "error": "unavailable", "detail": "the server can't save"}
+
+
+def check_full_disk():
+    """The sample device waits while the server can save, and stops once it can't."""
+    with started(example_site(), "full") as server:
+        send("sensor basement", {"wbgt": 24})
+        with waiting_handheld() as handheld:
+            assert json.loads(handheld.stdout.readline())["work_minutes"] == 60
+            time.sleep(1)
+            assert handheld.poll() is None
+
+            leave_room(server, "full", -1000)
+            assert send("sensor basement", {"wbgt": 40}) == UNAVAILABLE
+            assert handheld.wait(20) == 0 and json.loads(handheld.stdout.read()) == UNAVAILABLE
+
+
+def check_ins_for(seconds):
+    """Returns how steel-1's check-ins are answered. The store pauses after a write has failed."""
+    outcomes, deadline = set(), time.monotonic() + seconds
+    while time.monotonic() < deadline:
+        reply = send("crew steel-1", {"check_in": True})
+        outcomes.add(reply.get("error", reply["status"]))
+        time.sleep(0.1)
+    return outcomes
+
+
+def check_nearly_full_disk():
+    """There's room for a check-in, but not for a reading and its recall."""
+    with started(example_site(), "nearly-full") as server:
+        send("sensor basement", {"wbgt": 24})
+        assert ask("steel-1", "basement", RESTED["activity"])["work_minutes"] == 60
+        leave_room(server, "nearly-full", 200)
+        assert send("sensor basement", {"wbgt": 40}) == UNAVAILABLE
+        assert (outcomes := check_ins_for(2)) == {"unavailable"}, outcomes
+
+
 def check_large_recall():
     """A thousand crews at one location are recalled by one reading, and the server keeps answering."""
     _, most_files = resource.getrlimit(resource.RLIMIT_NOFILE)
@@ -199,4 +258,6 @@ check_kill()
 check_damaged_probe()
 check_large_site()
 check_waiting_device()
+check_full_disk()
+check_nearly_full_disk()
 check_large_recall()
