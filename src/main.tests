@@ -977,6 +977,28 @@ test "a recall that couldn't be saved is made once the disk has room" {
   })
 }
 
+test "a new check-in is refused for just as long as the server can't save" {
+  with_server(() => {
+    start_work("24.0")
+    expect check_in_at("09:00:30") == no_recall
+    set_disk_fault(each(:full, :error))
+    if each(false, true) {
+      expect outcome(send("sensor deck-east", reading("40.0"))) == "unavailable"
+    }
+
+    for _ in 0..3 {
+      wait(30s)
+      body = check_in()
+      replies = tasks.map(["a", "b"], address => send("crew steel-1", body, from: address))
+      expect replies.all(reply => outcome(reply) == "unavailable")
+    }
+
+    set_disk_fault(:ok)
+    wait(30s)
+    expect send("crew steel-1", check_in()) == no_recall
+  })
+}
+
 // ## Recalls that are sent unasked
 
 const address_a = "crew steel-1"

@@ -15,6 +15,7 @@ from collections import Counter
 from concurrent.futures import ThreadPoolExecutor
 from contextlib import ExitStack, contextmanager
 from datetime import datetime, timedelta, timezone
+from itertools import product
 from pathlib import Path
 
 PROJECT = Path(__file__).resolve().parent.parent
@@ -188,6 +189,42 @@ def check_full_disk():
             assert handheld.wait(20) == 0 and json.loads(handheld.stdout.read()) == UNAVAILABLE
 
 
+def check_what_stops_a_handheld():
+    """A recall or any refusal of any check-in stops it, however late. Nothing else does."""
+    errors = "malformed wrong_clock superseded bad_activity unknown_location unknown_task unavailable"
+    refusals = [{"status": "refused", "error": it, "detail": ""} for it in errors.split()]
+    key = device.sign(SITE_KEY, "crew steel-1")
+
+    def play(stop, check_in):
+        with socket.socket(type=socket.SOCK_DGRAM) as udp:
+            udp.bind(("127.0.0.1", 0))
+            udp.settimeout(20)
+            with waiting_handheld(udp.getsockname()[1]) as handheld:
+
+                def answer(request, fields, key=key):
+                    (datagram, address), reply = request, json.dumps(fields)
+                    signature = device.sign(key, f"{datagram[:64].decode()} {reply}")
+                    udp.sendto(f"{signature} {reply}".encode(), address)
+
+                report, check_ins = udp.recvfrom(65535), []
+                answer(report, {"status": "advice", "work_minutes": 60})
+                while len(check_ins) < 3:
+                    if (request := udp.recvfrom(65535)) == report:
+                        continue
+                    check_ins.append(request)
+                    answer(request, {"status": "no_recall"})
+                    for refusal in refusals:
+                        answer(report, {**refusal, "detail": "for a late copy of the report"})
+                        answer(request, {**refusal, "detail": "forged"}, key="a stranger's")
+
+                answer(check_ins[check_in], stop)
+                assert handheld.wait(20) == 0
+                assert [json.loads(it) for it in handheld.stdout.readlines()[1:]] == [stop]
+
+    with ThreadPoolExecutor(4) as pool:
+        list(pool.map(lambda case: play(*case), product([*refusals, RECALL], [0, -1])))
+
+
 def check_ins_for(seconds):
     """Returns how steel-1's check-ins are answered. The store pauses after a write has failed."""
     outcomes, deadline = set(), time.monotonic() + seconds
@@ -199,13 +236,23 @@ def check_ins_for(seconds):
 
 
 def check_nearly_full_disk():
-    """There's room for a check-in, but not for a reading and its recall."""
-    with started(example_site(), "nearly-full") as server:
-        send("sensor basement", {"wbgt": 24})
-        assert ask("steel-1", "basement", RESTED["activity"])["work_minutes"] == 60
-        leave_room(server, "nearly-full", 200)
-        assert send("sensor basement", {"wbgt": 40}) == UNAVAILABLE
-        assert (outcomes := check_ins_for(2)) == {"unavailable"}, outcomes
+    """However much room is left, a crew isn't told no_recall while its recall can't be saved."""
+    for others, room in [(0, 0), (0, 200), (40, 2_000), (400, 20_000)]:
+        site, data = example_site(), f"nearly-full-{room}"
+        site["crews"] += [f"crew-{i}" for i in range(others)]
+        with started(site, data) as server:
+            send("sensor basement", {"wbgt": 24})
+            for crew in site["crews"]:
+                assert ask(crew, "basement", RESTED["activity"])["work_minutes"] == 60
+
+            leave_room(server, data, room)
+            assert send("sensor basement", {"wbgt": 40}) == UNAVAILABLE
+            assert (outcomes := check_ins_for(2)) == {"unavailable"}, (room, outcomes)
+
+            leave_room(server, data, None)
+            deadline = time.monotonic() + 20
+            while check_ins_for(0.3) != {"no_recall"}:
+                assert time.monotonic() < deadline
 
 
 def check_large_recall():
@@ -258,6 +305,7 @@ check_kill()
 check_damaged_probe()
 check_large_site()
 check_waiting_device()
+check_what_stops_a_handheld()
 check_full_disk()
 check_nearly_full_disk()
 check_large_recall()
