@@ -33,6 +33,7 @@ The owner has settled these.
 10. Only our own new report ends a recall early. Cooling, a copy, a check-in, a refused report or a restart doesn't.
 11. A recall, a check-in or an officer's request never changes our exposure or our place in a shelter.
 12. A sensor near us that reads above the limit is named as failed, until it sends a good reading in a later minute.
+13. If our check-in is refused, we're told to stop.
 
 ## Other rules that a user would notice
 - The server goes by what a foreman reports. It doesn't assume that a crew worked the minutes that it was offered.

@@ -4,7 +4,8 @@
 usage: DEVICE_KEY=... device.py [--wait] HOST:PORT ROLE NAME JSON
 
 With --wait, a crew that's given work keeps listening and checking in. It exits when its period
-ends, or when it has printed a recall.
+ends, or when it has printed a recall or the refusal of a check-in. Both mean: stop, and report
+again.
 """
 import hmac
 import json
@@ -29,8 +30,8 @@ def stamp(key, device, fields):
     return signature, f"{signature} {message}".encode()
 
 
-def replies(udp, key, signatures, seconds):
-    """Yields each reply to one of those requests that arrives in this time."""
+def answered(udp, key, signatures, seconds):
+    """Yields (the request's signature, the reply) for each of those that's answered in this time."""
     deadline = time.monotonic() + seconds
     while (left := deadline - time.monotonic()) > 0:
         udp.settimeout(left)
@@ -39,8 +40,13 @@ def replies(udp, key, signatures, seconds):
         except socket.timeout:
             return
         reply = reply.decode(errors="replace")
-        if any(hmac.compare_digest(given, sign(key, f"{it} {reply}").encode()) for it in signatures):
-            yield json.loads(reply)
+        for signature in signatures:
+            if hmac.compare_digest(given, sign(key, f"{signature} {reply}").encode()):
+                yield signature, json.loads(reply)
+
+
+def replies(udp, key, signatures, seconds):
+    return (reply for _, reply in answered(udp, key, signatures, seconds))
 
 
 def ask(udp, address, key, device, fields, attempts=5):
@@ -58,17 +64,19 @@ def send(address, key, device, fields):
         return ask(udp, address, key, device, fields)[1]
 
 
-def wait_for_recall(udp, address, key, device, report_signature, seconds):
-    """Returns the recall, or None if the time passes without one."""
+def wait_for_stop(udp, address, key, device, report_signature, seconds):
+    """Returns a recall or the refusal of a check-in, or None if the time passes without either."""
     deadline = time.monotonic() + seconds
     signatures = [report_signature]
     while (left := deadline - time.monotonic()) > 0:
-        for reply in replies(udp, key, signatures, min(left, CHECK_IN_SECONDS)):
-            if reply["status"] == "recall":
+        for request, reply in answered(udp, key, signatures, min(left, CHECK_IN_SECONDS)):
+            # A late copy of the report may be refused too, but its advice stands.
+            is_check_in = request != report_signature
+            if reply["status"] == "recall" or (reply["status"] == "refused" and is_check_in):
                 return reply
         if left > CHECK_IN_SECONDS:
             signature, datagram = stamp(key, device, {"check_in": True})
-            signatures = [report_signature, signature]
+            signatures.append(signature)  # A failing disk can hold up its refusal past the next.
             udp.sendto(datagram, address)
     return None
 
@@ -82,8 +90,8 @@ def main(key, server, role, name, body, should_wait):
         print(json.dumps(answer), flush=True)
         if should_wait and answer["status"] == "advice":
             left = began + 60 * answer["work_minutes"] - time.monotonic()
-            if recall := wait_for_recall(udp, address, key, device, signature, left):
-                print(json.dumps(recall))
+            if stop := wait_for_stop(udp, address, key, device, signature, left):
+                print(json.dumps(stop))
 
 
 if __name__ == "__main__":
