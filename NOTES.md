@@ -33,7 +33,7 @@ The owner has settled these.
 10. Only our own new report ends a recall early. Cooling, a copy, a check-in, a refused report or a restart doesn't.
 11. A recall, a check-in or an officer's request never changes our exposure or our place in a shelter.
 12. A sensor near us that reads above the limit is named as failed, until it sends a good reading in a later minute.
-13. If our check-in is refused, we're told to stop.
+13. If our check-in is refused, we're told to stop. While the server can't save, a new check-in never gets `no_recall`.
 
 ## Other rules that a user would notice
 - The server goes by what a foreman reports. It doesn't assume that a crew worked the minutes that it was offered.
@@ -53,6 +53,7 @@ The owner has settled these.
 - Tables with no rows allow no work at all, so their fallback has no first row to be above.
 - A sensor that has never reported has failed. So has one whose last report is in a later minute than the server's clock, after that has been set back, until it reports again or the clock catches up.
 - A copy of a report gets the first one's advice unless the crew has been recalled, even if the heat has changed in between. Advice can be two minutes old that way, and a report with a new `sent_at` gets it afresh.
+- Once a save has failed, check-ins are refused until there's room for more than a reading that recalls every crew: 8 KB, and 1,200 bytes for each crew that has been given work. A reading that was refused isn't recorded afterward.
 - A crew that's given no work has no period, so it's never recalled.
 - A sensor's silence recalls crews however briefly it has been too long, even if the late reading is cool.
 - A recall for a lost location has no failed sensors. One for a lost task has its location's heat.

@@ -8,6 +8,7 @@ import settings
 import system
 import tasks
 import server/saved_state
+import ./saving { Failures, Saves }
 import ./sending
 import ./signing { Keyring }
 import ./site { Site }
@@ -80,7 +81,7 @@ fn main() {
   options = cli.read<Options>("crew-rest")
   site = settings.json_file<Site>(options.site.path())
   keyring = Keyring.load(site)
-  with saved_state.Store = database.open_in(options.data.path()) {
+  with saved_state.Store = database.open_in(options.data.path()), Saves = Failures() {
     database.upkeep().run(() => listen(options.listen, site, keyring))
   }
 }

@@ -995,7 +995,8 @@ test "a new check-in is refused for just as long as the server can't save" {
 
     set_disk_fault(:ok)
     wait(30s)
-    expect send("crew steel-1", check_in()) == no_recall
+    for _ in 0..2 { expect send("crew steel-1", check_in()) == no_recall }
+    expect stored_rows("ballast").is_empty()
   })
 }
 

@@ -40,6 +40,7 @@ pub type State {
   last_advice: store.Table<Text, Advice> = store.Table(),
   periods: store.Table<Text, Period, store.InMemory, PeriodIndexes> = store.Table(),  // by crew
   addresses: store.Table<Text, net.Peer, store.Unsaved> = store.Table(),              // by crew
+  ballast: store.Table<Text, List<u8>> = store.Table(),
 }
 
 pub State is store.Tables
@@ -126,6 +127,16 @@ pub fn State.admit(
 fn State.accepted_at(self, role: Role, name: Name, sent_at: Moment) -> List<Mac> {
   if @last_sent_at.get((role.name, name)) != sent_at { return [] }
   @last_macs.get((role.name, name)) else []
+}
+
+// Makes this change larger than any reading with its recalls, so that it's only saved if one could
+// be. A sensor's rows take under 8 KB, and a recalled period under 1,200 bytes.
+pub fn State.add_ballast(edit self, new_id: Str) {
+  @ballast.insert(new_id, List.filled(8_192 + 1_200 * @periods.size(), u8(1)))
+}
+
+pub fn State.drop_ballast(edit self) {
+  for id in @ballast.all().keys() { @ballast.remove(id) }
 }
 
 // ## Sensors

@@ -5,6 +5,7 @@ import net
 import server/rules
 import ./activity
 import ./protocol { Receipt, Refusal, Reply }
+import ./saving { Saves }
 import ./signing { Keyring, Signed }
 import ./site { Site }
 import ./state { State, database }
@@ -19,6 +20,7 @@ pub fn answer(site: Site, keyring: Keyring, datagram: [u8], sender: net.Peer) ->
       Refusal(refusal) => :refused(refusal)
       error.Error(failure) => {
         Log.line("can't save a change: {failure}")
+        Saves.note_failure()
         :refused(Refusal { error: :unavailable, detail: "the server can't save" })
       }
     }
@@ -133,18 +135,22 @@ fn answer_report(site: Site, request: Signed, sender: net.Peer) -> Reply {
 
 fn answer_check_in(request: Signed, sender: net.Peer) -> Reply {
   check_in = protocol.parse_check_in(request.body)
-  standing = database.change(rules.no_caller(), (state, tx) => {
+  doubt = Saves.doubt()
+  (admission, standing) = database.change(rules.no_caller(), (state, tx) => {
     claim state.has_same_crews_as(old state)
-    claim if succeeds { result == state.standing_recall(request.name, tx.now) }
+    claim if succeeds { result.1 == state.standing_recall(request.name, tx.now) }
     claim if fails or State.admit returned :repeat { identical(state, old state) }
 
-    if state.admit(request.role, request.name, request.mac, check_in.sent_at, tx.now) is :fresh {
+    admitted = state.admit(request.role, request.name, request.mac, check_in.sent_at, tx.now)
+    if admitted is :fresh {
       state.set_address(request.name, sender)
+      if doubt is none { state.drop_ballast() } else { state.add_ballast(tx.new_id()) }
     }
 
-    state.standing_recall(request.name, tx.now)
+    (admitted, state.standing_recall(request.name, tx.now))
   })
 
+  if admission is :fresh and doubt is some(failure) { Saves.settle(failure) }
   if standing is some(recall) { :recall(recall) } else { :no_recall }
 }
 

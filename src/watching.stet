@@ -1,6 +1,7 @@
 // The work that no request sets off.
 import tasks
 import server/rules
+import ./saving { Saves }
 import ./sending
 import ./site { Site }
 import ./state { database }
@@ -28,6 +29,7 @@ fn recall_from(site: Site, places: [Name]) {
     state.recall_crews(site, places, tx.now)
   }) catch e {
     Log.line("can't save a recall: {e}")
+    Saves.note_failure()
   }
 
   sending.has_news.wake_all()
