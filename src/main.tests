@@ -1385,6 +1385,48 @@ test "a copy of a reading gets the first reply, whatever has become of the limit
   })
 }
 
+// ## Work that's reported late
+
+fn basement_reads(readings: [(Str, Str)]) {
+  for (clock, wbgt) in readings { reads_at(clock, "basement", wbgt) }
+}
+
+// Asks about rebar in the basement at just this time, having rested before the activity.
+fn ask_below_at(clock: Str, activity: Str = "", crew: Str = "steel-1") -> Text {
+  set_clock(clock)
+  ask("basement", "rebar", "06:00:00 rest, {activity}", crew)
+}
+
+test "work counts at the reading or fault that stood, though a cooler one came in the same minute" {
+  with_server(() => {
+    forbidden = "0/60 at 101%"
+    (wbgt, expected) =
+      each(("40.0", forbidden), ("85.0", forbidden), ("31.0", "58/1 at 3%"), ("null", "58/1 at 3%"))
+    basement_reads([("08:59:58", "24.0"), ("09:00:58", wbgt), ("09:01:58", "24.0")])
+    if each(false, true) {
+      set_clock("09:02:00")
+      change_site([])
+    }
+
+    reply = ask_below_at("09:02:01", "09:01:01 rebar basement, 09:01:55 rest")
+    expect period(reply) == expected
+    expect reply.contains(`"reason":"exposure"`) and reply.contains(`"wbgt":24.0`)
+    expect period(ask_below_at("09:02:01", "09:01:59 rebar basement", "steel-2")) == "60/0 at 1%"
+  })
+}
+
+test "work during a silence counts at the fallback, and work on either side of it doesn't" {
+  with_server(() => {
+    basement_reads([("09:00:20", "24.0"), ("09:05:50", "24.0")])
+    reply = ask_below_at("09:06:00", "09:05:25 digging basement, 09:05:45 rest")
+    expect period(reply) == "0/60 at 101%"
+    expect reply.contains(`"reason":"exposure"`) and reply.contains(`"failed_sensors":[]`)
+
+    around = "09:05:00 digging basement, 09:05:20 rest, 09:05:51 digging basement"
+    expect period(ask_below_at("09:06:00", around, "steel-2")).ends_with(" at 3%")
+  })
+}
+
 // ## Strangers
 
 test "a datagram that its device didn't sign gets no reply, and changes nothing" {
