@@ -261,13 +261,15 @@ fn Model.hear(edit self, sensor: Sensor, tenths: Int?) {
   )
 }
 
-// Returns the sensor's heat, and whether it had failed by the end of that minute, or by now.
-fn Model.sensor(self, sensor: Sensor, minute: Int) -> (Int, Bool) {
-  heard = @heard.filter(it => it.sensor == sensor and it.second / 60 <= minute)
+fn Model.now_ms(self) -> Int { 1_000 * @now + @extra_ms }
+
+// Returns the sensor's heat at that instant, and whether it had failed.
+fn Model.sensor(self, sensor: Sensor, time_ms: Int) -> (Int, Bool) {
+  heard = @heard.filter(it => it.sensor == sensor and 1_000 * it.second <= time_ms)
   last_good = heard.last_where(it => it.tenths is not none) else return (@layout.fallback, true)
   lately = heard.filter(it => it.second / 60 >= last_good.second / 60)
   hottest = lately.filter_map(it => it.tenths).max() else panic("there's one")
-  silent_ms = min(60_000 * minute + 59_999, 1_000 * @now + @extra_ms) - 1_000 * last_good.second
+  silent_ms = time_ms - 1_000 * last_good.second
   has_failed = lately.any(it => it.is_fault) or silent_ms > 60_000 * @layout.max_age
   (if has_failed { max(hottest, @layout.fallback) } else { hottest }, has_failed)
 }
@@ -276,16 +278,16 @@ fn Work.sensors(self) -> List<Sensor> {
   if @is_on_deck { [0, 1] } else { [2] }
 }
 
-fn Model.heat(self, work: Work, minute: Int) -> Int {
-  work.sensors().map(it => @sensor(it, minute).0).max() else panic("there's one")
+fn Model.heat(self, work: Work, time_ms: Int) -> Int {
+  work.sensors().map(it => @sensor(it, time_ms).0).max() else panic("there's one")
 }
 
 fn Model.failed_sensors(self, work: Work) -> List<Name> {
-  work.sensors().filter(it => @sensor(it, @now / 60).1).map(it => sensor_names[it])
+  work.sensors().filter(it => @sensor(it, @now_ms()).1).map(it => sensor_names[it])
 }
 
-fn Model.allowed(self, work: Work, is_new: Bool, minute: Int) -> Int {
-  heat = @heat(work, minute)
+fn Model.allowed(self, work: Work, is_new: Bool, time_ms: Int) -> Int {
+  heat = @heat(work, time_ms)
   row = row_tops[..].count(top => heat > top)
   if row == row_tops.size { 0 } else { @layout.cell(row, work.task, is_new) }
 }
@@ -301,14 +303,22 @@ fn Model.is_closed(self, from: Int) -> Bool {
   }
 }
 
+// Work counts at the heat as its minute ended, and at no less than the heat while it was done. A
+// place only cools when a sensor is heard, so that's at its most just before then, or as work ends.
 fn Model.remember(edit self, question: Question, sent_at: Int) {
+  heard_at = Set.of(@heard.map(it => it.second))
   for (spell, from, until) in question.spells(sent_at) {
     work = spell else continue
     var reported = 0
     first = max(from, sent_at - 3_600)
     for second in first..until {
       if second == first or second % 60 == 0 {
-        reported = share(@allowed(work, question.is_new, min(second, @now) / 60))
+        minute_end_ms = min(second / 60 * 60_000 + 59_999, @now_ms())
+        reported = share(@allowed(work, question.is_new, minute_end_ms))
+      }
+
+      if second < @now and (second + 1 == until or heard_at.has(second + 1)) {
+        reported = max(reported, share(@allowed(work, question.is_new, 1_000 * second + 999)))
       }
 
       edit known = @shares.get_or_insert((question.crew, second), 0)
@@ -422,7 +432,7 @@ fn Model.ask(edit self, question: Question) -> Advice? {
   @last_sent_at[question.crew] = sent_at
   @remember(question, sent_at)
 
-  allowed = @allowed(question.next, question.is_new, @now / 60)
+  allowed = @allowed(question.next, question.is_new, @now_ms())
   var timeline = @timeline(question.crew, sent_at)
   exposure_percent = percent(timeline)
   var work = 0, rest = if allowed == 0 { 60 } else { 0 }
@@ -454,7 +464,7 @@ fn Model.ask(edit self, question: Question) -> Advice? {
     rest_minutes: rest,
     reason,
     shelter: @book(question, work, rest),
-    wbgt: Wbgt.units(@heat(question.next, @now / 60)),
+    wbgt: Wbgt.units(@heat(question.next, @now_ms())),
     failed_sensors: @failed_sensors(question.next),
     exposure_percent,
   }
@@ -624,14 +634,14 @@ fn Model.recall_crews(edit self) {
     if shift.recall is not none or @now >= shift.until { continue }
     work = shift.question.next
     is_closed = @is_closed(@now / 60 * 60)
-    allowed = if is_closed { 0 } else { @allowed(work, shift.question.is_new, @now / 60) }
+    allowed = if is_closed { 0 } else { @allowed(work, shift.question.is_new, @now_ms()) }
     if allowed >= shift.allowed { continue }
     recall = Recall {
-      wbgt: Wbgt.units(@heat(work, @now / 60)),
+      wbgt: Wbgt.units(@heat(work, @now_ms())),
       failed_sensors: @failed_sensors(work),
     }
 
-    @shifts[crew].recall = (1_000 * @now + @extra_ms, recall)
+    @shifts[crew].recall = (@now_ms(), recall)
   }
 }
 

@@ -117,6 +117,69 @@ test "a millisecond of work counts, whatever the table's period" {
   for period in 1..60 { keep_to_advice(period, 0, [1]) }
 }
 
+// ## Reporting late
+
+// Times are in ticks, so that words and work often begin together, and on the minute.
+const tick = 5s
+
+type Ticks = Int where 0 <= it <= 30
+type MaxAge = Int where 0 <= it <= 2
+type Word = cool | warm | hot | too_hot | fault
+type Words = List<(Ticks, Word)> where it.size <= 8
+
+table Word.reading(self) -> Reading {
+  :cool    => :good(24.0)
+  :warm    => :good(29.0)
+  :hot     => :good(40.0)
+  :too_hot => :too_hot(45.0)
+  :fault   => :fault
+}
+
+// Each word comes that long after the one before, and the report that long after the work.
+test "work never counts as cooler than the server said it was, whenever it's reported" (
+  words: Words,
+  max_age: MaxAge,
+  begins: Ticks,
+  lasts: Ticks,
+  delay: Ticks,
+) {
+  site = json.decode_strict<Site>(
+    example.site_file.utf8_lossy().replace(`"max_age_minutes": 5`, "\"max_age_minutes\": {max_age}")
+  )
+  start = example.moment("2027-07-01 09:00:00")
+  (from, until) = (start + tick * begins, start + tick * (begins + lasts))
+  var heard = List<(Moment, Reading)>()
+  for (gap, word) in words {
+    heard.push(((heard.last()?.0 else start) + tick * gap, word.reading()))
+  }
+
+  var state = State(), now = start, said = List<(Moment, Wbgt)>()
+  loop {
+    for (time, reading) in heard {
+      if time == now { state.record_reading("basement", reading, now) }
+    }
+
+    if now == until + tick * delay { break }
+    for time in [now, now + tick - 1ms] {
+      if from <= time < until {
+        said.push((time, state.recall_message(site, "basement", time).wbgt))
+      }
+    }
+
+    now += tick
+  }
+
+  spells = "06:00:00 rest, {site_clock(from)} rebar basement, {site_clock(until)} rest"
+  report = activity.parse_report(example.report(now, "basement", "rebar", spells))
+  _ = state.advise(site, "steel-1", report, now)
+  for (time, wbgt) in said {
+    allowed = site.tables.allowance(Conditions { wbgt, workload: :moderate, days_in_heat: 30 })
+    ms = time.ms().floor_mod(minute_ms)
+    effort = Effort { strain: moving_hour.strain_of(allowed), first_ms: ms, last_ms: ms }
+    expect state.exposure("steel-1").includes(minute_of(time), effort)
+  }
+}
+
 // ## Recalls
 
 // Earlier builds saved advice with no period.
