@@ -34,11 +34,14 @@ The owner has settled these.
 11. A recall, a check-in or an officer's request never changes our exposure or our place in a shelter.
 12. A sensor near us that reads above the limit is named as failed, until it sends a good reading in a later minute.
 13. If our check-in is refused, we're told to stop. While the server can't save, a new check-in never gets `no_recall`.
+14. Reporting late never makes our work count as cooler than it was while we did it.
 
 ## Other rules that a user would notice
 - The server goes by what a foreman reports. It doesn't assume that a crew worked the minutes that it was offered.
 - The server's clock decides no-work hours, the minute that a reading belongs to, and when a break ends. A handheld's decides how long its crew has worked, and which minute's heat that work had.
-- A sensor's silence is counted from when its last reading arrived. With a `max_age_minutes` of 5, a reading at 09:00:20 is trusted until 09:05:20. Past work gets the fallback for the whole of a minute by whose end the sensor had failed.
+- A sensor's silence is counted from when its last reading arrived. With a `max_age_minutes` of 5, a reading at 09:00:20 is trusted until 09:05:20.
+- Past work counts at its minute's hottest reading, and at the fallback if the sensor had failed by that minute's end. It also counts at any heat that stood while it was done, before the minute's first reading arrived. So work from before a sensor's first ever reading gets the fallback. Readings that an earlier build saved are taken to have arrived as their minute began.
+- Past work goes by the site file as it is when the work is reported, including its fallback and `max_age_minutes`.
 - The moving hour ends at `sent_at`. Reported work in one minute on the clock counts as the hardest work in that minute, and a pause between two spells within it counts as work.
 - A rest counts the same wherever it's taken. The walk to the shelter isn't counted as work.
 - Work where the tables allow none, however brief, stops a crew until it has left the moving hour.

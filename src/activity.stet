@@ -3,6 +3,7 @@ import json { Json }
 import ./exposure { Exposure }
 import ./moving_hour { Strain, strain_of }
 import ./protocol { Refusal }
+import ./sensors { Part }
 import ./site { Location, Site, rest_task }
 import ./tables { Conditions, Workload }
 import ./units { Millis, Minute, Name, Wbgt, Workers, hour_ms, minute_ms }
@@ -67,11 +68,11 @@ pub spec fn Report.strain_in(
   index: Int,
   minute: Minute,
   site: Site,
-  heat: fn(Location, Minute) -> Wbgt,
+  heat: fn(Location, Part) -> Wbgt,
 ) -> Strain? {
   spell = try @activity.get(index)
   if spell.task == rest_task { return 0 }
-  wbgt = heat(try site.locations.get(try spell.location), minute)
+  wbgt = heat(try site.locations.get(try spell.location), @part_in(index, minute))
   workload = try site.tasks.get(spell.task)
   strain_of(site.tables.allowance(Conditions { wbgt, workload, days_in_heat: @days_in_heat }))
 }
@@ -82,7 +83,7 @@ pub spec fn Report.has_spell_in(
   index: Int,
   exposure: Exposure,
   site: Site,
-  heat: fn(Location, Minute) -> Wbgt,
+  heat: fn(Location, Part) -> Wbgt,
 ) -> Bool {
   every time_ms: Int {
     if @is_during(index, time_ms) {
@@ -96,7 +97,7 @@ pub spec fn Report.is_recorded_in(
   self,
   exposure: Exposure,
   site: Site,
-  heat: fn(Location, Minute) -> Wbgt,
+  heat: fn(Location, Part) -> Wbgt,
 ) -> Bool {
   every index in 0..@activity.size { @has_spell_in(index, exposure, site, heat) }
 }
@@ -113,14 +114,27 @@ fn Report.span(self, index: Size) -> (Millis, Millis) {
   (max(@activity[index].from.ms(), @sent_at.ms() - hour_ms), min(until.ms(), @sent_at.ms()))
 }
 
+// The part of a spell that's in one of its minutes on the clock.
+fn Report.part_in(self, index: Size, minute: Minute) -> Part {
+  require index < @activity.size
+
+  (from_ms, until_ms) = @span(index)
+  last_ms = until_ms - 1
+  Part {
+    minute,
+    first_ms: if from_ms.floor_div(minute_ms) == minute { from_ms.floor_mod(minute_ms) } else { 0 },
+    last_ms: if last_ms.floor_div(minute_ms) == minute {
+      last_ms.floor_mod(minute_ms)
+    } else {
+      minute_ms - 1
+    },
+  }
+}
+
 // Adds the work of the hour before `sent_at` to what's known. It's weighted, minute by minute, by
 // the heat where the crew was at the time.
-pub fn Report.weigh(
-  self,
-  known: Exposure,
-  site: Site,
-  heat: fn(Location, Minute) -> Wbgt,
-) -> Exposure fails Refusal {
+pub fn Report.weigh(self, known: Exposure, site: Site, heat: fn(Location, Part) -> Wbgt) -> Exposure
+    fails Refusal {
   claim if @has_known_work(site) { succeeds }
 
   // Nothing that was known is erased, and all of the reported work is added.
@@ -155,7 +169,7 @@ pub fn Report.weigh(
     workload = find_workload(site, spell.task)
     spec before = exposure
     exposure.add_work(from_ms, until_ms, minute => {
-      wbgt = heat(location, minute)
+      wbgt = heat(location, @part_in(index, minute))
       strain_of(site.tables.allowance(Conditions { wbgt, workload, days_in_heat: @days_in_heat }))
     })
 
@@ -191,13 +205,13 @@ pub proof fn harder_includes_easier(
   site: Site,
   exposure: Exposure,
   easier: Report,
-  cool: fn(Location, Minute) -> Wbgt,
+  cool: fn(Location, Part) -> Wbgt,
   harder: Report,
-  hot: fn(Location, Minute) -> Wbgt,
+  hot: fn(Location, Part) -> Wbgt,
 ) {
   require harder.is_no_easier_than(easier, site), harder.is_recorded_in(exposure, site, hot)
   require every location: Location {
-    every minute: Minute { hot(location, minute) >= cool(location, minute) }
+    every work: Part { hot(location, work) >= cool(location, work) }
   }
 
   claim easier.is_recorded_in(exposure, site, cool)

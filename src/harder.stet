@@ -50,9 +50,9 @@ pub fn harder_never_gets_longer(
     site,
     harder.exposure(crew),
     easier_report,
-    (place, then) => cool.heat(site, place, end_so_far(then, now), now),
+    (place, work) => cool.heat_during(site, place, work, now),
     harder_report,
-    (place, then) => hot.heat(site, place, end_so_far(then, now), now),
+    (place, work) => hot.heat_during(site, place, work, now),
   )
   prove harder.exposure(crew).keeps(cool.exposure(crew), now)
 

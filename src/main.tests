@@ -408,7 +408,7 @@ test "a fast handheld doesn't make a working sensor seem to have gone silent" {
     set_clock("09:00:55")
     send_readings(deck: "31.0", basement: "24.0")
     set_clock("09:05:50")
-    expect ask_with_clock(59s, "basement", "06:00:00 rest, 09:00:00 rebar basement")
+    expect ask_with_clock(59s, "basement", "06:00:00 rest, 09:00:01 rebar basement")
       .contains(`"exposure_percent":12`)
   })
 }

@@ -1,13 +1,16 @@
 // What each sensor has reported, minute by minute, and how hot that makes a location.
 import server/store
 import ./tables { Fallback }
-import ./units { Minute, Wbgt, minute_ms, minute_of }
+import ./units { Minute, Wbgt, end_so_far, minute_ms, minute_of }
 
 // A sample is at least a minute after the one before, so this many reach back to the reading that
 // was in force 61 minutes ago. A slow handheld's hour may begin then.
 const max_samples = 62
 
 type MsOfMinute = Int where 0 <= it < minute_ms
+
+// Part of one minute on the clock, from its first millisecond to its last.
+pub data Part { minute: Minute, first_ms: MsOfMinute, last_ms: MsOfMinute }
 
 // How a sensor's word is taken. A reading that's too hot to believe is a fault, but it counts as
 // the limit that it was above. With just the fallback, a hotter reading would let a crew work
@@ -43,8 +46,25 @@ data Sample {
   last_ms: MsOfMinute = 0,  // when the sensor was last heard. Older rows didn't save this.
 }
 
+fn Sample.has_failed(self, minute: Minute, ms: MsOfMinute, fallback: Fallback) -> Bool {
+  silent_ms = (i128(minute) - @minute) * minute_ms + ms - @last_ms
+  @has_fault or @wbgt is none or silent_ms > i128(fallback.max_age_minutes) * minute_ms
+}
+
+// A failed sensor still counts as its last reading if that was hotter than the fallback. Otherwise
+// its failure would let a crew work longer.
+fn Sample.heat(self, minute: Minute, ms: MsOfMinute, fallback: Fallback) -> Wbgt {
+  last = @wbgt else return fallback.wbgt
+  if @has_failed(minute, ms, fallback) { max(last, fallback.wbgt) } else { last }
+}
+
+// A sample that stood from the start of a minute until a new word replaced it, just after
+// `last_ms`. Work that was done meanwhile may not have been reported yet.
+data Replaced { sample: Sample, minute: Minute, last_ms: MsOfMinute }
+
 pub type SensorLog {
   samples: List<Sample> = [],
+  replaced: List<Replaced> = [],
   pub readonly was_too_hot: Bool = false,  // whether the last thing heard was above the limit
 }
 
@@ -111,6 +131,10 @@ pub fn SensorLog.record(edit self, now: Moment, reading: Reading) {
   last_ms = now.ms().floor_mod(minute_ms)
   last_wbgt = @samples.last()?.wbgt
 
+  // A handheld's clock may be a minute slow or fast.
+  @replaced += @replaced_by(reading, now)
+  @replaced.retain(it => minute - 61 <= it.minute <= minute + 1)
+
   // If the clock was set back, samples from the future would later pass for fresh ones.
   @samples.retain(sample => sample.minute <= minute)
 
@@ -149,6 +173,25 @@ pub fn SensorLog.record(edit self, now: Moment, reading: Reading) {
   if @samples.size > max_samples { _ = @samples.remove(0) }
 }
 
+// What the samples will no longer show once this has been recorded. A minute's sample keeps its
+// faults and its hottest reading, so that's usually just what stood before its first reading.
+fn SensorLog.replaced_by(self, reading: Reading, now: Moment) -> List<Replaced> {
+  minute = minute_of(now)
+  standing = @sample_at(minute)
+    else Sample { minute, wbgt: none, has_reading: false, has_fault: true }
+  var stood = List<Sample>(), replaced = List<Replaced>()
+  if @samples.last() is some(latest) and latest.minute > minute {
+    // The clock has been set back, and `as_of` has taken the sensor to have failed since then.
+    stood = [standing, Sample { ..latest, has_fault: true }]
+    replaced.push(Replaced { sample: latest, minute: latest.minute, last_ms: minute_ms - 1 })
+  } else if reading is not :fault and not (standing.minute == minute and standing.has_reading) {
+    stood = [standing]
+  }
+
+  last_ms = MsOfMinute.of(now.ms().floor_mod(minute_ms) - 1) else return replaced
+  replaced + stood.map(sample => Replaced { sample, minute, last_ms })
+}
+
 // If the clock has been set back since the sensor was last heard, there's no telling how long ago
 // that was. So it counts as having a fault now.
 pub fn SensorLog.as_of(take self, now: Moment) -> SensorLog {
@@ -183,8 +226,7 @@ pub fn SensorLog.has_failed(self, time: Moment, fallback: Fallback) -> Bool {
   claim result == not @is_trusted(time, fallback)
 
   sample = @sample_at(minute_of(time)) else return true
-  silent_ms = time.ms() - (i128(sample.minute) * minute_ms + sample.last_ms)
-  sample.has_fault or sample.wbgt is none or silent_ms > i128(fallback.max_age_minutes) * minute_ms
+  sample.has_failed(minute_of(time), time.ms().floor_mod(minute_ms), fallback)
 }
 
 // The first instant at which it will have been silent for too long, if no more is heard.
@@ -193,11 +235,26 @@ pub fn SensorLog.silent_from(self, fallback: Fallback) -> Moment? {
   Moment.epoch() + 1m * sample.minute + 1ms * sample.last_ms + 1m * fallback.max_age_minutes + 1ms
 }
 
-// A failed sensor still counts as its last reading if that was hotter than the fallback. Otherwise
-// its failure would let a crew work longer.
 fn SensorLog.heat(self, time: Moment, fallback: Fallback) -> Wbgt {
-  last = @last_reading(time) else return fallback.wbgt
-  if @has_failed(time, fallback) { max(last, fallback.wbgt) } else { last }
+  sample = @sample_at(minute_of(time)) else return fallback.wbgt
+  sample.heat(minute_of(time), time.ms().floor_mod(minute_ms), fallback)
+}
+
+// The heat that work counts at. That's how its minute ended, or what stood during it if that's
+// more.
+pub fn SensorLog.heat_during(self, work: Part, now: Moment, fallback: Fallback) -> Wbgt {
+  // A fast handheld may name a minute that the sensors haven't reached.
+  var hottest = @heat(end_so_far(work.minute, now), fallback)
+
+  // If no silence at all is allowed, there was one between any two readings.
+  if fallback.max_age_minutes == 0 { hottest = max(hottest, fallback.wbgt) }
+  for it in @replaced {
+    if it.minute == work.minute and work.first_ms <= it.last_ms {
+      hottest = max(hottest, it.sample.heat(it.minute, min(work.last_ms, it.last_ms), fallback))
+    }
+  }
+
+  hottest
 }
 
 // Whether this sensor gives grounds for taking its location to be at least that hot.

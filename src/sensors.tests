@@ -55,6 +55,36 @@ test "a failure never makes a place seem cooler" {
   expect heat([log_of([(0, 34.0), (1, none), (2, none)])], at(2), fallback) == 34.0
 }
 
+// The heat that work counts at, from one second of a minute until another.
+fn SensorLog.heat_of(self, minute: Minute, from: Int, until: Int) -> Wbgt {
+  work = Part { minute, first_ms: 1_000 * from, last_ms: 1_000 * until - 1 }
+  @heat_during(work, at(minute + 1), fallback)
+}
+
+test "a hot reading counts for work until a cooler one arrives, even through a fault" {
+  var log = log_of([(0, 40.0), (1, none)])
+  log.record(at(1) + 30s, :good(24.0))
+  expect log.heat_of(1, 29, 31) == 40.0 and log.heat_of(1, 30, 31) == 31.5
+}
+
+test "what a reading replaced is kept for as long as a report can name it, and no longer" {
+  var log = log_of([(0, 40.0)])
+  for minute in 1..=62 {
+    for second in 30..40 { log.record(at(minute) + 1s * second, :good(24.0)) }
+  }
+
+  expect log.heat_of(1, 0, 1) == 40.0
+  log.record(at(63) + 30s, :good(24.0))
+  expect log.replaced.size == 62
+}
+
+test "a cool reading after the clock is set back doesn't cool the work before it" {
+  var log = log_of([(0, 24.0), (2, 40.0)])
+  log.record(at(1) + 30s, :good(24.0))
+  expect log.heat_of(1, 10, 20) == 40.0 and log.heat_of(2, 0, 10) == 40.0
+  expect log.heat_of(1, 30, 60) == 24.0 and log.heat_of(3, 0, 10) == 24.0
+}
+
 test "a sensor is trusted again once it has a minute without a fault" {
   expect heat([log_of([(0, none), (0, 24.0)])], at(0), fallback) == 31.5
   expect heat([log_of([(0, none), (1, 24.0)])], at(1), fallback) == 24.0

@@ -10,12 +10,12 @@ import ./moving_hour { Minutes }
 import ./planning { Plan, RestMinutes }
 import ./protocol { Advice, Place, Recall, RecallList, RecalledCrew, Refusal, Skip }
 import ./recalls { Period, Recalled }
-import ./sensors { Reading, SensorLog }
+import ./sensors { Part, Reading, SensorLog }
 import ./shelters { Booking, Shelter, Stay }
 import ./signing { Mac, Role }
 import ./site { Location, Site }
 import ./tables { Conditions }
-import ./units { Millis, Name, Wbgt, end_so_far, minute_ms }
+import ./units { Millis, Name, Wbgt, minute_ms }
 
 // How far a request's time may be from the server's.
 const max_clock_error = 60s
@@ -203,6 +203,14 @@ fn State.heat(self, site: Site, location: Location, time: Moment, now: Moment) -
   sensors.heat(nearby, time, site.tables.fallback)
 }
 
+// The heat that work at a location counts at, which is the most that any of its sensors gives.
+fn State.heat_during(self, site: Site, location: Location, work: Part, now: Moment) -> Wbgt {
+  heats = location.sensors.map(
+    sensor => @sensor_log(sensor).as_of(now).heat_during(work, now, site.tables.fallback)
+  )
+  heats.max() else panic("a location has a sensor")
+}
+
 fn State.failed_sensors(self, site: Site, location: Location, now: Moment) -> List<Name> {
   // A sensor there is named if its last word was a fault, however long ago.
   claim every sensor in location.sensors {
@@ -226,11 +234,7 @@ spec fn State.weighs_into(
   report: Report,
   now: Moment,
 ) -> Bool {
-  report.is_recorded_in(
-    exposure,
-    site,
-    (place, then) => @heat(site, place, end_so_far(then, now), now),
-  )
+  report.is_recorded_in(exposure, site, (place, work) => @heat_during(site, place, work, now))
 }
 
 // The crew's exposure once the report has been added.
@@ -249,9 +253,7 @@ fn State.exposure_after(self, site: Site, crew: Name, report: Report, now: Momen
 
   var known = @exposure(crew)
   known.forget_old_work(now)
-
-  // A fast handheld may name a minute that the sensors haven't reached.
-  report.weigh(known, site, (place, then) => @heat(site, place, end_so_far(then, now), now))
+  report.weigh(known, site, (place, work) => @heat_during(site, place, work, now))
 }
 
 // Adds a report to the crew's exposure, plans its next break, and books a shelter for it.
