@@ -1427,6 +1427,38 @@ test "work during a silence counts at the fallback, and work on either side of i
   })
 }
 
+// ## Numbers that are too large to hold
+
+test "with no limit, a number that's too large to hold is a fault that allows no work" {
+  with_server(() => {
+    change_site([no_limit])
+    set_clock("09:00:00")
+    body = reading(each("1e18", "3.4028235e38", "1e400"))
+    for _ in 0..2 {
+      expect send("sensor basement", body).contains(`"as_fault":true`)
+    }
+
+    shut = "0/60 too_hot at 922337203685477580.7, failed: basement, to ground-canteen"
+    expect gist(ask("basement", "rebar")) == shut
+    change_site([no_limit])
+    expect gist(ask_below_at("09:00:30")) == shut
+
+    reads_at("09:00:40", "basement", "24.0")
+    expect gist(ask("basement", "rebar")) == shut
+    reads_at("09:01:00", "basement", "24.0")
+    expect work_and_rest(ask("basement", "rebar")) == (60, 0)
+  })
+}
+
+test "with no limit, a number that's too far below zero to hold brings the fallback" {
+  with_server(() => {
+    change_site([no_limit])
+    reads_at("09:00:00", "basement", "-1e400")
+    expect gist(ask("basement", "rebar"))
+      == "30/30 exposure at 31.5, failed: basement, to ground-canteen"
+  })
+}
+
 // ## Strangers
 
 test "a datagram that its device didn't sign gets no reply, and changes nothing" {
