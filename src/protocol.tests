@@ -1,4 +1,5 @@
 import ./example
+import ./sensors { SensorLog }
 
 fn taken_as(wbgt: Str, limit: Wbgt? = none, coolest: Wbgt = 5.0) -> Reading {
   parse_reading("\{\"wbgt\":{wbgt}}", Fallback {
@@ -31,4 +32,21 @@ test "a reading is too hot if it's above the limit once it's rounded, however la
 test "with no limit, a reading is believed unless it's too large to hold" {
   expect taken_as("85") == :good(85.0)
   expect taken_as(each("1e99", "1e999")) == :fault
+}
+
+// These digits are on both sides of the largest Wbgt, F32 and F64.
+test "a larger number never makes a place count as cooler, whatever its size" {
+  limit: Wbgt? = each(none, some(45.0))
+  var before: Wbgt = 10.0
+  for exponent in 1..=400 {
+    for digits in [
+      "1", "1.79", "1.8", "3.4028235", "3.5", "9.223372036854774", "9.22337203685478",
+    ] {
+      var log = SensorLog()
+      log.record(Moment.epoch(), taken_as("{digits}e{exponent}", limit))
+      heat = sensors.heat([log], Moment.epoch(), example.site().tables.fallback)
+      expect heat >= before
+      before = heat
+    }
+  }
 }
