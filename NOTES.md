@@ -21,7 +21,7 @@ The owner has settled these.
 - **A recall is only made during the period.** A crew whose period ends while the server is down, or can't save, isn't recalled afterward, and the officer's list doesn't show it.
 
 ## Rules that must always hold
-1. Hotter conditions, heavier work or a newcomer never give my crew a longer working period.
+1. Hotter conditions, heavier work or a newcomer never give my crew a longer working period. Nor does a hotter reading, however large the number is.
 2. We're never told to work more than the tables allow in any hour.
 3. Changing location never erases the exposure that we've built up, and nor does a later report or a restart.
 4. We're never told to work in no-work hours.
@@ -32,7 +32,7 @@ The owner has settled these.
 9. We're recalled if the tables come to allow us less during our period, and never otherwise.
 10. Only our own new report ends a recall early. Cooling, a copy, a check-in, a refused report or a restart doesn't.
 11. A recall, a check-in or an officer's request never changes our exposure or our place in a shelter.
-12. A sensor near us that reads above the limit is named as failed, until it sends a good reading in a later minute.
+12. A sensor near us that reads above the limit, or sends a number that's too large to hold, is named as failed, until it sends a good reading in a later minute.
 13. If our check-in is refused, we're told to stop. While the server can't save, a new check-in never gets `no_recall`.
 14. Reporting late never makes our work count as cooler than it was while we did it.
 

@@ -4,7 +4,7 @@ import ./moving_hour { Minutes }
 import ./planning { Reason, RestMinutes }
 import ./sensors { Reading }
 import ./tables { Fallback }
-import ./units { Name, Wbgt, Workers }
+import ./units { Name, Wbgt, Workers, max_wbgt }
 
 // The message can quote the request, so it's cut short to keep the reply within one packet.
 pub fn malformed(e: json.Error) -> Refusal {
@@ -37,12 +37,8 @@ pub fn parse_reading(body: Str, fallback: Fallback) -> Reading {
     return Reading.of(Wbgt.units(tenths), fallback)
   }
 
-  // One that's too large for a Wbgt is above any limit.
-  if degrees > 0.0 and fallback.hottest_credible_wbgt is some(limit) {
-    :too_hot(limit)
-  } else {
-    :fault
-  }
+  // One that's too large to hold is above any limit. With none, it's above any other reading.
+  if degrees > 0.0 { :too_hot(fallback.hottest_credible_wbgt else max_wbgt) } else { :fault }
 }
 
 data MaybeCheckIn is Json { check_in: Bool? }

@@ -31,7 +31,7 @@ test "a reading is too hot if it's above the limit once it's rounded, however la
 
 test "with no limit, a reading is believed unless it's too large to hold" {
   expect taken_as("85") == :good(85.0)
-  expect taken_as(each("1e99", "1e999")) == :fault
+  expect taken_as(each("1e99", "1e999")) == :too_hot(max_wbgt)
 }
 
 // These digits are on both sides of the largest Wbgt, F32 and F64.

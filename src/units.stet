@@ -10,6 +10,8 @@ fn is_name(text: Str) -> Bool {
 // A wet-bulb globe temperature in °C, which allows for humidity, sun and wind.
 pub type Wbgt = Decimal(1)
 
+pub const max_wbgt: Wbgt = Wbgt.units(Int.max_value())
+
 // The size of a crew.
 pub type Workers = Int where it >= 1
 

@@ -90,14 +90,17 @@ def check_kill():
 
 
 def check_damaged_probe():
-    """A number of 4,000 digits is above the limit, even after a kill."""
-    with started(example_site(), "probe"):
-        assert send("sensor basement", {"wbgt": 10**4000})["as_fault"]
+    """A number of 4,000 digits allows no work, with a limit or with none, even after a kill."""
+    for limit, shown in [(45.0, 45.0), (None, 922337203685477580.7)]:
+        site = example_site()
+        site["tables"]["fallback"]["hottest_credible_wbgt"] = limit
+        with started(site, f"probe-{limit}"):
+            assert send("sensor basement", {"wbgt": 10**4000})["as_fault"]
 
-    with started(example_site(), "probe"):
-        advice = ask("steel-1", "basement", [spell(7200, "rest")])
-        assert (advice["work_minutes"], advice["wbgt"]) == (0, 45.0), advice
-        assert advice["failed_sensors"] == ["basement"], advice
+        with started(site, f"probe-{limit}"):
+            advice = ask("steel-1", "basement", [spell(7200, "rest")])
+            assert (advice["work_minutes"], advice["wbgt"]) == (0, shown), advice
+            assert advice["failed_sensors"] == ["basement"], advice
 
 
 def check_large_site():
