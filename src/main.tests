@@ -1459,6 +1459,27 @@ test "with no limit, a number that's too far below zero to hold brings the fallb
   })
 }
 
+// ## Setting the clock back a little
+
+test "no-work hours go by a clock that's set back into them" {
+  with_server(() => {
+    site_reads("27.5", "15:00:05", "15:00:05")
+    reply = ask_at("14:59:15")
+    expect work_and_rest(reply).0 == 0 and reply.contains(`"reason":"no_work_hours"`)
+  })
+}
+
+test "a reading that's on time by a clock that was set back recalls the crews near it" {
+  with_server(() => {
+    reads_at("09:00:00", "basement", "24.0")
+    expect work_and_rest(ask_below_at("09:02:00")) == (60, 0)
+    set_clock("09:01:10")
+    expect outcome(send("sensor basement", reading("40.0", today("09:00:55")))) == "recorded"
+    expect write_bytes(address_a, [], 300ms).bytes().ends_with(recall("40.0"))
+    expect gist(ask("basement", "rebar", crew: "steel-2")).starts_with("0/60 too_hot at 40.0")
+  })
+}
+
 // ## Strangers
 
 test "a datagram that its device didn't sign gets no reply, and changes nothing" {
