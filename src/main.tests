@@ -1480,6 +1480,67 @@ test "a reading that's on time by a clock that was set back recalls the crews ne
   })
 }
 
+type StepBack = Int where 1 <= it <= 130
+type StepsBack = List<StepBack> where 1 <= it.size <= 3
+
+// The midday break has only just ended. Each step is in seconds.
+test "after any steps back, no-work hours and every role's 60 seconds go by the new time" (
+  steps: StepsBack,
+) {
+  with_server(() => {
+    change_site([with_officer])
+    site_reads("27.5", "15:00:00", "15:00:00", except: [("basement", "")])
+    expect work_and_rest(ask_at("15:00:00.100")) == (60, 0)
+    for seconds in steps { move_clock(-1s * seconds) }
+    wait(600ms)
+    expect saved_recall("steel-1") is not none
+
+    // None of these devices has been heard from, so their requests are in order.
+    time = now()
+    for error in [-60_500ms, 60_500ms, -59_500ms] {
+      requests: List<(Str, Text, Str)> = [
+        ("crew steel-2", example.report(time + error, "deck", "rebar", "06:00:00 rest"), "advice"),
+        ("crew concrete-1", "\{\"sent_at\":\"{time + error}\",\"check_in\":true}", "no_recall"),
+        ("officer safety-1", "\{\"sent_at\":\"{time + error}\"}", "recalls"),
+        ("sensor basement", reading("24.0", time + error), "recorded"),
+      ]
+      for (device, body, accepted) in requests {
+        move_clock(time - now())
+        expect outcome(send(device, body))
+          == if error == -59_500ms { accepted } else { "wrong_clock" }
+      }
+    }
+
+    move_clock(time - now())
+    reply = ask("deck", "rebar", crew: "steel-2")
+    expect work_and_rest(reply).0 == 0 and reply.contains(`"reason":"no_work_hours"`)
+  })
+}
+
+// If a request kept the time at which it arrived, it could seem to come before one that overtook
+// it.
+test "requests that cross a minute together don't look like a clock that was set back" {
+  with_server(() => {
+    site_reads("24.0", "09:00:00", "09:00:00")
+    set_clock("09:00:59.{each("990", "999")}")
+    crews: List<Text> = ["steel-1", "steel-2", "concrete-1"]
+    sensors: List<Text> = ["deck-east", "deck-west"]
+    (replies, _) = simulate(
+      only: [],
+      () => tasks.all(
+        () => tasks.map(crews, crew => ask("deck", "rebar", crew: crew)),
+        () => tasks.map(sensors, sensor => send("sensor {sensor}", reading("24.0"))),
+      ),
+    )
+
+    for reply in replies {
+      expect gist(reply) == "60/0 no_break_due at 24.0, failed: none, to none"
+    }
+
+    for crew in crews { expect send("crew {crew}", check_in()) == no_recall }
+  })
+}
+
 // ## Strangers
 
 test "a datagram that its device didn't sign gets no reply, and changes nothing" {
