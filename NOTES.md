@@ -38,7 +38,8 @@ The owner has settled these.
 
 ## Other rules that a user would notice
 - The server goes by what a foreman reports. It doesn't assume that a crew worked the minutes that it was offered.
-- The server's clock decides no-work hours, the minute that a reading belongs to, and when a break ends. A handheld's decides how long its crew has worked, and which minute's heat that work had.
+- The server's clock decides no-work hours, the 60 seconds allowed for `sent_at`, the minute that a reading belongs to, and when a break ends. It's followed at once when it's set back, by any amount. A handheld's decides how long its crew has worked, and which minute's heat that work had.
+- Times that were saved before the clock was set back aren't moved, so what depends on them lags by the step. Periods, recalls and bookings end that much later, and so may trust in a sensor that was last heard in the present minute. A device whose clock was corrected too is `superseded` until it reaches its last `sent_at` again, unless that's over 60 seconds ahead.
 - A sensor's silence is counted from when its last reading arrived. With a `max_age_minutes` of 5, a reading at 09:00:20 is trusted until 09:05:20.
 - Past work counts at its minute's hottest reading, and at the fallback if the sensor had failed by that minute's end. It also counts at any heat that stood while it was done, before the minute's first reading arrived. So work from before a sensor's first ever reading gets the fallback. Readings that an earlier build saved are taken to have arrived as their minute began.
 - Past work goes by the site file as it is when the work is reported, including its fallback and `max_age_minutes`.

@@ -756,7 +756,14 @@ test "whatever fails, a hot reading is never saved without its recall" {
     receipt = simulate(() => send("sensor deck-east", reading("33.0")))
     is_recorded = stored_rows("sensor_logs").any(row => row.value.contains(`"wbgt":33`))
     expect is_recorded or not receipt.contains(`"recorded"`)
-    expect is_recorded == (saved_recall("steel-1") == recall("33.0"))
+
+    // If a fault sets the clock back to before the sensors' minute, that recalls the crew first.
+    made_ms = json.parse(stored_rows("periods")[0].value).at("recalled").at("at").opt_int()
+    if made_ms is some(ms) and ms < today("09:00:00").ms() {
+      expect saved_recall("steel-1") == recall("31.5", `"deck-east","deck-west"`)
+    } else {
+      expect is_recorded == (saved_recall("steel-1") == recall("33.0"))
+    }
   })
 }
 
@@ -1477,6 +1484,19 @@ test "a reading that's on time by a clock that was set back recalls the crews ne
     expect outcome(send("sensor basement", reading("40.0", today("09:00:55")))) == "recorded"
     expect write_bytes(address_a, [], 300ms).bytes().ends_with(recall("40.0"))
     expect gist(ask("basement", "rebar", crew: "steel-2")).starts_with("0/60 too_hot at 40.0")
+  })
+}
+
+test "work after a small step back counts at the reading that stood, however late it's reported" {
+  with_server(() => {
+    basement_reads([("09:00:00", "24.0"), ("09:02:00", "40.0")])
+    set_clock("09:01:10")
+    expect gist(ask("basement", "rebar", crew: "steel-2")).starts_with("0/60 too_hot at 40.0")
+    set_clock("09:01:40")
+    expect outcome(send("sensor basement", reading("24.0", today("09:02:30")))) == "recorded"
+    expect period(
+      ask_below_at(each("09:01:45", "09:04:00"), "09:01:15 rebar basement, 09:01:35 rest")
+    ).ends_with(" at 101%")
   })
 }
 

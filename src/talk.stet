@@ -4,6 +4,7 @@ import json
 import net
 import server/rules
 import ./activity
+import ./change_clock
 import ./protocol { Receipt, Refusal, Reply }
 import ./saving { Saves }
 import ./signing { Keyring, Signed }
@@ -43,11 +44,11 @@ fn answer_sensor(site: Site, request: Signed) -> Reply {
   reading = protocol.parse_reading(request.body, site.tables.fallback)
   as_fault = database.change(rules.no_caller(), (state, tx) => {
     // A reading is filed under the sensor that signed it and the server's time, if it's fresh.
-    claim before State.record_reading(_, sensor, filed, now) {
+    claim before State.record_reading(_, sensor, filed, time) {
       sensor == request.name
         and filed == reading
-        and now == old tx.now
-        and State.admit(_, request.role, sensor, request.mac, sent_at, now) returned :fresh
+        and change_clock.now returned time
+        and State.admit(_, request.role, sensor, request.mac, sent_at, time) returned :fresh
     }
 
     // Its receipt says how it was taken.
@@ -60,9 +61,10 @@ fn answer_sensor(site: Site, request: Signed) -> Reply {
         or (State.record_reading returned _ and State.take_reading returned _)
     }
 
-    match state.admit(request.role, request.name, request.mac, sent_at, tx.now) {
+    now = change_clock.now(tx)
+    match state.admit(request.role, request.name, request.mac, sent_at, now) {
       :fresh => {
-        state.take_reading(site, request.name, reading, tx.now)
+        state.take_reading(site, request.name, reading, now)
         reading.is_fault()
       }
       :repeat => {
@@ -80,12 +82,12 @@ fn answer_report(site: Site, request: Signed, sender: net.Peer) -> Reply {
   report = activity.parse_report(request.body)
   database.change(rules.no_caller(), (state, tx) => {
     // Only a fresh report gets new advice, for the crew that signed it and by the server's time.
-    claim before State.advise(_, given_site, crew, given_report, now) {
+    claim before State.advise(_, given_site, crew, given_report, time) {
       crew == request.name
         and identical(given_site, site)
         and given_report == report
-        and now == old tx.now
-        and State.admit(_, request.role, crew, request.mac, report.sent_at, now) returned :fresh
+        and change_clock.now returned time
+        and State.admit(_, request.role, crew, request.mac, report.sent_at, time) returned :fresh
     }
 
     // Advice in a reply is that advice, or the crew's own last advice if the report is a repeat.
@@ -95,16 +97,19 @@ fn answer_report(site: Site, request: Signed, sender: net.Peer) -> Reply {
     }
 
     // Any other reply is the crew's own recall, which a repeat gets whenever one stands.
-    claim if succeeds and State.admit returned :repeat {
-      match state.standing_recall(request.name, tx.now) {
-        some(recall) => result == :recall(recall)
-        none => result is :advice(_)
+    claim if succeeds {
+      State.admit returned :fresh or any change_clock.now(_) returned time {
+        match state.standing_recall(request.name, time) {
+          some(recall) => result == :recall(recall)
+          none => result is :advice(_)
+        }
       }
     }
 
     // New advice always begins a period, and nothing else does. A repeat changes nothing.
-    claim before State.begin_period(_, given_site, crew, given_report, signature, advice, now) {
-      (crew, given_report, now) == (request.name, report, old tx.now)
+    claim before State.begin_period(_, given_site, crew, given_report, signature, advice, time) {
+      (crew, given_report) == (request.name, report)
+        and change_clock.now returned time
         and identical(given_site, site)
         and signature == request.signature
         and State.advise returned advice
@@ -118,14 +123,15 @@ fn answer_report(site: Site, request: Signed, sender: net.Peer) -> Reply {
       }
     }
 
-    match state.admit(request.role, request.name, request.mac, report.sent_at, tx.now) {
+    now = change_clock.now(tx)
+    match state.admit(request.role, request.name, request.mac, report.sent_at, now) {
       :fresh => {
-        advice = state.advise(site, request.name, report, tx.now)
-        state.begin_period(site, request.name, report, request.signature, advice, tx.now)
+        advice = state.advise(site, request.name, report, now)
+        state.begin_period(site, request.name, report, request.signature, advice, now)
         state.set_address(request.name, sender)
         Reply.advice(advice)
       }
-      :repeat => match state.standing_recall(request.name, tx.now) {
+      :repeat => match state.standing_recall(request.name, now) {
         some(recall) => Reply.recall(recall)
         none => Reply.advice(state.repeat_advice(request.name))
       }
@@ -138,16 +144,22 @@ fn answer_check_in(request: Signed, sender: net.Peer) -> Reply {
   doubt = Saves.doubt()
   (admission, standing) = database.change(rules.no_caller(), (state, tx) => {
     claim state.has_same_crews_as(old state)
-    claim if succeeds { result.1 == state.standing_recall(request.name, tx.now) }
+    claim if succeeds {
+      any change_clock.now(_) returned time {
+        result.1 == state.standing_recall(request.name, time)
+      }
+    }
+
     claim if fails or State.admit returned :repeat { identical(state, old state) }
 
-    admitted = state.admit(request.role, request.name, request.mac, check_in.sent_at, tx.now)
+    now = change_clock.now(tx)
+    admitted = state.admit(request.role, request.name, request.mac, check_in.sent_at, now)
     if admitted is :fresh {
       state.set_address(request.name, sender)
       if doubt is none { state.drop_ballast() } else { state.add_ballast(tx.new_id()) }
     }
 
-    (admitted, state.standing_recall(request.name, tx.now))
+    (admitted, state.standing_recall(request.name, now))
   })
 
   if admission is :fresh and doubt is some(failure) { Saves.settle(failure) }
@@ -160,8 +172,9 @@ fn answer_officer(site: Site, request: Signed) -> Reply {
     claim state.has_same_crews_as(old state)
     claim if fails or State.admit returned :repeat { identical(state, old state) }
 
-    _ = state.admit(request.role, request.name, request.mac, inquiry.sent_at, tx.now)
-    state.list_recalls(site, inquiry.skip, tx.now)
+    now = change_clock.now(tx)
+    _ = state.admit(request.role, request.name, request.mac, inquiry.sent_at, now)
+    state.list_recalls(site, inquiry.skip, now)
   })
 
   :recalls(list)

@@ -1,6 +1,7 @@
 // The work that no request sets off.
 import tasks
 import server/rules
+import ./change_clock
 import ./saving { Saves }
 import ./sending
 import ./site { Site }
@@ -26,7 +27,7 @@ pub fn watch_periods(site: Site) {
 fn recall_from(site: Site, places: [Name]) {
   database.change(rules.no_caller(), (state, tx) => {
     tx.allow_when_full()
-    state.recall_crews(site, places, tx.now)
+    state.recall_crews(site, places, change_clock.now(tx))
   }) catch e {
     Log.line("can't save a recall: {e}")
     Saves.note_failure()
