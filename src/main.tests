@@ -1492,11 +1492,17 @@ test "work after a small step back counts at the reading that stood, however lat
     basement_reads([("09:00:00", "24.0"), ("09:02:00", "40.0")])
     set_clock("09:01:10")
     expect gist(ask("basement", "rebar", crew: "steel-2")).starts_with("0/60 too_hot at 40.0")
-    set_clock("09:01:40")
-    expect outcome(send("sensor basement", reading("24.0", today("09:02:30")))) == "recorded"
-    expect period(
-      ask_below_at(each("09:01:45", "09:04:00"), "09:01:15 rebar basement, 09:01:35 rest")
-    ).ends_with(" at 101%")
+    wait_until("09:01:40")
+    (next_heard, asked) =
+      each(("09:01:40", "09:01:45"), ("09:01:40", "09:04:00"), ("09:03:00", "09:04:00"))
+    set_clock(next_heard)
+    expect outcome(send("sensor basement", reading("24.0", now() + 50s))) == "recorded"
+    expect period(ask_below_at(asked, "09:01:15 rebar basement, 09:01:35 rest"))
+      .ends_with(" at 101%")
+    if next_heard == "09:01:40" {
+      expect period(ask_below_at(asked, "09:01:41 rebar basement, 09:01:44 rest", "steel-2"))
+        == "60/0 at 1%"
+    }
   })
 }
 
