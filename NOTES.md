@@ -42,6 +42,7 @@ The owner has settled these.
 - Times that were saved before the clock was set back aren't moved, so what depends on them lags by the step. Periods, recalls and bookings end that much later, and so may trust in a sensor that was last heard in the present minute. A device whose clock was corrected too is `superseded` until it reaches its last `sent_at` again, unless that's over 60 seconds ahead.
 - A sensor's silence is counted from when its last reading arrived. With a `max_age_minutes` of 5, a reading at 09:00:20 is trusted until 09:05:20.
 - Past work counts at its minute's hottest reading, and at the fallback if the sensor had failed by that minute's end. It also counts at any heat that stood while it was done, before the minute's first reading arrived. So work from before a sensor's first ever reading gets the fallback. Readings that an earlier build saved are taken to have arrived as their minute began.
+- After the clock is set back, work counts at no less than the heat that was given while it was done, unless the server was down or couldn't save. After a step of about a minute, it may also count at the reading from just before the step, for the whole of that reading's minute.
 - Past work goes by the site file as it is when the work is reported, including its fallback and `max_age_minutes`.
 - The moving hour ends at `sent_at`. Reported work in one minute on the clock counts as the hardest work in that minute, and a pause between two spells within it counts as work.
 - A rest counts the same wherever it's taken. The walk to the shelter isn't counted as work.

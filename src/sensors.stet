@@ -126,14 +126,11 @@ pub fn SensorLog.record(edit self, now: Moment, reading: Reading) {
     }
   }
 
+  @keep_replaced(reading, now)
   @was_too_hot = reading is :too_hot(_)
   minute = minute_of(now)
   last_ms = now.ms().floor_mod(minute_ms)
   last_wbgt = @samples.last()?.wbgt
-
-  // A handheld's clock may be a minute slow or fast.
-  @replaced += @replaced_by(reading, now)
-  @replaced.retain(it => minute - 61 <= it.minute <= minute + 1)
 
   // If the clock was set back, samples from the future would later pass for fresh ones.
   @samples.retain(sample => sample.minute <= minute)
@@ -173,23 +170,49 @@ pub fn SensorLog.record(edit self, now: Moment, reading: Reading) {
   if @samples.size > max_samples { _ = @samples.remove(0) }
 }
 
-// What the samples will no longer show once this has been recorded. A minute's sample keeps its
-// faults and its hottest reading, so that's usually just what stood before its first reading.
-fn SensorLog.replaced_by(self, reading: Reading, now: Moment) -> List<Replaced> {
+// Keeps what the samples will no longer show once this has been recorded. A minute's sample keeps
+// its faults and its hottest reading, so that's usually just what stood before its first reading.
+fn SensorLog.keep_replaced(edit self, reading: Reading, now: Moment) {
   minute = minute_of(now)
   standing = @sample_at(minute)
     else Sample { minute, wbgt: none, has_reading: false, has_fault: true }
-  var stood = List<Sample>(), replaced = List<Replaced>()
-  if @samples.last() is some(latest) and latest.minute > minute {
-    // The clock has been set back, and `as_of` has taken the sensor to have failed since then.
-    stood = [standing, Sample { ..latest, has_fault: true }]
-    replaced.push(Replaced { sample: latest, minute: latest.minute, last_ms: minute_ms - 1 })
+  var stood = List<Sample>()
+  if @set_back_note(now) is some(note) and @samples.last() is some(latest) {
+    // The fault that's due to the clock ends here, and the last sample is about to be dropped.
+    @replaced.retain(it => it != note)
+    @replaced.push(Replaced { sample: latest, minute: latest.minute, last_ms: minute_ms - 1 })
+    stood = [standing, note.sample]
   } else if reading is not :fault and not (standing.minute == minute and standing.has_reading) {
     stood = [standing]
   }
 
-  last_ms = MsOfMinute.of(now.ms().floor_mod(minute_ms) - 1) else return replaced
-  replaced + stood.map(sample => Replaced { sample, minute, last_ms })
+  if MsOfMinute.of(now.ms().floor_mod(minute_ms) - 1) is some(last_ms) {
+    @replaced += stood.map(sample => Replaced { sample, minute, last_ms })
+  }
+
+  // A handheld's clock may be a minute slow or fast.
+  @replaced.retain(it => minute - 61 <= it.minute <= minute + 1)
+}
+
+// What `as_of` makes of the present minute, if the clock has been set back. The samples won't show
+// that once the clock has caught up.
+fn SensorLog.set_back_note(self, now: Moment) -> Replaced? {
+  latest = try @samples.last()
+  minute = minute_of(now)
+  if latest.minute <= minute { return none }
+  Replaced { sample: Sample { ..latest, has_fault: true }, minute, last_ms: minute_ms - 1 }
+}
+
+pub fn SensorLog.has_unnoted_set_back(self, now: Moment) -> Bool {
+  @set_back_note(now) is some(note) and not @replaced.has(note)
+}
+
+pub fn SensorLog.note_set_back(edit self, now: Moment) {
+  claim @samples == old @samples
+
+  note = @set_back_note(now) else return
+  @replaced.retain(it => it.minute >= note.minute - 61)
+  @replaced.push_unique(note)
 }
 
 // If the clock has been set back since the sensor was last heard, there's no telling how long ago

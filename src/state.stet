@@ -186,6 +186,22 @@ pub fn State.record_reading(edit self, sensor: Name, reading: Reading, now: Mome
   @sensor_logs.put(sensor, log)
 }
 
+pub fn State.has_unnoted_set_back(self, site: Site, now: Moment) -> Bool {
+  site.sensors.any(sensor => @sensor_log(sensor).has_unnoted_set_back(now))
+}
+
+// Saves which sensors have failed because the clock was set back, for work that's reported later.
+pub fn State.note_set_back(edit self, site: Site, now: Moment) {
+  claim identical(self, State { ..old self, sensor_logs: @sensor_logs })
+
+  for sensor in site.sensors {
+    var log = @sensor_log(sensor)
+    if not log.has_unnoted_set_back(now) { continue }
+    log.note_set_back(now)
+    @sensor_logs.put(sensor, log)
+  }
+}
+
 // How hot a location was at that time, going by what's known now.
 fn State.heat(self, site: Site, location: Location, time: Moment, now: Moment) -> Wbgt {
   spec fallback = site.tables.fallback

@@ -135,38 +135,38 @@ table Word.reading(self) -> Reading {
   :fault   => :fault
 }
 
-// Each word comes that long after the one before, and the report that long after the work.
+// Each word comes that long after the one before, and the report that long after the work. The
+// clock is set back by `step` just as the work begins.
 test "work never counts as cooler than the server said it was, whenever it's reported" (
   words: Words,
   max_age: MaxAge,
   begins: Ticks,
   lasts: Ticks,
   delay: Ticks,
+  step: Ticks,
 ) {
   site = json.decode_strict<Site>(
     example.site_file.utf8_lossy().replace(`"max_age_minutes": 5`, "\"max_age_minutes\": {max_age}")
   )
-  start = example.moment("2027-07-01 09:00:00")
-  (from, until) = (start + tick * begins, start + tick * (begins + lasts))
-  var heard = List<(Moment, Reading)>()
-  for (gap, word) in words {
-    heard.push(((heard.last()?.0 else start) + tick * gap, word.reading()))
-  }
+  var heard = List<(Int, Reading)>()
+  for (gap, word) in words { heard.push(((heard.last()?.0 else 0) + gap, word.reading())) }
 
-  var state = State(), now = start, said = List<(Moment, Wbgt)>()
-  loop {
-    for (time, reading) in heard {
-      if time == now { state.record_reading("basement", reading, now) }
+  var state = State(), said = List<(Moment, Wbgt)>(), now = example.moment("2027-07-01 09:00:00")
+  from = now + tick * (begins - step)
+  until = from + tick * lasts
+  for ticks in 0..=begins + lasts + delay {
+    if ticks > 0 { now += tick }
+    if ticks == begins { now = from }
+    state.note_set_back(site, now)
+    for (at, reading) in heard {
+      if at == ticks { state.record_reading("basement", reading, now) }
     }
 
-    if now == until + tick * delay { break }
-    for time in [now, now + tick - 1ms] {
-      if from <= time < until {
+    if begins <= ticks < begins + lasts {
+      for time in [now, now + tick - 1ms] {
         said.push((time, state.recall_message(site, "basement", time).wbgt))
       }
     }
-
-    now += tick
   }
 
   spells = "06:00:00 rest, {site_clock(from)} rebar basement, {site_clock(until)} rest"
