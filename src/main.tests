@@ -1590,6 +1590,19 @@ test "a datagram that its device didn't sign gets no reply, and changes nothing"
   })
 }
 
+test "a report whose signature was put in upper case doesn't cost a crew its recall" {
+  with_server(() => {
+    site_reads("27.5", "09:00:00", "09:00:00")
+    datagram = signed("crew steel-1", first_report())
+    letter = datagram.bytes.find_where(c => c.is_letter()) else panic("it has one")
+    end = each(letter + 1, 64)
+    expect exchange("stranger", "{datagram[..end].upper_ascii()}{datagram[end..]}") == ""
+    expect work_and_rest(send("crew steel-1", first_report())) == (60, 0)
+    reads_at("09:00:20", "deck-east", "33.0")
+    expect recalls_at(address_a, "09:00:20.300") == "09:00:20"
+  })
+}
+
 // Returns a reply of every kind. The same requests can be made again, since it sets the clock.
 fn every_reply(key: Str) -> List<Text> {
   sent_at = example.moment("2027-07-01 09:00:00")
