@@ -1603,6 +1603,32 @@ test "a report whose signature was put in upper case doesn't cost a crew its rec
   })
 }
 
+test "in every role, a datagram with a bit flipped gets no reply, and changes nothing" {
+  with_server(() => {
+    change_site([with_officer])
+    set_clock("09:00:00")
+    (device, body) = each(
+      ("sensor basement", reading("24.0")),
+      ("crew steel-1", first_report()),
+      ("crew steel-1", check_in()),
+      ("officer safety-1", inquiry()),
+    )
+
+    // That bit is the one that changes a letter's case.
+    datagram = signed(device, body)
+    saved = stored_rows()
+    for at in 0..66 + device.size {
+      var altered = copy datagram.bytes
+      altered[at] ^= 0x20
+      set_clock("09:00:00")
+      expect exchange("stranger", altered) == ""
+    }
+
+    expect stored_rows() == saved
+    expect json.parse(send(device, body)).at("status").text() != "refused"
+  })
+}
+
 // Returns a reply of every kind. The same requests can be made again, since it sets the clock.
 fn every_reply(key: Str) -> List<Text> {
   sent_at = example.moment("2027-07-01 09:00:00")

@@ -47,12 +47,13 @@ pub type Signed {
 
 // Returns none unless the datagram was signed by the device that it names.
 pub fn Keyring.open(self, datagram: [u8]) -> Signed? {
-  // The datagram is the request's own words, and they were signed with that device's own key.
+  // The datagram is the request's own words, and they were signed with that device's own key. So no
+  // other datagram can pass for it, since even its signature has just one spelling.
   claim if result is some(it) {
     words = it.role.name.bytes + [' '] + it.name.bytes + [' '] + it.body.bytes
     datagram == it.signature.bytes + [' '] + words
       and @keys.get("{it.role.name} {it.name}") == it.key
-      and codec.from_hex(it.signature) == it.mac
+      and it.signature == codec.hex(it.mac)
       and it.mac == sha256.hmac_of(it.key, words)
   }
 
