@@ -1606,6 +1606,7 @@ test "a report whose signature was put in upper case doesn't cost a crew its rec
 test "in every role, a datagram with a bit flipped gets no reply, and changes nothing" {
   with_server(() => {
     change_site([with_officer])
+    wait(1m)  // A new store saves an id of its own soon after it starts.
     set_clock("09:00:00")
     (device, body) = each(
       ("sensor basement", reading("24.0")),
@@ -1769,18 +1770,18 @@ test "a copy of an accepted datagram changes nothing, and only a recall changes 
       }
 
       datagram = signed(device, body)
-      signature = if step is :repeat(_, true) {
-        datagram[..64].upper_ascii()
-      } else {
-        datagram[..64]
-      }
 
       // A silence may recall a crew. Readings are sent on the second, so none begins during a copy.
       is_copy = accepted.any(it => it.0 == device and it.1 == body)
       wait(now().round_up(1s) - now() + if is_copy { 600ms } else { 0s })
       saved = stored_rows()
-      reply =
-        reply_to(device, "{signature}{datagram[64..]}", if is_copy { "copier" } else { device })
+      if step is :repeat(_, true) {
+        capitals = "{datagram[..64].upper_ascii()}{datagram[64..]}"
+        udp_connect_to("stranger", 8090)
+        expect write_bytes("stranger", capitals, 100ms).bytes().is_empty()
+      }
+
+      reply = reply_to(device, datagram, if is_copy { "copier" } else { device })
       position = accepted.find_where(it => it.0 == device and it.1 == body) else {
         expect outcome(reply) is "advice" | "recorded"
         accepted.push((device, body, reply))

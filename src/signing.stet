@@ -32,7 +32,7 @@ pub fn Keyring.load(site: Site) -> Keyring {
   Keyring { keys }
 }
 
-// A request's HMAC. Copies of a request share it, however they spell their signatures.
+// A request's HMAC, which its copies share.
 pub type Mac = List<u8>
 
 // A request from one of the site's devices. Only `Keyring.open` can make one.
@@ -62,7 +62,7 @@ pub fn Keyring.open(self, datagram: [u8]) -> Signed? {
   (name, body) = try first_word(rest)
   key = try @keys.get("{role} {name}")
   mac = try codec.from_hex(signature)
-  if not sha256.hmac(key, message).matches(mac) { return none }
+  if codec.hex(mac) != signature or not sha256.hmac(key, message).matches(mac) { return none }
   Signed { role: try Role.from_name(role), name: try Name.of(name), body, mac, signature, key }
 }
 
@@ -78,7 +78,9 @@ pub fn Signed.reply_with(self, body: Str) -> Text { signed_reply(@key, @signatur
 // Another reply to the crew's earlier request that had this signature.
 pub fn Keyring.reply_to_crew(self, crew: Str, signature: Str, body: Str) -> Text {
   key = @keys.get("crew {crew}") else panic("the crew has been heard from since the server started")
-  signed_reply(key, signature, body)
+
+  // An earlier build may have saved a stranger's spelling of it.
+  signed_reply(key, signature.lower_ascii(), body)
 }
 
 // The signature covers the request's too, so an old reply can't be passed off as this one.
