@@ -118,6 +118,10 @@ fn Report.span(self, index: Size) -> (Millis, Millis) {
 fn Report.part_in(self, index: Size, minute: Minute) -> Part {
   require index < @activity.size
 
+  claim every time_ms: Int {
+    if @is_during(index, time_ms) and time_ms.floor_div(minute_ms) == minute { result.has(time_ms) }
+  }
+
   (from_ms, until_ms) = @span(index)
   last_ms = until_ms - 1
   Part {

@@ -12,6 +12,15 @@ type MsOfMinute = Int where 0 <= it < minute_ms
 // Part of one minute on the clock, from its first millisecond to its last.
 pub data Part { minute: Minute, first_ms: MsOfMinute, last_ms: MsOfMinute }
 
+pub spec fn Part.has(self, time_ms: Int) -> Bool {
+  time_ms.floor_div(minute_ms) == @minute and @first_ms <= time_ms.floor_mod(minute_ms) <= @last_ms
+}
+
+// Whether it's in a minute that a report could name.
+fn Part.is_recent(self, now: Moment) -> Bool {
+  0 <= minute_of(now) - 61 <= @minute <= minute_of(now) + 1
+}
+
 // How a sensor's word is taken. A reading that's too hot to believe is a fault, but it counts as
 // the limit that it was above. With just the fallback, a hotter reading would let a crew work
 // longer.
@@ -62,6 +71,15 @@ fn Sample.heat(self, minute: Minute, ms: MsOfMinute, fallback: Fallback) -> Wbgt
 // `last_ms`. Work that was done meanwhile may not have been reported yet.
 data Replaced { sample: Sample, minute: Minute, last_ms: MsOfMinute }
 
+fn Replaced.overlaps(self, work: Part) -> Bool {
+  @minute == work.minute and work.first_ms <= @last_ms
+}
+
+// A silence only grows, so it's hottest at the last instant that they share.
+fn Replaced.heat_during(self, work: Part, fallback: Fallback) -> Wbgt {
+  @sample.heat(@minute, min(work.last_ms, @last_ms), fallback)
+}
+
 pub type SensorLog {
   samples: List<Sample> = [],
   replaced: List<Replaced> = [],
@@ -80,7 +98,7 @@ pub fn SensorLog.new() -> SensorLog {
 pub spec fn SensorLog.is_in_order(self) -> Bool {
   every later in 0..@samples.size {
     every earlier in 0..later { @samples[earlier].minute < @samples[later].minute }
-  }
+  } and every sample in @samples { sample.has_fault or sample.wbgt is not none }
 }
 
 proof fn SensorLog.spans_its_samples(self, count: Int) {
@@ -101,6 +119,11 @@ pub spec fn SensorLog.ends_in_fault(self) -> Bool {
 }
 
 pub fn SensorLog.record(edit self, now: Moment, reading: Reading) {
+  @replaced = @replaced_after(reading, now)
+  @add_sample(now, reading)
+}
+
+fn SensorLog.add_sample(edit self, now: Moment, reading: Reading) {
   claim if reading.wbgt() is some(wbgt) { @last_reading(now) is some(last) and last >= wbgt }
   claim if reading.is_fault() {
     @sample_at(minute_of(now)) is some(sample) and sample.has_fault
@@ -126,7 +149,6 @@ pub fn SensorLog.record(edit self, now: Moment, reading: Reading) {
     }
   }
 
-  @keep_replaced(reading, now)
   @was_too_hot = reading is :too_hot(_)
   minute = minute_of(now)
   last_ms = now.ms().floor_mod(minute_ms)
@@ -170,28 +192,38 @@ pub fn SensorLog.record(edit self, now: Moment, reading: Reading) {
   if @samples.size > max_samples { _ = @samples.remove(0) }
 }
 
-// Keeps what the samples will no longer show once this has been recorded. A minute's sample keeps
+// Adds what the samples will no longer show once this has been recorded. A minute's sample keeps
 // its faults and its hottest reading, so that's usually just what stood before its first reading.
-fn SensorLog.keep_replaced(edit self, reading: Reading, now: Moment) {
+fn SensorLog.replaced_after(self, reading: Reading, now: Moment) -> List<Replaced> {
   minute = minute_of(now)
-  standing = @sample_at(minute)
-    else Sample { minute, wbgt: none, has_reading: false, has_fault: true }
-  var stood = List<Sample>()
-  if @set_back_note(now) is some(note) and @samples.last() is some(latest) {
-    // The fault that's due to the clock ends here, and the last sample is about to be dropped.
-    @replaced.retain(it => it != note)
-    @replaced.push(Replaced { sample: latest, minute: latest.minute, last_ms: minute_ms - 1 })
-    stood = [standing, note.sample]
-  } else if reading is not :fault and not (standing.minute == minute and standing.has_reading) {
-    stood = [standing]
-  }
-
-  if MsOfMinute.of(now.ms().floor_mod(minute_ms) - 1) is some(last_ms) {
-    @replaced += stood.map(sample => Replaced { sample, minute, last_ms })
-  }
+  note = @set_back_note(now)
 
   // A handheld's clock may be a minute slow or fast.
-  @replaced.retain(it => minute - 61 <= it.minute <= minute + 1)
+  var kept = @replaced.filter(it => minute - 61 <= it.minute <= minute + 1 and note != it)
+
+  // If the clock has been set back, the last sample is about to be dropped.
+  if @samples.last() is some(latest) and latest.minute == minute + 1 {
+    kept.push(Replaced { sample: latest, minute: latest.minute, last_ms: minute_ms - 1 })
+  }
+
+  standing = @standing_before(now) else return kept
+  has_reading = standing.sample.minute == minute and standing.sample.has_reading
+  if note is some(failed) {
+    kept.push(standing)
+    kept.push(Replaced { ..failed, last_ms: standing.last_ms })
+  } else if reading is not :fault and not has_reading {
+    kept.push(standing)
+  }
+
+  kept
+}
+
+// The sample for the part of this minute that's over. It's none in the minute's first instant.
+fn SensorLog.standing_before(self, now: Moment) -> Replaced? {
+  minute = minute_of(now)
+  last_ms = try MsOfMinute.of(now.ms().floor_mod(minute_ms) - 1)
+  unheard = Sample { minute, wbgt: none, has_reading: false, has_fault: true }
+  Replaced { sample: @sample_at(minute) else unheard, minute, last_ms }
 }
 
 // What `as_of` makes of the present minute, if the clock has been set back. The samples won't show
@@ -209,6 +241,7 @@ pub fn SensorLog.has_unnoted_set_back(self, now: Moment) -> Bool {
 
 pub fn SensorLog.note_set_back(edit self, now: Moment) {
   claim @samples == old @samples
+  claim every it in old @replaced { it.minute < minute_of(now) - 61 or @replaced.has(it) }
 
   note = @set_back_note(now) else return
   @replaced.retain(it => it.minute >= note.minute - 61)
@@ -224,7 +257,7 @@ pub fn SensorLog.as_of(take self, now: Moment) -> SensorLog {
 
   var log = self
   if log.samples.last() is some(latest) and latest.minute > minute_of(now) {
-    log.record(now, :fault)
+    log.add_sample(now, :fault)
   }
 
   log
@@ -259,6 +292,8 @@ pub fn SensorLog.silent_from(self, fallback: Fallback) -> Moment? {
 }
 
 fn SensorLog.heat(self, time: Moment, fallback: Fallback) -> Wbgt {
+  claim every wbgt: Wbgt { @reaches(wbgt, time, fallback) == (result >= wbgt) }
+
   sample = @sample_at(minute_of(time)) else return fallback.wbgt
   sample.heat(minute_of(time), time.ms().floor_mod(minute_ms), fallback)
 }
@@ -266,24 +301,69 @@ fn SensorLog.heat(self, time: Moment, fallback: Fallback) -> Wbgt {
 // The heat that work counts at. That's how its minute ended, or what stood during it if that's
 // more.
 pub fn SensorLog.heat_during(self, work: Part, now: Moment, fallback: Fallback) -> Wbgt {
+  claim every wbgt: Wbgt {
+    (result >= wbgt) == @reaches_during(wbgt, work, now, fallback)
+  }
+
   // A fast handheld may name a minute that the sensors haven't reached.
-  var hottest = @heat(end_so_far(work.minute, now), fallback)
+  var hottest = @as_of(now).heat(end_so_far(work.minute, now), fallback)
+  if @hidden_by_set_back(now) is some(it) and it.overlaps(work) {
+    hottest = max(hottest, it.heat_during(work, fallback))
+  }
 
   // If no silence at all is allowed, there was one between any two readings.
   if fallback.max_age_minutes == 0 { hottest = max(hottest, fallback.wbgt) }
-  for it in @replaced {
-    if it.minute == work.minute and work.first_ms <= it.last_ms {
-      hottest = max(hottest, it.sample.heat(it.minute, min(work.last_ms, it.last_ms), fallback))
+  spec at_the_end = hottest
+  for done, it in @replaced {
+    invariant every wbgt: Wbgt {
+      (hottest >= wbgt)
+        == (at_the_end >= wbgt or any seen in @replaced[..done] {
+          seen.overlaps(work) and seen.heat_during(work, fallback) >= wbgt
+        })
     }
+
+    if it.overlaps(work) { hottest = max(hottest, it.heat_during(work, fallback)) }
   }
 
   hottest
+}
+
+// What `as_of` replaces, though nothing has been heard.
+fn SensorLog.hidden_by_set_back(self, now: Moment) -> Replaced? {
+  if @set_back_note(now) is none { none } else { @standing_before(now) }
+}
+
+spec fn SensorLog.reaches_during(
+  self,
+  wbgt: Wbgt,
+  work: Part,
+  now: Moment,
+  fallback: Fallback,
+) -> Bool {
+  @as_of(now).reaches(wbgt, end_so_far(work.minute, now), fallback)
+    or (@hidden_by_set_back(now) is some(it)
+      and it.overlaps(work)
+      and it.heat_during(work, fallback) >= wbgt)
+    or (fallback.max_age_minutes == 0 and fallback.wbgt >= wbgt)
+    or any it in @replaced { it.overlaps(work) and it.heat_during(work, fallback) >= wbgt }
 }
 
 // Whether this sensor gives grounds for taking its location to be at least that hot.
 pub spec fn SensorLog.reaches(self, wbgt: Wbgt, time: Moment, fallback: Fallback) -> Bool {
   (@last_reading(time) is some(last) and last >= wbgt)
     or (not @is_trusted(time, fallback) and fallback.wbgt >= wbgt)
+}
+
+// The same for an instant that's past, which is also known by what has been replaced since.
+pub spec fn SensorLog.remembers(self, wbgt: Wbgt, time: Moment, fallback: Fallback) -> Bool {
+  ms = time.ms().floor_mod(minute_ms)
+  @reaches(wbgt, time, fallback)
+    or (fallback.max_age_minutes == 0 and fallback.wbgt >= wbgt)
+    or any it in @replaced {
+      it.minute == minute_of(time)
+        and ms <= it.last_ms
+        and it.sample.heat(it.minute, ms, fallback) >= wbgt
+    }
 }
 
 // It has failed if the other has, and it makes up for any reading that the other has.
@@ -316,21 +396,99 @@ pub fn heat(nearby: [SensorLog], time: Moment, fallback: Fallback) -> Wbgt {
   hottest
 }
 
+// Work counts at no less than any instant of it is remembered to have been.
+pub proof fn work_is_no_cooler_than_remembered(
+  log: SensorLog,
+  work: Part,
+  now: Moment,
+  wbgt: Wbgt,
+  time: Moment,
+  fallback: Fallback,
+) {
+  require log.is_in_order(), 0 <= now.ms() - 61 * minute_ms <= time.ms() < now.ms()
+  require work.has(time.ms()), log.remembers(wbgt, time, fallback)
+
+  claim log.heat_during(work, now, fallback) >= wbgt
+
+  end = end_so_far(work.minute, now)
+  prove minute_of(end) == minute_of(time) and end.ms() >= time.ms()
+  prove if log.reaches(wbgt, time, fallback) { log.reaches(wbgt, end, fallback) }
+  prove if minute_of(time) < minute_of(now) {
+    log.as_of(now).sample_at(minute_of(time)) == log.sample_at(minute_of(time))
+  }
+
+  prove log.reaches_during(wbgt, work, now, fallback)
+}
+
+// Whatever is heard, and whatever the clock has done, no earlier instant of the hour gets cooler.
+pub fn no_word_cools_the_past(
+  edit log: SensorLog,
+  reading: Reading,
+  now: Moment,
+  wbgt: Wbgt,
+  time: Moment,
+  fallback: Fallback,
+) -> ProofOnly<Bool> {
+  proved require log.is_in_order() and now.ms() - 61 * minute_ms <= time.ms() < now.ms()
+  proved require log.remembers(wbgt, time, fallback)
+
+  claim result
+
+  spec before = log
+  log.record(now, reading)
+  prove minute_of(now) - 61 <= minute_of(time) <= minute_of(now)
+  prove if minute_of(time) < minute_of(now) and before.reaches(wbgt, time, fallback) {
+    log.reaches(wbgt, time, fallback)
+  }
+
+  // In the present minute, the sample that stood is either kept as it was, or only added to.
+  proof if minute_of(time) == minute_of(now)
+      and before.reaches(wbgt, time, fallback)
+      and before.standing_before(now) is some(standing) {
+    has_reading = standing.sample.minute == minute_of(now) and standing.sample.has_reading
+    if before.set_back_note(now) is not none or (reading is not :fault and not has_reading) {
+      prove log.replaced.has(standing)
+      prove standing.sample.heat(standing.minute, time.ms().floor_mod(minute_ms), fallback) >= wbgt
+      prove log.remembers(wbgt, time, fallback)
+    } else {
+      prove before.sample_at(minute_of(now)) == before.samples.last()
+      prove log.reaches(wbgt, time, fallback)
+        or (fallback.max_age_minutes == 0 and fallback.wbgt >= wbgt)
+    }
+  }
+
+  proof_only(log.remembers(wbgt, time, fallback))
+}
+
 // A fault never makes any instant of the hour count as cooler.
 pub fn a_fault_is_no_cooler(
   edit log: SensorLog,
   now: Moment,
   time: Moment,
+  work: Part,
   fallback: Fallback,
 ) -> ProofOnly<Bool> {
   proved require log.is_in_order() and now - 61m <= time <= now
 
   claim result
 
+  was = copy log
   before = log.as_of(now)
   log.record(now, :fault)
   after = log.as_of(now)
-  proof_only(after.is_no_cooler_than(before, time, fallback))
+  end = end_so_far(work.minute, now)
+  worked = was.heat_during(work, now, fallback)
+  prove if work.is_recent(now) { after.is_no_cooler_than(before, end, fallback) }
+  prove was.reaches_during(worked, work, now, fallback)
+  prove if work.is_recent(now) and was.set_back_note(now) is some(note) and note.overlaps(work) {
+    after.reaches(note.heat_during(work, fallback), end, fallback)
+  }
+
+  prove if work.is_recent(now) { log.reaches_during(worked, work, now, fallback) }
+  proof_only(
+    after.is_no_cooler_than(before, time, fallback)
+      and (not work.is_recent(now) or log.heat_during(work, now, fallback) >= worked)
+  )
 }
 
 // Nor does a hotter reading, on whichever side of the limit the two are.
@@ -340,6 +498,7 @@ pub fn a_hotter_reading_is_no_cooler(
   hotter: Wbgt,
   now: Moment,
   time: Moment,
+  work: Part,
   fallback: Fallback,
 ) -> ProofOnly<Bool> {
   proved require fallback.coolest_credible_wbgt <= cooler <= hotter
@@ -350,5 +509,16 @@ pub fn a_hotter_reading_is_no_cooler(
   var cool = copy log, hot = copy log
   cool.record(now, Reading.of(cooler, fallback))
   hot.record(now, Reading.of(hotter, fallback))
-  proof_only(hot.is_no_cooler_than(cool, time, fallback))
+  end = end_so_far(work.minute, now)
+  prove if work.is_recent(now) { hot.is_no_cooler_than(cool, end, fallback) }
+  worked = cool.heat_during(work, now, fallback)
+  prove hot.replaced == cool.replaced
+  prove hot.as_of(now) == hot and cool.as_of(now) == cool
+  prove cool.set_back_note(now) is none
+  prove cool.reaches_during(worked, work, now, fallback)
+  prove if work.is_recent(now) { hot.reaches_during(worked, work, now, fallback) }
+  proof_only(
+    hot.is_no_cooler_than(cool, time, fallback)
+      and (not work.is_recent(now) or hot.heat_during(work, now, fallback) >= worked)
+  )
 }

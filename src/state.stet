@@ -221,9 +221,16 @@ fn State.heat(self, site: Site, location: Location, time: Moment, now: Moment) -
 
 // The heat that work at a location counts at, which is the most that any of its sensors gives.
 fn State.heat_during(self, site: Site, location: Location, work: Part, now: Moment) -> Wbgt {
-  heats = location.sensors.map(
-    sensor => @sensor_log(sensor).as_of(now).heat_during(work, now, site.tables.fallback)
-  )
+  claim every sensor in location.sensors {
+    result >= @sensor_log(sensor).heat_during(work, now, site.tables.fallback)
+  }
+
+  claim any sensor in location.sensors {
+    result == @sensor_log(sensor).heat_during(work, now, site.tables.fallback)
+  }
+
+  heats =
+    location.sensors.map(sensor => @sensor_log(sensor).heat_during(work, now, site.tables.fallback))
   heats.max() else panic("a location has a sensor")
 }
 
