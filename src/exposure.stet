@@ -130,6 +130,8 @@ pub fn Exposure.add_work(
   for minute in from_ms.floor_div(minute_ms)..until_ms.ceil_div(minute_ms) {
     invariant @includes_all(old self)
       and @has_work(from_ms, min(until_ms, minute * minute_ms), strain)
+
+    // Nothing has been added that the work doesn't call for.
     invariant every other: Exposure {
       if other.includes_all(old self) and other.has_work(from_ms, until_ms, strain) {
         other.includes_all(self)

@@ -409,15 +409,6 @@ pub proof fn work_is_no_cooler_than_remembered(
   require work.has(time.ms()), log.remembers(wbgt, time, fallback)
 
   claim log.heat_during(work, now, fallback) >= wbgt
-
-  end = end_so_far(work.minute, now)
-  prove minute_of(end) == minute_of(time) and end.ms() >= time.ms()
-  prove if log.reaches(wbgt, time, fallback) { log.reaches(wbgt, end, fallback) }
-  prove if minute_of(time) < minute_of(now) {
-    log.as_of(now).sample_at(minute_of(time)) == log.sample_at(minute_of(time))
-  }
-
-  prove log.reaches_during(wbgt, work, now, fallback)
 }
 
 // Whatever is heard, and whatever the clock has done, no earlier instant of the hour gets cooler.

@@ -109,6 +109,8 @@ pub proof fn harder_is_allowed_no_more(tables: Tables, easier: Conditions, harde
   prove cool <= hot
   prove tables.allowance(harder)
     == tables.rows[hot].cell(harder.workload, harder.days_in_heat < tables.days_to_acclimatize)
+
+  // The easier conditions get their own row's cell too, which is no smaller.
   prove tables.allowance(easier)
     == tables.rows[cool].cell(easier.workload, easier.days_in_heat < tables.days_to_acclimatize)
 }
