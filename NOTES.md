@@ -1,7 +1,7 @@
 # Notes
 
 ## Open questions
-- **Should a reading above `hottest_credible_wbgt` leave a location open at the fallback, as a reading that's too cool does?** It doesn't, because that would break rule 1. On the example site, 45.0 stops all work, and 45.1 would then allow 30 minutes of rebar. So the sensor is named as failed, but counts as the limit, which is the `wbgt` that's shown. Nobody works near it until it sends a good reading, and work that was done meanwhile counts as forbidden. To let crews work on beside a damaged probe, rule 1 needs an exception.
+- **Should rule 14 outlast a change to the fallback?** Past work goes by the site file as it is when the work is reported. So a restart that lowers `fallback.wbgt` or raises `max_age_minutes` lets unreported work during a failure count as cooler than the server said it was. I took that to be settled along with changes to a location's sensors, so make such changes between shifts.
 
 ## Decisions
 The owner has settled these.
@@ -14,11 +14,23 @@ The owner has settled these.
 - **A crew keeps a place in a shelter that its new location doesn't list,** if nowhere else has room. It keeps the whole booking, even a part that its new break doesn't need.
 - **Lost replies.** A crew's old place isn't held until it has the new advice. If every copy of a reply is lost, or a resting crew asks again and stays put, it may be in a shelter that has been given to others.
 - **A device's clock may be 60 seconds out.** The server can't tell a wrong clock from a delay. A slow handheld can have a minute's work at 34 °C weighted by the 24 °C of the minute before, and miss an hour's rest. A fast one whose request is delayed can bring its crew to a full shelter early.
-- **Clock resets.** Exposure and bookings are kept by clock time, so they move if all the site's clocks are reset. Until the crews have reported again, a shelter may be booked twice, and only a handheld's own activity restores its crew's exposure.
+- **Clock resets.** Exposure and bookings are kept by clock time, so they move if all the site's clocks are reset. Until the crews have reported again, a shelter may be booked twice, and only a handheld's own activity restores its crew's exposure. Past heat moves too, so work from before the reset may then count as cooler than it was.
 - **Advised work counts at its own strain.** The two cautions about a minute on the clock apply only to reported work. So a crew that resumes, or changes its task, partway through such a minute can keep to its advice and still show over 100% when it next asks. Its real work is within the tables.
 - **A kept place's `minutes` don't allow for a slow handheld.** A wait counts from `sent_at`, so that a delayed crew is never early. If the handheld was slow instead, its crew arrives late, and may overstay a place that ends before its break does, by up to the clock's error.
 - **A copy of a recalled report can still be refused.** The rules on clocks and order come first, so a copy that's over 60 seconds old is `wrong_clock`, and one that follows a check-in is `superseded`. The crew can still get its recall by checking in.
 - **A recall is only made during the period.** A crew whose period ends while the server is down, or can't save, isn't recalled afterward, and the officer's list doesn't show it.
+- **A reading above the limit shuts its location.** It counts as the limit, and not as the fallback, which would break rule 1.
+- **It's kept as that limit,** so it allows work if the tables later gain a row that's as hot.
+- **A reading that's refused counts as silence,** and not as a fault, however hot it is. That includes `wrong_clock`, and `superseded` just after a sensor's clock has been corrected.
+- **A request that was refused as too early isn't remembered.** A stranger can send it again when its time comes, and so supersede the device's real ones.
+- **A fault counts for the whole of its minute,** so it can cost an hour's rest for a crew that stopped at once.
+- **Past work goes by the sensors that its location lists now.** Taking one off erases its heat from unreported work, and adding one makes earlier work count at the fallback.
+- **A report's `days_in_heat` applies to its whole hour,** so a newcomer's arrival can make earlier work count as forbidden.
+- **A report with work at a lost location is refused,** even after a recall for that, until the work has left the moving hour.
+- **A new place has to last until the break ends,** and a recalled crew keeps its booking. So a crew can get no shelter while every one is still empty.
+- **Nobody is told when a shelter shrinks,** until they report again.
+- **Bookings go by names.** A renamed shelter can be booked twice, and a crew that's renamed or removed holds its old booking until that ends.
+- **A copy of a reading is judged by the present `coolest_credible_wbgt`,** so its `as_fault` can differ from the first reply's.
 
 ## Rules that must always hold
 1. Hotter conditions, heavier work or a newcomer never give my crew a longer working period. Nor does a hotter reading, however large the number is.
@@ -43,7 +55,6 @@ The owner has settled these.
 - A sensor's silence is counted from when its last reading arrived. With a `max_age_minutes` of 5, a reading at 09:00:20 is trusted until 09:05:20.
 - Past work counts at its minute's hottest reading, and at the fallback if the sensor had failed by that minute's end. It also counts at any heat that stood while it was done, before the minute's first reading arrived. So work from before a sensor's first ever reading gets the fallback. Readings that an earlier build saved are taken to have arrived as their minute began.
 - After the clock is set back, work counts at no less than the heat that was given while it was done, unless the server was down or couldn't save. After a step of about a minute, it may also count at the reading from just before the step, for the whole of that reading's minute.
-- Past work goes by the site file as it is when the work is reported, including its fallback and `max_age_minutes`.
 - The moving hour ends at `sent_at`. Reported work in one minute on the clock counts as the hardest work in that minute, and a pause between two spells within it counts as work.
 - A rest counts the same wherever it's taken. The walk to the shelter isn't counted as work.
 - Work where the tables allow none, however brief, stops a crew until it has left the moving hour.
