@@ -1,8 +1,5 @@
 # Notes
 
-## Open questions
-- **Should rule 14 outlast a change to the fallback?** Past work goes by the site file as it is when the work is reported. So a restart that lowers `fallback.wbgt` or raises `max_age_minutes` lets unreported work during a failure count as cooler than the server said it was. I took that to be settled along with changes to a location's sensors, so make such changes between shifts.
-
 ## Decisions
 The owner has settled these.
 
@@ -24,7 +21,7 @@ The owner has settled these.
 - **A reading that's refused counts as silence,** and not as a fault, however hot it is. That includes `wrong_clock`, and `superseded` just after a sensor's clock has been corrected.
 - **A request that was refused as too early isn't remembered.** A stranger can send it again when its time comes, and so supersede the device's real ones.
 - **A fault counts for the whole of its minute,** so it can cost an hour's rest for a crew that stopped at once.
-- **Past work goes by the sensors that its location lists now.** Taking one off erases its heat from unreported work, and adding one makes earlier work count at the fallback.
+- **Past work goes by the site file as it is when the work is reported,** including its fallback. Taking a sensor off a location erases its heat from unreported work, and adding one makes earlier work count at the fallback. Lowering `fallback.wbgt` or raising `max_age_minutes` lets unreported work during a failure count as cooler.
 - **A report's `days_in_heat` applies to its whole hour,** so a newcomer's arrival can make earlier work count as forbidden.
 - **A report with work at a lost location is refused,** even after a recall for that, until the work has left the moving hour.
 - **A new place has to last until the break ends,** and a recalled crew keeps its booking. So a crew can get no shelter while every one is still empty.
