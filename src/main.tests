@@ -248,6 +248,22 @@ test "the midday break applies even in the basement" {
   })
 }
 
+test "a season with no last day ends with the year, and one with no first day begins with it" {
+  with_server(() => {
+    (left_out, closed_day) = each(
+      (",\n        \"last_day\": \{\"month\": 9, \"day\": 15}", "2027-12-31"),
+      (`"first_day": {"month": 6, "day": 15},`, "2028-01-01"),
+    )
+    change_site([(left_out, "")])
+    for day in ["2027-12-31", "2028-01-01"] {
+      move_clock(example.moment("{day} 13:00:00") - now())
+      expect outcome(send("sensor basement", reading("24.0"))) == "recorded"
+      expect gist(ask("basement", "rebar"))
+        .starts_with(if day == closed_day { "0/120 no_work_hours" } else { "60/0 no_break_due" })
+    }
+  })
+}
+
 test "a report that's wrong is refused, and changes nothing" {
   with_server(() => {
     steady_morning(0)
@@ -670,6 +686,24 @@ test "if nowhere has room, a crew keeps a place that begins later in its break" 
     reply = ask_at("09:20:00", "09:00:00 rebar deck", workers: workers)
     expect reply.contains(`"work_minutes":0,"rest_minutes":60,"reason":"too_hot"`)
     expect place(reply) == expected
+  })
+}
+
+test "a crew that's renamed holds its old booking until that ends" {
+  with_server(() => {
+    reads_at("09:00:00", "basement", "33.0")
+    shut = "0/60 too_hot at 33.0, failed: none"
+    set_clock("09:00:00")
+    expect gist(ask("basement", "rebar", workers: 15)) == "{shut}, to ground-canteen"
+
+    change_site([("steel-1", "steel-9")])
+    reads_at("09:58:00", "basement", "33.0")
+    set_clock("09:58:59")
+    expect gist(ask("basement", "rebar", crew: "steel-9", workers: 15)) == "{shut}, to none"
+    set_clock("09:59:00")
+    reply = ask("basement", "rebar", crew: "steel-9", workers: 15)
+    expect work_and_rest(reply) == (0, 60)
+    expect place(reply) == `{"name":"ground-canteen","wait_seconds":60,"minutes":59}`
   })
 }
 
@@ -1392,6 +1426,20 @@ test "a copy of a reading gets the first reply, whatever has become of the limit
   })
 }
 
+test "a copy of a reading is judged by the present coolest_credible_wbgt, but changes nothing" {
+  with_server(() => {
+    set_clock("09:00:00")
+    body = reading("4.9")
+    expect send("sensor basement", body) == `{"status":"recorded","as_fault":true}`
+
+    change_site([(`"coolest_credible_wbgt": 5.0`, `"coolest_credible_wbgt": 4.0`)])
+    set_clock("09:00:20")
+    expect send("sensor basement", body) == `{"status":"recorded","as_fault":false}`
+    expect gist(ask_below_at("09:00:30"))
+      == "30/30 exposure at 31.5, failed: basement, to ground-canteen"
+  })
+}
+
 // ## Work that's reported late
 
 fn basement_reads(readings: [(Str, Str)]) {
@@ -1431,6 +1479,37 @@ test "work during a silence counts at the fallback, and work on either side of i
 
     around = "09:05:00 digging basement, 09:05:20 rest, 09:05:51 digging basement"
     expect period(ask_below_at("09:06:00", around, "steel-2")).ends_with(" at 3%")
+  })
+}
+
+test "work before a sensor's first ever reading counts at the fallback" {
+  with_server(() => {
+    reads_at("09:00:30", "basement", "24.0")
+    reply = ask_below_at("09:01:00", "09:00:00 digging basement, 09:00:30 rest")
+    expect period(reply) == "0/60 at 101%"
+    expect gist(reply) == "0/60 exposure at 24.0, failed: none, to ground-canteen"
+    expect period(ask_below_at("09:01:00", "09:00:30 rebar basement", "steel-2")) == "60/0 at 1%"
+  })
+}
+
+test "a lower fallback cools work that hasn't been reported, and not work that has" {
+  with_server(() => {
+    activity = "09:00:00 rebar basement, 09:30:00 rest"
+    expect period(ask_below_at("09:30:00", activity, "steel-2")) == "0/30 at 100%"
+
+    change_site([(`"wbgt": 31.5`, `"wbgt": 28.0`)])
+    expect period(ask_below_at("09:30:20", activity)) == "60/0 at 50%"
+    expect period(ask_below_at("09:30:20", activity, "steel-2")) == "0/30 at 100%"
+  })
+}
+
+test "work at a location that the site file has lost is refused until it has left the hour" {
+  with_server(() => {
+    change_site([(`"deck": {`, `"roof": {`)])
+    reads_at("10:09:00", "basement", "24.0")
+    activity = "09:00:00 rebar deck, 09:10:00 rest"
+    expect outcome(ask_below_at("10:09:59", activity)) == "unknown_location"
+    expect period(ask_below_at("10:10:00", activity)) == "60/0 at 0%"
   })
 }
 
