@@ -1,0 +1,157 @@
+// Proves that nothing a sensor sends makes a place, or work that was done there, count as cooler.
+// The server runs none of this.
+part of sensors
+
+// Whether it's in a minute that a report could name.
+fn Part.is_recent(self, now: Moment) -> Bool {
+  0 <= minute_of(now) - 61 <= @minute <= minute_of(now) + 1
+}
+
+// Whether the log still shows that an instant that's past was at least this hot.
+pub spec fn SensorLog.remembers(self, wbgt: Wbgt, time: Moment, fallback: Fallback) -> Bool {
+  ms = time.ms().floor_mod(minute_ms)
+  @reaches(wbgt, time, fallback)
+    or (fallback.max_age_minutes == 0 and fallback.wbgt >= wbgt)
+    or any it in @replaced {
+      it.minute == minute_of(time)
+        and ms <= it.last_ms
+        and it.sample.heat(it.minute, ms, fallback) >= wbgt
+    }
+}
+
+// It has failed if the other has, and it makes up for any reading that the other has.
+pub spec fn SensorLog.is_no_cooler_than(
+  self,
+  other: SensorLog,
+  time: Moment,
+  fallback: Fallback,
+) -> Bool {
+  (other.is_trusted(time, fallback) or not @is_trusted(time, fallback))
+    and if other.last_reading(time) is some(last) { @reaches(last, time, fallback) }
+}
+
+proof fn SensorLog.spans_its_samples(self, count: Int) {
+  require @is_in_order(), 0 <= count < @samples.size
+
+  claim @samples[@samples.size - 1].minute - @samples[@samples.size - 1 - count].minute >= count
+
+  if count > 0 { @spans_its_samples(count - 1) }
+}
+
+// Work counts at no less than any instant of it is remembered to have been.
+pub proof fn work_is_no_cooler_than_remembered(
+  log: SensorLog,
+  work: Part,
+  now: Moment,
+  wbgt: Wbgt,
+  time: Moment,
+  fallback: Fallback,
+) {
+  require log.is_in_order(), 0 <= now.ms() - 61 * minute_ms <= time.ms() < now.ms()
+  require work.has(time.ms()), log.remembers(wbgt, time, fallback)
+
+  claim log.heat_during(work, now, fallback) >= wbgt
+}
+
+// Whatever is heard, and whatever the clock has done, no earlier instant of the hour gets cooler.
+pub fn no_word_cools_the_past(
+  edit log: SensorLog,
+  reading: Reading,
+  now: Moment,
+  wbgt: Wbgt,
+  time: Moment,
+  fallback: Fallback,
+) -> ProofOnly<Bool> {
+  proved require log.is_in_order() and now.ms() - 61 * minute_ms <= time.ms() < now.ms()
+  proved require log.remembers(wbgt, time, fallback)
+
+  claim result
+
+  spec before = log
+  log.record(now, reading)
+  prove minute_of(now) - 61 <= minute_of(time) <= minute_of(now)
+  prove if minute_of(time) < minute_of(now) and before.reaches(wbgt, time, fallback) {
+    log.reaches(wbgt, time, fallback)
+  }
+
+  // In the present minute, the sample that stood is either kept as it was, or only added to.
+  proof if minute_of(time) == minute_of(now)
+      and before.reaches(wbgt, time, fallback)
+      and before.standing_before(now) is some(standing) {
+    has_reading = standing.sample.minute == minute_of(now) and standing.sample.has_reading
+    if before.set_back_note(now) is not none or (reading is not :fault and not has_reading) {
+      prove log.replaced.has(standing)
+      prove standing.sample.heat(standing.minute, time.ms().floor_mod(minute_ms), fallback) >= wbgt
+      prove log.remembers(wbgt, time, fallback)
+    } else {
+      prove before.sample_at(minute_of(now)) == before.samples.last()
+      prove log.reaches(wbgt, time, fallback)
+        or (fallback.max_age_minutes == 0 and fallback.wbgt >= wbgt)
+    }
+  }
+
+  proof_only(log.remembers(wbgt, time, fallback))
+}
+
+// A fault never makes any instant of the hour count as cooler.
+pub fn a_fault_is_no_cooler(
+  edit log: SensorLog,
+  now: Moment,
+  time: Moment,
+  work: Part,
+  fallback: Fallback,
+) -> ProofOnly<Bool> {
+  proved require log.is_in_order() and now - 61m <= time <= now
+
+  claim result
+
+  was = copy log
+  before = log.as_of(now)
+  log.record(now, :fault)
+  after = log.as_of(now)
+  end = end_so_far(work.minute, now)
+  worked = was.heat_during(work, now, fallback)
+  prove if work.is_recent(now) { after.is_no_cooler_than(before, end, fallback) }
+  prove was.reaches_during(worked, work, now, fallback)
+  prove if work.is_recent(now) and was.set_back_note(now) is some(note) and note.overlaps(work) {
+    after.reaches(note.heat_during(work, fallback), end, fallback)
+  }
+
+  prove if work.is_recent(now) { log.reaches_during(worked, work, now, fallback) }
+  proof_only(
+    after.is_no_cooler_than(before, time, fallback)
+      and (not work.is_recent(now) or log.heat_during(work, now, fallback) >= worked)
+  )
+}
+
+// Nor does a hotter reading, on whichever side of the limit the two are.
+pub fn a_hotter_reading_is_no_cooler(
+  log: SensorLog,
+  cooler: Wbgt,
+  hotter: Wbgt,
+  now: Moment,
+  time: Moment,
+  work: Part,
+  fallback: Fallback,
+) -> ProofOnly<Bool> {
+  proved require fallback.coolest_credible_wbgt <= cooler <= hotter
+  proved require log.is_in_order() and now - 61m <= time
+
+  claim result
+
+  var cool = copy log, hot = copy log
+  cool.record(now, Reading.of(cooler, fallback))
+  hot.record(now, Reading.of(hotter, fallback))
+  end = end_so_far(work.minute, now)
+  prove if work.is_recent(now) { hot.is_no_cooler_than(cool, end, fallback) }
+  worked = cool.heat_during(work, now, fallback)
+  prove hot.replaced == cool.replaced
+  prove hot.as_of(now) == hot and cool.as_of(now) == cool
+  prove cool.set_back_note(now) is none
+  prove cool.reaches_during(worked, work, now, fallback)
+  prove if work.is_recent(now) { hot.reaches_during(worked, work, now, fallback) }
+  proof_only(
+    hot.is_no_cooler_than(cool, time, fallback)
+      and (not work.is_recent(now) or hot.heat_during(work, now, fallback) >= worked)
+  )
+}
