@@ -1,18 +1,15 @@
 // Proves the first rule of the reply itself, by asking for advice in two worlds.
 part of state
 
-// No sensor has read cooler, or has worked where the other's had failed, at any time up to now, or
-// during any work.
+// No sensor reads cooler now, or is working where the other's has failed, or was cooler during any
+// work.
 spec fn State.is_no_cooler_than(self, other: State, site: Site, now: Moment) -> Bool {
   fallback = site.tables.fallback
   every sensor: Name {
     (hot, cool) = (@sensor_log(sensor), other.sensor_log(sensor))
-    every time: Moment {
-      time > now or hot.as_of(now).is_no_cooler_than(cool.as_of(now), time, fallback)
+    hot.is_no_cooler_than(cool, now, fallback) and every work: Part {
+      hot.heat_during(work, now, fallback) >= cool.heat_during(work, now, fallback)
     }
-      and every work: Part {
-        hot.heat_during(work, now, fallback) >= cool.heat_during(work, now, fallback)
-      }
   }
 }
 
@@ -41,7 +38,7 @@ pub fn harder_never_gets_longer(
 
   // Every place has been at least as hot.
   prove every location: Location {
-    hot.heat(site, location, now, now) >= cool.heat(site, location, now, now) and every work: Part {
+    hot.heat(site, location, now) >= cool.heat(site, location, now) and every work: Part {
       hot.heat_during(site, location, work, now) >= cool.heat_during(site, location, work, now)
     }
   }

@@ -72,10 +72,7 @@ fn State.recall_message(self, site: Site, place: Str, now: Moment) -> Recall {
 
   location = site.locations.get(place)
     else return Recall { wbgt: site.tables.fallback.wbgt, failed_sensors: [] }
-  Recall {
-    wbgt: @heat(site, location, now, now),
-    failed_sensors: @failed_sensors(site, location, now),
-  }
+  Recall { wbgt: @heat(site, location, now), failed_sensors: @failed_sensors(site, location, now) }
 }
 
 // Whether the period lasts, has no recall yet, and is allowed less than its advice was based on.
@@ -83,7 +80,7 @@ spec fn State.owes_recall(self, site: Site, period: Period, now: Moment) -> Bool
   allowed = if site.locations.get(period.location) is some(location)
       and site.tasks.get(period.task) is some(workload)
       and not site.no_work_hours.covers(now.ms()) {
-    wbgt = @heat(site, location, now, now)
+    wbgt = @heat(site, location, now)
     site.tables.allowance(Conditions { wbgt, workload, days_in_heat: period.days_in_heat })
   } else {
     0

@@ -1,5 +1,5 @@
 // What each sensor has reported, minute by minute, and how hot that makes a location.
-part sensors/lemmas
+part sensors/lemmas, sensors/set_back
 
 import server/store
 import ./tables { Fallback }
@@ -52,9 +52,14 @@ data Sample {
   last_ms: MsOfMinute = 0,  // when the sensor was last heard. Older rows didn't save this.
 }
 
+// A sample is only from a later minute if the clock has been set back, and then there's no telling
+// how old it is.
 fn Sample.has_failed(self, minute: Minute, ms: MsOfMinute, fallback: Fallback) -> Bool {
   silent_ms = (i128(minute) - @minute) * minute_ms + ms - @last_ms
-  @has_fault or @wbgt is none or silent_ms > i128(fallback.max_age_minutes) * minute_ms
+  @has_fault
+    or @wbgt is none
+    or @minute > minute
+    or silent_ms > i128(fallback.max_age_minutes) * minute_ms
 }
 
 // A failed sensor still counts as its last reading if that was hotter than the fallback. Otherwise
@@ -64,26 +69,27 @@ fn Sample.heat(self, minute: Minute, ms: MsOfMinute, fallback: Fallback) -> Wbgt
   if @has_failed(minute, ms, fallback) { max(last, fallback.wbgt) } else { last }
 }
 
-// A sample that stood from the start of a minute until a new word replaced it, just after
-// `last_ms`. Work that was done meanwhile may not have been reported yet.
-data Replaced { sample: Sample, minute: Minute, last_ms: MsOfMinute }
+// What a sensor counted as from the start of a minute until `last_ms`, where its samples no longer
+// show that. Work that was done meanwhile may not have been reported yet. It's either a sample that
+// a later word replaced, or the fault that came of setting the clock back.
+data Stretch { sample: Sample, minute: Minute, last_ms: MsOfMinute }
 
-fn Replaced.overlaps(self, work: Part) -> Bool {
+fn Stretch.overlaps(self, work: Part) -> Bool {
   @minute == work.minute and work.first_ms <= @last_ms
 }
 
 // A silence only grows, so it's hottest at the last instant that they share.
-fn Replaced.heat_during(self, work: Part, fallback: Fallback) -> Wbgt {
+fn Stretch.heat_during(self, work: Part, fallback: Fallback) -> Wbgt {
   @sample.heat(@minute, min(work.last_ms, @last_ms), fallback)
 }
 
 pub type SensorLog {
   samples: List<Sample> = [],
-  replaced: List<Replaced> = [],
+  stretches: List<Stretch> = [],
   pub readonly was_too_hot: Bool = false,  // whether the last thing heard was above the limit
 }
 
-pub SensorLog is store.Row
+pub SensorLog is store.Row { stretches as "replaced" }
 
 pub fn SensorLog.new() -> SensorLog {
   claim result.is_in_order() and result.samples.is_empty()
@@ -98,9 +104,11 @@ pub spec fn SensorLog.is_in_order(self) -> Bool {
   } and every sample in @samples { sample.has_fault or sample.wbgt is not none }
 }
 
-// These two go by the order in which things were heard, whatever the clock has done since.
+// These go by the order in which things were heard, whatever the clock has done since.
+pub spec fn SensorLog.last_wbgt(self) -> Wbgt? { @samples.last()?.wbgt }
+
 pub spec fn SensorLog.last_read_at_least(self, wbgt: Wbgt) -> Bool {
-  @samples.last()?.wbgt is some(last) and last >= wbgt
+  @last_wbgt() is some(last) and last >= wbgt
 }
 
 pub spec fn SensorLog.ends_in_fault(self) -> Bool {
@@ -108,11 +116,6 @@ pub spec fn SensorLog.ends_in_fault(self) -> Bool {
 }
 
 pub fn SensorLog.record(edit self, now: Moment, reading: Reading) {
-  @replaced = @replaced_after(reading, now)
-  @add_sample(now, reading)
-}
-
-fn SensorLog.add_sample(edit self, now: Moment, reading: Reading) {
   claim if reading.wbgt() is some(wbgt) { @last_reading(now) is some(last) and last >= wbgt }
   claim if reading.is_fault() {
     @sample_at(minute_of(now)) is some(sample) and sample.has_fault
@@ -138,14 +141,32 @@ fn SensorLog.add_sample(edit self, now: Moment, reading: Reading) {
     }
   }
 
-  @was_too_hot = reading is :too_hot(_)
   minute = minute_of(now)
-  last_ms = now.ms().floor_mod(minute_ms)
   last_wbgt = @samples.last()?.wbgt
 
-  // If the clock was set back, samples from the future would later pass for fresh ones.
-  @samples.retain(sample => sample.minute <= minute)
+  // A handheld's clock may be a minute slow or fast.
+  @stretches.retain(it => minute - 61 <= it.minute <= minute + 1)
 
+  // A minute's sample keeps its faults and its hottest reading, so only its first reading can hide
+  // what stood before.
+  if @set_back_fault(now) is some(fault) {
+    @end_set_back(fault, now)
+  } else if reading is not :fault and not @has_reading_in(minute) {
+    if @standing_before(now) is some(standing) { @stretches.push(standing) }
+  }
+
+  @add_sample(now, reading, last_wbgt)
+  @was_too_hot = reading is :too_hot(_)
+}
+
+fn SensorLog.has_reading_in(self, minute: Minute) -> Bool {
+  @samples.last() is some(latest) and latest.minute == minute and latest.has_reading
+}
+
+// Adds a word to its minute's sample. A fault carries `last_wbgt` forward.
+fn SensorLog.add_sample(edit self, now: Moment, reading: Reading, last_wbgt: Wbgt?) {
+  minute = minute_of(now)
+  last_ms = now.ms().floor_mod(minute_ms)
   if edit @samples.last() is some(latest) and latest.minute == minute {
     latest.last_ms = last_ms
     if reading.is_fault() { latest.has_fault = true }
@@ -174,104 +195,57 @@ fn SensorLog.add_sample(edit self, now: Moment, reading: Reading) {
     last_ms,
   })
 
-  proof if (old self).is_in_order() and @samples.size > max_samples {
-    @spans_its_samples(@samples.size - 2)
-  }
+  proof if @is_in_order() and @samples.size > max_samples { @spans_its_samples(@samples.size - 2) }
 
   if @samples.size > max_samples { _ = @samples.remove(0) }
 }
 
-// Adds what the samples will no longer show once this has been recorded. A minute's sample keeps
-// its faults and its hottest reading, so that's usually just what stood before its first reading.
-fn SensorLog.replaced_after(self, reading: Reading, now: Moment) -> List<Replaced> {
-  minute = minute_of(now)
-  note = @set_back_note(now)
-
-  // A handheld's clock may be a minute slow or fast.
-  var kept = @replaced.filter(it => minute - 61 <= it.minute <= minute + 1 and note != it)
-
-  // If the clock has been set back, the last sample is about to be dropped.
-  if @samples.last() is some(latest) and latest.minute == minute + 1 {
-    kept.push(Replaced { sample: latest, minute: latest.minute, last_ms: minute_ms - 1 })
-  }
-
-  standing = @standing_before(now) else return kept
-  has_reading = standing.sample.minute == minute and standing.sample.has_reading
-  if note is some(failed) {
-    kept.push(standing)
-    kept.push(Replaced { ..failed, last_ms: standing.last_ms })
-  } else if reading is not :fault and not has_reading {
-    kept.push(standing)
-  }
-
-  kept
-}
-
-// The sample for the part of this minute that's over. It's none in the minute's first instant.
-fn SensorLog.standing_before(self, now: Moment) -> Replaced? {
+// What the samples show for the part of this minute that's over. It's none in its first instant.
+fn SensorLog.standing_before(self, now: Moment) -> Stretch? {
   minute = minute_of(now)
   last_ms = try MsOfMinute.of(now.ms().floor_mod(minute_ms) - 1)
   unheard = Sample { minute, wbgt: none, has_reading: false, has_fault: true }
-  Replaced { sample: @sample_at(minute) else unheard, minute, last_ms }
+  Stretch { sample: @sample_at(minute) else unheard, minute, last_ms }
 }
 
-// What `as_of` makes of the present minute, if the clock has been set back. The samples won't show
-// that once the clock has caught up.
-fn SensorLog.set_back_note(self, now: Moment) -> Replaced? {
-  latest = try @samples.last()
-  minute = minute_of(now)
-  if latest.minute <= minute { return none }
-  Replaced { sample: Sample { ..latest, has_fault: true }, minute, last_ms: minute_ms - 1 }
-}
-
-pub fn SensorLog.has_unnoted_set_back(self, now: Moment) -> Bool {
-  @set_back_note(now) is some(note) and not @replaced.has(note)
-}
-
-pub fn SensorLog.note_set_back(edit self, now: Moment) {
-  claim @samples == old @samples
-  claim every it in old @replaced { it.minute < minute_of(now) - 61 or @replaced.has(it) }
-
-  note = @set_back_note(now) else return
-  @replaced.retain(it => it.minute >= note.minute - 61)
-  @replaced.push_unique(note)
-}
-
-// If the clock has been set back since the sensor was last heard, there's no telling how long ago
-// that was. So it counts as having a fault now.
-pub fn SensorLog.as_of(take self, now: Moment) -> SensorLog {
-  claim if every sample in (old self).samples { sample.minute <= minute_of(now) } {
-    result == old self
-  }
-
-  var log = self
-  if log.samples.last() is some(latest) and latest.minute > minute_of(now) {
-    log.add_sample(now, :fault)
-  }
-
-  log
-}
-
-fn SensorLog.sample_at(self, minute: Minute) -> Sample? {
-  @samples.last_where(sample => sample.minute <= minute)
-}
-
-pub fn SensorLog.last_reading(self, time: Moment) -> Wbgt? { @sample_at(minute_of(time))?.wbgt }
+// ## The heat now, which goes by the last sample
 
 // A sensor is only trusted on the strength of a recent reading, with no fault since.
-pub spec fn SensorLog.is_trusted(self, time: Moment, fallback: Fallback) -> Bool {
-  @sample_at(minute_of(time)) is some(sample)
+spec fn is_trusted_on(last: Sample?, time: Moment, fallback: Fallback) -> Bool {
+  last is some(sample)
+    and sample.minute <= minute_of(time)
     and time.ms() - (sample.minute * minute_ms + sample.last_ms)
       <= fallback.max_age_minutes * minute_ms
     and sample.wbgt is not none
     and not sample.has_fault
 }
 
-pub fn SensorLog.has_failed(self, time: Moment, fallback: Fallback) -> Bool {
-  claim result == not @is_trusted(time, fallback)
+// Whether a sensor whose last sample is this gives grounds for taking a place to be that hot.
+spec fn reaches(last: Sample?, wbgt: Wbgt, time: Moment, fallback: Fallback) -> Bool {
+  (last?.wbgt is some(reading) and reading >= wbgt)
+    or (not is_trusted_on(last, time, fallback) and fallback.wbgt >= wbgt)
+}
 
-  sample = @sample_at(minute_of(time)) else return true
-  sample.has_failed(minute_of(time), time.ms().floor_mod(minute_ms), fallback)
+fn heat_from(last: Sample?, time: Moment, fallback: Fallback) -> Wbgt {
+  claim every wbgt: Wbgt { reaches(last, wbgt, time, fallback) == (result >= wbgt) }
+
+  sample = last else return fallback.wbgt
+  sample.heat(minute_of(time), time.ms().floor_mod(minute_ms), fallback)
+}
+
+pub spec fn SensorLog.is_trusted(self, now: Moment, fallback: Fallback) -> Bool {
+  is_trusted_on(@samples.last(), now, fallback)
+}
+
+pub spec fn SensorLog.reaches(self, wbgt: Wbgt, now: Moment, fallback: Fallback) -> Bool {
+  reaches(@samples.last(), wbgt, now, fallback)
+}
+
+pub fn SensorLog.has_failed(self, now: Moment, fallback: Fallback) -> Bool {
+  claim result == not @is_trusted(now, fallback)
+
+  sample = @samples.last() else return true
+  sample.has_failed(minute_of(now), now.ms().floor_mod(minute_ms), fallback)
 }
 
 // The first instant at which it will have been silent for too long, if no more is heard.
@@ -280,12 +254,35 @@ pub fn SensorLog.silent_from(self, fallback: Fallback) -> Moment? {
   Moment.epoch() + 1m * sample.minute + 1ms * sample.last_ms + 1m * fallback.max_age_minutes + 1ms
 }
 
-fn SensorLog.heat(self, time: Moment, fallback: Fallback) -> Wbgt {
-  claim every wbgt: Wbgt { @reaches(wbgt, time, fallback) == (result >= wbgt) }
+// The heat at a location that has these sensors, which is the hottest of them.
+pub fn heat(nearby: [SensorLog], now: Moment, fallback: Fallback) -> Wbgt {
+  require nearby.size > 0
 
-  sample = @sample_at(minute_of(time)) else return fallback.wbgt
-  sample.heat(minute_of(time), time.ms().floor_mod(minute_ms), fallback)
+  claim every log in nearby {
+    if not log.is_trusted(now, fallback) { result >= fallback.wbgt }
+  }
+
+  claim every log in nearby {
+    if log.last_wbgt() is some(last) { result >= last }
+  }
+
+  claim any log in nearby { log.reaches(result, now, fallback) }
+
+  var hottest = heat_from(nearby[0].samples.last(), now, fallback)
+  for log in nearby {
+    hottest = max(hottest, heat_from(log.samples.last(), now, fallback))
+  }
+
+  hottest
 }
+
+// ## The heat of past work
+
+fn SensorLog.sample_at(self, minute: Minute) -> Sample? {
+  @samples.last_where(sample => sample.minute <= minute)
+}
+
+pub fn SensorLog.last_reading(self, time: Moment) -> Wbgt? { @sample_at(minute_of(time))?.wbgt }
 
 // The heat that work counts at. That's how its minute ended, or what stood during it if that's
 // more.
@@ -294,19 +291,23 @@ pub fn SensorLog.heat_during(self, work: Part, now: Moment, fallback: Fallback) 
     (result >= wbgt) == @reaches_during(wbgt, work, now, fallback)
   }
 
-  // A fast handheld may name a minute that the sensors haven't reached.
-  var hottest = @as_of(now).heat(end_so_far(work.minute, now), fallback)
-  if @hidden_by_set_back(now) is some(it) and it.overlaps(work) {
-    hottest = max(hottest, it.heat_during(work, fallback))
+  // Work goes by its minute's sample, unless a fast handheld has put it in the future. If the
+  // minute isn't over, it also goes by the heat now. Those only differ if the clock has been set
+  // back.
+  has_begun = (work.minute, work.first_ms) < (minute_of(now), now.ms().floor_mod(minute_ms))
+  sample = if has_begun { @sample_at(work.minute) } else { @samples.last() }
+  var hottest = heat_from(sample, end_so_far(work.minute, now), fallback)
+  if work.minute == minute_of(now) {
+    hottest = max(hottest, heat_from(@samples.last(), now, fallback))
   }
 
   // If no silence at all is allowed, there was one between any two readings.
   if fallback.max_age_minutes == 0 { hottest = max(hottest, fallback.wbgt) }
   spec at_the_end = hottest
-  for done, it in @replaced {
+  for done, it in @stretches {
     invariant every wbgt: Wbgt {
       (hottest >= wbgt)
-        == (at_the_end >= wbgt or any seen in @replaced[..done] {
+        == (at_the_end >= wbgt or any seen in @stretches[..done] {
           seen.overlaps(work) and seen.heat_during(work, fallback) >= wbgt
         })
     }
@@ -317,11 +318,6 @@ pub fn SensorLog.heat_during(self, work: Part, now: Moment, fallback: Fallback) 
   hottest
 }
 
-// What `as_of` replaces, though nothing has been heard.
-fn SensorLog.hidden_by_set_back(self, now: Moment) -> Replaced? {
-  if @set_back_note(now) is none { none } else { @standing_before(now) }
-}
-
 spec fn SensorLog.reaches_during(
   self,
   wbgt: Wbgt,
@@ -329,35 +325,9 @@ spec fn SensorLog.reaches_during(
   now: Moment,
   fallback: Fallback,
 ) -> Bool {
-  @as_of(now).reaches(wbgt, end_so_far(work.minute, now), fallback)
-    or (@hidden_by_set_back(now) is some(it)
-      and it.overlaps(work)
-      and it.heat_during(work, fallback) >= wbgt)
+  (work.minute >= minute_of(now) and @reaches(wbgt, now, fallback))
+    or (work.minute * minute_ms + work.first_ms < now.ms()
+      and reaches(@sample_at(work.minute), wbgt, end_so_far(work.minute, now), fallback))
     or (fallback.max_age_minutes == 0 and fallback.wbgt >= wbgt)
-    or any it in @replaced { it.overlaps(work) and it.heat_during(work, fallback) >= wbgt }
-}
-
-// Whether this sensor gives grounds for taking its location to be at least that hot.
-pub spec fn SensorLog.reaches(self, wbgt: Wbgt, time: Moment, fallback: Fallback) -> Bool {
-  (@last_reading(time) is some(last) and last >= wbgt)
-    or (not @is_trusted(time, fallback) and fallback.wbgt >= wbgt)
-}
-
-// The heat at a location that has these sensors, which is the hottest of them.
-pub fn heat(nearby: [SensorLog], time: Moment, fallback: Fallback) -> Wbgt {
-  require nearby.size > 0
-
-  claim every log in nearby {
-    if not log.is_trusted(time, fallback) { result >= fallback.wbgt }
-  }
-
-  claim every log in nearby {
-    if log.last_reading(time) is some(last) { result >= last }
-  }
-
-  claim any log in nearby { log.reaches(result, time, fallback) }
-
-  var hottest = nearby[0].heat(time, fallback)
-  for log in nearby { hottest = max(hottest, log.heat(time, fallback)) }
-  hottest
+    or any it in @stretches { it.overlaps(work) and it.heat_during(work, fallback) >= wbgt }
 }

@@ -35,10 +35,18 @@ test "a log keeps the last hour, and no more" {
 
 const fallback: Fallback = Fallback { wbgt: 31.5, max_age_minutes: 5, coolest_credible_wbgt: 5.0 }
 
+// The heat that work counts at, from one second of a minute until another.
+fn SensorLog.heat_of(self, minute: Minute, from: Int, until: Int) -> Wbgt {
+  work = Part { minute, first_ms: 1_000 * from, last_ms: 1_000 * until - 1 }
+  @heat_during(work, at(minute + 1), fallback)
+}
+
 test "a location is as hot as its hottest sensor was at the time" {
-  nearby = [log_of([(0, 26.0), (2, 30.0)]), log_of([(0, 28.0), (3, 27.0)])]
-  expect [0, 1, 2, 3][..].map(minute => heat(nearby, at(minute), fallback))
-    == [28.0, 28.0, 30.0, 30.0]
+  sent: List<List<(Minute, Wbgt?)>> = [[(0, 26.0), (2, 30.0)], [(0, 28.0), (3, 27.0)]]
+  (minute, wbgt): (Minute, Wbgt) = each((0, 28.0), (1, 28.0), (2, 30.0), (3, 30.0))
+  so_far = sent.map(readings => log_of(readings.filter(it => it.0 <= minute)))
+  expect heat(so_far, at(minute), fallback) == wbgt
+  expect sent.map(readings => log_of(readings).heat_of(minute, 0, 60)).max() == wbgt
 }
 
 test "one sensor that's silent, faulty or unheard of brings the fallback" {
@@ -55,12 +63,6 @@ test "a failure never makes a place seem cooler" {
   expect heat([log_of([(0, 34.0), (1, none), (2, none)])], at(2), fallback) == 34.0
 }
 
-// The heat that work counts at, from one second of a minute until another.
-fn SensorLog.heat_of(self, minute: Minute, from: Int, until: Int) -> Wbgt {
-  work = Part { minute, first_ms: 1_000 * from, last_ms: 1_000 * until - 1 }
-  @heat_during(work, at(minute + 1), fallback)
-}
-
 test "a hot reading counts for work until a cooler one arrives, even through a fault" {
   var log = log_of([(0, 40.0), (1, none)])
   log.record(at(1) + 30s, :good(24.0))
@@ -75,7 +77,7 @@ test "what a reading replaced is kept for as long as a report can name it, and n
 
   expect log.heat_of(1, 0, 1) == 40.0
   log.record(at(63) + 30s, :good(24.0))
-  expect log.replaced.size == 62
+  expect log.stretches.size == 62
 }
 
 test "a cool reading after the clock is set back doesn't cool the work before it" {

@@ -202,21 +202,18 @@ pub fn State.note_set_back(edit self, site: Site, now: Moment) {
   }
 }
 
-// How hot a location was at that time, going by what's known now.
-fn State.heat(self, site: Site, location: Location, time: Moment, now: Moment) -> Wbgt {
+// How hot a location is now.
+fn State.heat(self, site: Site, location: Location, now: Moment) -> Wbgt {
   spec fallback = site.tables.fallback
   claim every sensor in location.sensors {
-    log = @sensor_log(sensor).as_of(now)
-    (log.is_trusted(time, fallback) or result >= fallback.wbgt)
-      and if log.last_reading(time) is some(last) { result >= last }
+    log = @sensor_log(sensor)
+    (log.is_trusted(now, fallback) or result >= fallback.wbgt)
+      and if log.last_wbgt() is some(last) { result >= last }
   }
 
-  claim any sensor in location.sensors {
-    @sensor_log(sensor).as_of(now).reaches(result, time, fallback)
-  }
+  claim any sensor in location.sensors { @sensor_log(sensor).reaches(result, now, fallback) }
 
-  nearby = location.sensors.map(sensor => @sensor_log(sensor).as_of(now))
-  sensors.heat(nearby, time, site.tables.fallback)
+  sensors.heat(location.sensors.map(sensor => @sensor_log(sensor)), now, site.tables.fallback)
 }
 
 // The heat that work at a location counts at, which is the most that any of its sensors gives.
@@ -240,9 +237,7 @@ fn State.failed_sensors(self, site: Site, location: Location, now: Moment) -> Li
     if @sensor_log(sensor).ends_in_fault() { result.has(sensor) }
   }
 
-  location.sensors.filter(
-    sensor => @sensor_log(sensor).as_of(now).has_failed(now, site.tables.fallback)
-  )
+  location.sensors.filter(sensor => @sensor_log(sensor).has_failed(now, site.tables.fallback))
 }
 
 // ## Crews
@@ -317,7 +312,7 @@ pub fn State.advise(edit self, site: Site, crew: Name, report: Report, now: Mome
     }
 
     identical(@exposure(crew), (old self).exposure_after(site, crew, report, now))
-      and result.wbgt == (old self).heat(site, location, now, now)
+      and result.wbgt == (old self).heat(site, location, now)
       and planning.plan(site, @exposure(crew).hour_before(report.sent_at), conditions, now)
         == Plan {
           work_minutes: result.work_minutes,
@@ -427,7 +422,7 @@ pub fn State.advise(edit self, site: Site, crew: Name, report: Report, now: Mome
 
   location = activity.find_location(site, report.location)
   conditions = Conditions {
-    wbgt: @heat(site, location, now, now),
+    wbgt: @heat(site, location, now),
     workload: activity.find_workload(site, report.task),
     days_in_heat: report.days_in_heat,
   }

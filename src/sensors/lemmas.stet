@@ -7,12 +7,17 @@ fn Part.is_recent(self, now: Moment) -> Bool {
   0 <= minute_of(now) - 61 <= @minute <= minute_of(now) + 1
 }
 
-// Whether the log still shows that an instant that's past was at least this hot.
+// Whether the samples give grounds for taking a time that's past to have been at least this hot.
+spec fn SensorLog.reached(self, wbgt: Wbgt, time: Moment, fallback: Fallback) -> Bool {
+  reaches(@sample_at(minute_of(time)), wbgt, time, fallback)
+}
+
+// The same for the whole log, with its stretches.
 pub spec fn SensorLog.remembers(self, wbgt: Wbgt, time: Moment, fallback: Fallback) -> Bool {
   ms = time.ms().floor_mod(minute_ms)
-  @reaches(wbgt, time, fallback)
+  @reached(wbgt, time, fallback)
     or (fallback.max_age_minutes == 0 and fallback.wbgt >= wbgt)
-    or any it in @replaced {
+    or any it in @stretches {
       it.minute == minute_of(time)
         and ms <= it.last_ms
         and it.sample.heat(it.minute, ms, fallback) >= wbgt
@@ -20,14 +25,31 @@ pub spec fn SensorLog.remembers(self, wbgt: Wbgt, time: Moment, fallback: Fallba
 }
 
 // It has failed if the other has, and it makes up for any reading that the other has.
+spec fn is_no_cooler(last: Sample?, other: Sample?, time: Moment, fallback: Fallback) -> Bool {
+  (is_trusted_on(other, time, fallback) or not is_trusted_on(last, time, fallback))
+    and if other?.wbgt is some(reading) { reaches(last, reading, time, fallback) }
+}
+
 pub spec fn SensorLog.is_no_cooler_than(
   self,
   other: SensorLog,
-  time: Moment,
+  now: Moment,
   fallback: Fallback,
 ) -> Bool {
-  (other.is_trusted(time, fallback) or not @is_trusted(time, fallback))
-    and if other.last_reading(time) is some(last) { @reaches(last, time, fallback) }
+  is_no_cooler(@samples.last(), other.samples.last(), now, fallback)
+}
+
+// The same for any time. One that's before the present minute goes by its own minute's sample.
+spec fn SensorLog.is_no_cooler_at(
+  self,
+  other: SensorLog,
+  time: Moment,
+  now: Moment,
+  fallback: Fallback,
+) -> Bool {
+  minute = minute_of(time)
+  if minute >= minute_of(now) { return @is_no_cooler_than(other, time, fallback) }
+  is_no_cooler(@sample_at(minute), other.sample_at(minute), time, fallback)
 }
 
 proof fn SensorLog.spans_its_samples(self, count: Int) {
@@ -70,22 +92,22 @@ pub fn no_word_cools_the_past(
   spec before = log
   log.record(now, reading)
   prove minute_of(now) - 61 <= minute_of(time) <= minute_of(now)
-  prove if minute_of(time) < minute_of(now) and before.reaches(wbgt, time, fallback) {
-    log.reaches(wbgt, time, fallback)
+  prove if minute_of(time) < minute_of(now) and before.reached(wbgt, time, fallback) {
+    log.reached(wbgt, time, fallback)
   }
 
   // In the present minute, the sample that stood is either kept as it was, or only added to.
   proof if minute_of(time) == minute_of(now)
-      and before.reaches(wbgt, time, fallback)
+      and before.reached(wbgt, time, fallback)
       and before.standing_before(now) is some(standing) {
     has_reading = standing.sample.minute == minute_of(now) and standing.sample.has_reading
-    if before.set_back_note(now) is not none or (reading is not :fault and not has_reading) {
-      prove log.replaced.has(standing)
+    if before.set_back_fault(now) is not none or (reading is not :fault and not has_reading) {
+      prove log.stretches.has(standing)
       prove standing.sample.heat(standing.minute, time.ms().floor_mod(minute_ms), fallback) >= wbgt
       prove log.remembers(wbgt, time, fallback)
     } else {
       prove before.sample_at(minute_of(now)) == before.samples.last()
-      prove log.reaches(wbgt, time, fallback)
+      prove log.reached(wbgt, time, fallback)
         or (fallback.max_age_minutes == 0 and fallback.wbgt >= wbgt)
     }
   }
@@ -105,21 +127,21 @@ pub fn a_fault_is_no_cooler(
 
   claim result
 
-  was = copy log
-  before = log.as_of(now)
+  before = copy log
   log.record(now, :fault)
-  after = log.as_of(now)
   end = end_so_far(work.minute, now)
-  worked = was.heat_during(work, now, fallback)
-  prove if work.is_recent(now) { after.is_no_cooler_than(before, end, fallback) }
-  prove was.reaches_during(worked, work, now, fallback)
-  prove if work.is_recent(now) and was.set_back_note(now) is some(note) and note.overlaps(work) {
-    after.reaches(note.heat_during(work, fallback), end, fallback)
+  worked = before.heat_during(work, now, fallback)
+  prove if work.is_recent(now) { log.is_no_cooler_at(before, end, now, fallback) }
+  prove before.reaches_during(worked, work, now, fallback)
+  prove if work.is_recent(now)
+      and before.set_back_fault(now) is some(fault)
+      and fault.overlaps(work) {
+    log.reaches(fault.heat_during(work, fallback), now, fallback)
   }
 
   prove if work.is_recent(now) { log.reaches_during(worked, work, now, fallback) }
   proof_only(
-    after.is_no_cooler_than(before, time, fallback)
+    log.is_no_cooler_at(before, time, now, fallback)
       and (not work.is_recent(now) or log.heat_during(work, now, fallback) >= worked)
   )
 }
@@ -143,15 +165,14 @@ pub fn a_hotter_reading_is_no_cooler(
   cool.record(now, Reading.of(cooler, fallback))
   hot.record(now, Reading.of(hotter, fallback))
   end = end_so_far(work.minute, now)
-  prove if work.is_recent(now) { hot.is_no_cooler_than(cool, end, fallback) }
+  prove if work.is_recent(now) { hot.is_no_cooler_at(cool, end, now, fallback) }
   worked = cool.heat_during(work, now, fallback)
-  prove hot.replaced == cool.replaced
-  prove hot.as_of(now) == hot and cool.as_of(now) == cool
-  prove cool.set_back_note(now) is none
+  prove hot.stretches == cool.stretches
+  prove cool.set_back_fault(now) is none
   prove cool.reaches_during(worked, work, now, fallback)
   prove if work.is_recent(now) { hot.reaches_during(worked, work, now, fallback) }
   proof_only(
-    hot.is_no_cooler_than(cool, time, fallback)
+    hot.is_no_cooler_at(cool, time, now, fallback)
       and (not work.is_recent(now) or hot.heat_during(work, now, fallback) >= worked)
   )
 }
