@@ -92,13 +92,15 @@ pub type SensorLog {
 pub SensorLog is store.Row { stretches as "replaced" }
 
 pub fn SensorLog.new() -> SensorLog {
-  claim result.is_in_order() and result.samples.is_empty()
+  claim result.is_well_formed() and result.samples.is_empty()
 
   SensorLog {}
 }
 
-// Every log is like this, since only `new` and `record` can make one.
-pub spec fn SensorLog.is_in_order(self) -> Bool {
+// Its samples are in order, and each has a reading or a fault. Every log is like this: `new` makes
+// one, `record` keeps it so, and `note_set_back`, the only other way to change it, leaves the
+// samples alone.
+pub spec fn SensorLog.is_well_formed(self) -> Bool {
   every later in 0..@samples.size {
     every earlier in 0..later { @samples[earlier].minute < @samples[later].minute }
   } and every sample in @samples { sample.has_fault or sample.wbgt is not none }
@@ -135,8 +137,8 @@ pub fn SensorLog.record(edit self, now: Moment, reading: Reading) {
   claim if reading is :fault { @last_reading(now) == (old @samples).last()?.wbgt }
 
   // No minute that a report could still name is changed.
-  claim if (old self).is_in_order() {
-    @is_in_order() and every past in minute_of(now) - 61..minute_of(now) {
+  claim if (old self).is_well_formed() {
+    @is_well_formed() and every past in minute_of(now) - 61..minute_of(now) {
       @sample_at(past) == (old self).sample_at(past)
     }
   }
@@ -195,7 +197,9 @@ fn SensorLog.add_sample(edit self, now: Moment, reading: Reading, last_wbgt: Wbg
     last_ms,
   })
 
-  proof if @is_in_order() and @samples.size > max_samples { @spans_its_samples(@samples.size - 2) }
+  proof if @is_well_formed() and @samples.size > max_samples {
+    @spans_its_samples(@samples.size - 2)
+  }
 
   if @samples.size > max_samples { _ = @samples.remove(0) }
 }

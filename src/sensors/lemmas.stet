@@ -53,7 +53,7 @@ spec fn SensorLog.is_no_cooler_at(
 }
 
 proof fn SensorLog.spans_its_samples(self, count: Int) {
-  require @is_in_order(), 0 <= count < @samples.size
+  require @is_well_formed(), 0 <= count < @samples.size
 
   claim @samples[@samples.size - 1].minute - @samples[@samples.size - 1 - count].minute >= count
 
@@ -69,7 +69,7 @@ pub proof fn work_is_no_cooler_than_remembered(
   time: Moment,
   fallback: Fallback,
 ) {
-  require log.is_in_order(), 0 <= now.ms() - 61 * minute_ms <= time.ms() < now.ms()
+  require log.is_well_formed(), 0 <= now.ms() - 61 * minute_ms <= time.ms() < now.ms()
   require work.has(time.ms()), log.remembers(wbgt, time, fallback)
 
   claim log.heat_during(work, now, fallback) >= wbgt
@@ -84,7 +84,7 @@ pub fn no_word_cools_the_past(
   time: Moment,
   fallback: Fallback,
 ) -> ProofOnly<Bool> {
-  proved require log.is_in_order() and now.ms() - 61 * minute_ms <= time.ms() < now.ms()
+  proved require log.is_well_formed() and now.ms() - 61 * minute_ms <= time.ms() < now.ms()
   proved require log.remembers(wbgt, time, fallback)
 
   claim result
@@ -123,7 +123,7 @@ pub fn a_fault_is_no_cooler(
   work: Part,
   fallback: Fallback,
 ) -> ProofOnly<Bool> {
-  proved require log.is_in_order() and now - 61m <= time <= now
+  proved require log.is_well_formed() and now - 61m <= time <= now
 
   claim result
 
@@ -157,7 +157,7 @@ pub fn a_hotter_reading_is_no_cooler(
   fallback: Fallback,
 ) -> ProofOnly<Bool> {
   proved require fallback.coolest_credible_wbgt <= cooler <= hotter
-  proved require log.is_in_order() and now - 61m <= time
+  proved require log.is_well_formed() and now - 61m <= time
 
   claim result
 
