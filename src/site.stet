@@ -1,7 +1,6 @@
 // The safety officer's site file. The server doesn't start unless all of it makes sense.
 import json { Json }
 import ./no_work { NoWorkHours }
-import ./shelters { Shelter }
 import ./tables { Tables, Workload }
 import ./units { Name }
 
@@ -31,24 +30,6 @@ pub data Site is Json {
     locations.all(
       (_, location) => location.metres_to_shelter.all((name, _) => shelter_capacity.has(name))
     ), "must give a capacity for every shelter that a location names"
-
-pub fn Site.shelters_near(self, location: Location) -> List<Shelter> {
-  // They're the location's own, with the site file's capacities and walks.
-  claim every shelter in result {
-    @shelter_capacity.get(shelter.name) == shelter.capacity
-      and location.metres_to_shelter.get(shelter.name) == shelter.walk_metres
-  }
-
-  claim every name, _ in location.metres_to_shelter {
-    any shelter in result { shelter.name == name }
-  }
-
-  location.metres_to_shelter.map((name, walk_metres) => {
-    capacity =
-      @shelter_capacity.get(name) else panic("the site has every shelter that a location names")
-    Shelter { name, capacity, walk_metres }
-  })
-}
 
 // The locations whose heat depends on this sensor.
 pub fn Site.places_near(self, sensor: Name) -> List<Name> {

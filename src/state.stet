@@ -11,7 +11,7 @@ import ./planning { Plan, RestMinutes }
 import ./protocol { Advice, Place, Recall, RecallList, RecalledCrew, Refusal, Skip }
 import ./recalls { Period, Recalled }
 import ./sensors { Part, Reading, SensorLog }
-import ./shelters { Booking, Shelter, Stay }
+import ./shelters { Booking, Stay, has_a_minute, is_after_short_wait, planned_stay }
 import ./signing { Mac, Role }
 import ./site { Location, Site }
 import ./tables { Conditions }
@@ -23,9 +23,6 @@ const max_clock_error = 60s
 // How many of a device's requests may share a `sent_at`. That's over one a second, even if its
 // clock only counts minutes.
 const max_ties = 64
-
-// How long into its break a crew may be asked to wait for a new place in a shelter.
-const max_wait_ms = 60_000
 
 // How many crews an officer is told of at once, which keeps the reply within one packet.
 const max_listed_crews = 8
@@ -449,15 +446,7 @@ pub fn State.advise(edit self, site: Site, crew: Name, report: Report, now: Mome
     work_minutes: plan.work_minutes,
     rest_minutes: plan.rest_minutes,
     reason: plan.reason,
-    shelter: booking.map(it => Place {
-      name: it.shelter,
-      wait_seconds: if it.stay.from > stay.from {
-        (it.stay.from - stay.from).ceil_div(1_000)
-      } else {
-        none
-      },
-      minutes: it.overlap_ms(Stay { ..stay, from: break_ms }) / minute_ms,
-    }),
+    shelter: booking.map(it => it.place(stay, break_ms)),
     wbgt: conditions.wbgt,
     failed_sensors: @failed_sensors(site, location, now),
     exposure_percent: moving_hour.percent_used(hour),
@@ -495,26 +484,6 @@ spec fn State.holds(self, crew: Name, booking: Booking) -> Bool {
     and held.stay == booking.stay
 }
 
-// It's all of the wanted stay, but for up to 60 seconds at the start.
-spec fn is_after_short_wait(booked: Stay, wanted: Stay) -> Bool {
-  booked.workers == wanted.workers
-    and wanted.from <= booked.from <= wanted.from + 60_000
-    and booked.until == wanted.until
-}
-
-// The crew counts its work from `sent_at`, so if the request was delayed, it stops sooner.
-fn planned_stay(
-  report: Report,
-  now: Moment,
-  work_minutes: Minutes,
-  rest_minutes: RestMinutes,
-) -> Stay {
-  work_ms = work_minutes * minute_ms
-  from = max(min(report.sent_at, now).ms() + work_ms, now.ms())
-  until = now.ms() + work_ms + rest_minutes * minute_ms
-  Stay { workers: report.workers, from, until }
-}
-
 fn State.all_bookings(self) -> List<Booking> {
   claim every shelter: Name {
     every time_ms: Int {
@@ -525,8 +494,7 @@ fn State.all_bookings(self) -> List<Booking> {
   @bookings.all().values()
 }
 
-// Replaces the crew's booking. If nowhere has room, even after a short wait, it keeps a place that
-// it already holds for any minute of the break.
+// Replaces the crew's booking with the one that shelters.stet chooses, if it has a break due.
 fn State.rebook(
   edit self,
   site: Site,
@@ -575,40 +543,14 @@ fn State.rebook(
   @bookings.remove(crew)
   if stay.until == break_ms { return none }
 
-  // A shelter that has room after any wait has it after the longest.
-  latest = Stay { ..stay, from: min(stay.from + max_wait_ms, stay.until - minute_ms) }
   others = @all_bookings()
-  nearby = site.shelters_near(location)
-  prove every shelter in nearby {
-    every from in stay.from..=latest.from {
-      if (old self).has_room(site, shelter.name, crew, Stay { ..stay, from }) {
-        shelters.fits(shelter, others, Stay { ..stay, from })
-          and shelters.fits(shelter, others, latest)
-      }
+  prove every name: Name {
+    every wanted: Stay {
+      (old self).has_room(site, name, crew, wanted) == shelters.has_room(site, name, others, wanted)
     }
   }
 
-  booking = match shelters.nearest_with_room(nearby, others, latest) {
-    some(shelter) => Booking {
-      shelter: shelter.name,
-      stay: shelter.earliest_stay(others, latest, stay.from),
-      capacity: shelter.capacity,
-    }
-    none => try kept_place(site, try held, others, Stay { ..stay, from: break_ms })
-  }
-
+  booking = try shelters.choose(site, location, others, held, stay, break_ms)
   @bookings.put(crew, booking)
   booking
-}
-
-// Whether the booking has a place for the whole crew, for at least a minute of its break.
-fn has_a_minute(booking: Booking, rest: Stay) -> Bool {
-  booking.stay.workers >= rest.workers and booking.overlap_ms(rest) >= minute_ms
-}
-
-// The site file may have changed since the place was booked, so it's checked again.
-fn kept_place(site: Site, held: Booking, others: [Booking], rest: Stay) -> Booking? {
-  capacity = try site.shelter_capacity.get(held.shelter)
-  has_room = shelters.holds_at_most(others, held.shelter, held.stay, capacity - held.stay.workers)
-  if has_room and has_a_minute(held, rest) { Booking { ..held, capacity } } else { none }
 }
