@@ -301,6 +301,9 @@ pub fn State.crews_to_call(self, now: Moment) -> List<Text> {
 
 // ## The safety officer
 
+// How many crews an officer is told of at once, which keeps the reply within one packet.
+const max_listed_crews = 8
+
 // The recalls that stand for the site's crews, from the oldest, with ties by name.
 pub fn State.list_recalls(self, site: Site, skip: Skip, now: Moment) -> RecallList {
   standing = @periods.all().to_list().filter_map(((crew, period)) => {
