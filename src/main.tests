@@ -1018,6 +1018,21 @@ test "a recall that couldn't be saved is made once the disk has room" {
   })
 }
 
+test "the log says what couldn't be saved" {
+  with_server(() => {
+    west_goes_silent()
+    since = checkpoint()
+    set_disk_fault(:full)
+    wait_until("09:07:05")
+    expect since.was_logged("can't save a recall: ")
+    expect outcome(send("crew steel-1", check_in())) == "unavailable"
+    expect since.was_logged("can't save a change: ")
+    move_clock(-5m)
+    wait(5s)
+    expect since.was_logged("can't save that the clock was set back: ")
+  })
+}
+
 test "a new check-in is refused for just as long as the server can't save" {
   with_server(() => {
     start_work("24.0")

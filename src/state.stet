@@ -6,6 +6,7 @@ import server/saved_state
 import server/store
 import ./activity { Report }
 import ./exposure { Exposure }
+import ./moving_hour
 import ./planning { Plan }
 import ./protocol { Advice, Recall, RecallList, RecalledCrew, Refusal, Skip }
 import ./recalls { Period, Recalled }
@@ -25,8 +26,8 @@ pub type State {
   bookings: store.Table<Text, Booking> = store.Table(),  // by crew
   last_advice: store.Table<Text, Advice> = store.Table(),
   periods: store.Table<Text, Period, store.InMemory, PeriodIndexes> = store.Table(),  // by crew
-  addresses: store.Table<Text, net.Peer, store.Unsaved> = store.Table(),              // by crew
-  ballast: store.Table<Text, List<u8>> = store.Table(),
+  addresses: store.Table<Text, net.Peer, store.Unsaved> = store.Table(),  // by crew
+  pub ballast: store.Table<Text, List<u8>> = store.Table(),  // padding, which saving.stet explains
 }
 
 pub State is store.Tables
@@ -53,14 +54,4 @@ pub State is saved_state.Stored {
     keeps_capacity = tx.keeps_rule("a shelter is never booked beyond its capacity", has_room)
     proved require keeps_capacity
   }
-}
-
-// Makes this change larger than any reading with its recalls, so that it's only saved if one could
-// be. A sensor's rows take under 8 KB, and a recalled period under 1,200 bytes.
-pub fn State.add_ballast(edit self, new_id: Str) {
-  @ballast.insert(new_id, List.filled(8_192 + 1_200 * @periods.size(), u8(1)))
-}
-
-pub fn State.drop_ballast(edit self) {
-  for id in @ballast.all().keys() { @ballast.remove(id) }
 }

@@ -3,7 +3,6 @@ import ./example
 import ./exposure { Effort }
 import ./tables { Tables }
 import ./units { Workers, hour_ms, minute_of }
-import ./moving_hour
 
 test "a change that erases exposure is refused" {
   var before = State {}, exposure = Exposure(), tx = saved_state.fake_tx("", Moment.epoch())

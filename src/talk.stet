@@ -6,7 +6,7 @@ import server/rules
 import ./activity
 import ./change_clock
 import ./protocol { Receipt, Refusal, Reply }
-import ./saving { Saves }
+import ./saving { DiskTest }
 import ./signing { Keyring, Signed }
 import ./site { Site }
 import ./state { State, database }
@@ -20,8 +20,7 @@ pub fn answer(site: Site, keyring: Keyring, datagram: [u8], sender: net.Peer) ->
     match e {
       Refusal(refusal) => :refused(refusal)
       error.Error(failure) => {
-        Log.line("can't save a change: {failure}")
-        Saves.note_failure()
+        saving.note_failure("a change", failure)
         :refused(Refusal { error: :unavailable, detail: "the server can't save" })
       }
     }
@@ -139,9 +138,10 @@ fn answer_report(site: Site, request: Signed, sender: net.Peer) -> Reply {
   })
 }
 
+// A crew works on after `no_recall`, so a check-in is only answered if a recall could be saved.
 fn answer_check_in(request: Signed, sender: net.Peer) -> Reply {
   check_in = protocol.parse_check_in(request.body)
-  doubt = Saves.doubt()
+  disk_test = DiskTest()
   (admission, standing) = database.change(rules.no_caller(), (state, tx) => {
     claim state.has_same_crews_as(old state)
     claim if succeeds {
@@ -156,13 +156,13 @@ fn answer_check_in(request: Signed, sender: net.Peer) -> Reply {
     admitted = state.admit(request.role, request.name, request.mac, check_in.sent_at, now)
     if admitted is :fresh {
       state.set_address(request.name, sender)
-      if doubt is none { state.drop_ballast() } else { state.add_ballast(tx.new_id()) }
+      disk_test.set_ballast(edit state, edit tx)
     }
 
     (admitted, state.standing_recall(request.name, now))
   })
 
-  if admission is :fresh and doubt is some(failure) { Saves.settle(failure) }
+  if admission is :fresh { disk_test.pass() }
   if standing is some(recall) { :recall(recall) } else { :no_recall }
 }
 

@@ -2,7 +2,7 @@
 import tasks
 import server/rules
 import ./change_clock
-import ./saving { Saves }
+import ./saving
 import ./sending
 import ./site { Site }
 import ./state { database }
@@ -31,8 +31,7 @@ fn recall_from(site: Site, places: [Name]) {
     tx.allow_when_full()
     state.recall_crews(site, places, change_clock.now(tx))
   }) catch e {
-    Log.line("can't save a recall: {e}")
-    Saves.note_failure()
+    saving.note_failure("a recall", e)
   }
 
   sending.has_news.wake_all()
@@ -42,7 +41,6 @@ fn note_set_back(site: Site) {
   database.change(rules.no_caller(), (state, tx) => {
     state.note_set_back(site, change_clock.now(tx))
   }) catch e {
-    Log.line("can't save that the clock was set back: {e}")
-    Saves.note_failure()
+    saving.note_failure("that the clock was set back", e)
   }
 }

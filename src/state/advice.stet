@@ -1,8 +1,6 @@
 // Works out the advice for a crew's report, from its exposure and the heat.
 part of state
 
-import ../moving_hour
-
 fn State.exposure(self, crew: Name) -> Exposure { @exposures.get(crew) else Exposure() }
 
 // Whether the exposure has all of the report's work, weighted by these sensors' readings.

@@ -62,6 +62,8 @@ pub fn State.begin_period(
   })
 }
 
+pub fn State.period_count(self) -> Int { @periods.size() }
+
 // What a recall from this place would say now.
 fn State.recall_message(self, site: Site, place: Str, now: Moment) -> Recall {
   claim if site.locations.get(place) is some(there) {
