@@ -5,7 +5,7 @@ import ./activity
 import ./example
 import ./protocol { Advice, Place, Recall, RecalledCrew }
 import ./planning { Reason }
-import ./sensors { Reading }
+import ./readings { Reading }
 import ./site { Site }
 import ./state { State }
 import ./units { Name, Wbgt }

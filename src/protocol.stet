@@ -2,9 +2,8 @@
 import json { Json }
 import ./moving_hour { Minutes }
 import ./planning { Reason, RestMinutes }
-import ./sensors { Reading }
-import ./tables { Fallback }
-import ./units { Name, Wbgt, Workers, max_wbgt }
+import ./readings { Measurement }
+import ./units { Name, Wbgt, Workers }
 
 // The message can quote the request, so it's cut short to keep the reply within one packet.
 pub fn malformed(e: json.Error) -> Refusal {
@@ -19,11 +18,11 @@ pub fn parse_sent_at(body: Str) -> Moment fails Refusal {
   stamp.sent_at
 }
 
-data Measurement is Json { wbgt: F64? }
+data Degrees is Json { wbgt: F64? }
 
 // Returns none if the sensor reports a fault, or sends anything but a number.
 fn parse_degrees(body: Str) -> F64? {
-  if json.try_decode<Measurement>(body) is some(measurement) { return measurement.wbgt }
+  if json.try_decode<Degrees>(body) is some(degrees) { return degrees.wbgt }
 
   // JSON allows numbers that are too large for an F64.
   :number(digits) = (try json.parse_object(body)).member("wbgt") else return none
@@ -31,14 +30,10 @@ fn parse_degrees(body: Str) -> F64? {
 }
 
 // Extra decimal places are rounded up, so that rounding never makes a place seem cooler.
-pub fn parse_reading(body: Str, fallback: Fallback) -> Reading {
+pub fn parse_measurement(body: Str) -> Measurement {
   degrees = parse_degrees(body) else return :fault
-  if (degrees * 10.0).ceil().to_int() is some(tenths) {
-    return Reading.of(Wbgt.units(tenths), fallback)
-  }
-
-  // One that's too large to hold is above any limit. With none, it's above any other reading.
-  if degrees > 0.0 { :too_hot(fallback.hottest_credible_wbgt else max_wbgt) } else { :fault }
+  if (degrees * 10.0).ceil().to_int() is some(tenths) { return :degrees(Wbgt.units(tenths)) }
+  if degrees > 0.0 { :too_large } else { :fault }
 }
 
 data MaybeCheckIn is Json { check_in: Bool? }

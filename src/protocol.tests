@@ -1,8 +1,11 @@
 import ./example
+import ./readings { Reading }
 import ./sensors { SensorLog }
+import ./tables { Fallback }
+import ./units { max_wbgt }
 
 fn taken_as(wbgt: Str, limit: Wbgt? = none, coolest: Wbgt = 5.0) -> Reading {
-  parse_reading("\{\"wbgt\":{wbgt}}", Fallback {
+  parse_measurement("\{\"wbgt\":{wbgt}}").judged(Fallback {
     wbgt: 31.5,
     max_age_minutes: 5,
     coolest_credible_wbgt: coolest,
@@ -15,7 +18,7 @@ test "a reading is rounded up, and anything but a credible number is a fault" {
   expect taken_as("31.2", limit) == :good(31.2)
   expect taken_as("31.201", limit) == :good(31.3)
   expect taken_as(each("4.9", "-1e99", "-1e999", "null", `"hot"`, `"85"`, `"NaN"`), limit) == :fault
-  expect parse_reading(`{}`, example.site().tables.fallback) == :fault
+  expect parse_measurement(`{}`).judged(example.site().tables.fallback) == :fault
 }
 
 test "a reading in tenths of a degree is read exactly" {

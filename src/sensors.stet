@@ -2,6 +2,7 @@
 part sensors/lemmas, sensors/set_back
 
 import server/store
+import ./readings { Measurement, Reading }
 import ./tables { Fallback }
 import ./units { Minute, Wbgt, end_so_far, minute_ms, minute_of }
 
@@ -16,31 +17,6 @@ pub data Part { minute: Minute, first_ms: MsOfMinute, last_ms: MsOfMinute }
 
 pub spec fn Part.has(self, time_ms: Int) -> Bool {
   time_ms.floor_div(minute_ms) == @minute and @first_ms <= time_ms.floor_mod(minute_ms) <= @last_ms
-}
-
-// How a sensor's word is taken. A reading that's too hot to believe is a fault, but it counts as
-// the limit that it was above. With just the fallback, a hotter reading would let a crew work
-// longer.
-pub type Reading = good(Wbgt) | too_hot(limit: Wbgt) | fault
-
-pub fn Reading.of(wbgt: Wbgt, fallback: Fallback) -> Reading {
-  // It's believed, as it is, just when it's within the limits.
-  spec is_too_hot = fallback.hottest_credible_wbgt is some(hottest) and wbgt > hottest
-  claim result.is_fault() == (is_too_hot or wbgt < fallback.coolest_credible_wbgt)
-  claim if not result.is_fault() { result.wbgt() == wbgt }
-  claim if is_too_hot { result.wbgt() == fallback.hottest_credible_wbgt }
-
-  if fallback.hottest_credible_wbgt is some(limit) and wbgt > limit { return :too_hot(limit) }
-  if wbgt >= fallback.coolest_credible_wbgt { :good(wbgt) } else { :fault }
-}
-
-pub fn Reading.is_fault(self) -> Bool { self is not :good(_) }
-
-pub fn Reading.wbgt(self) -> Wbgt? {
-  match self {
-    :good(wbgt) | :too_hot(wbgt) => wbgt
-    :fault => none
-  }
 }
 
 // `wbgt` is the minute's hottest reading. If it had none, it's the last reading before its faults.
@@ -86,7 +62,7 @@ fn Stretch.heat_during(self, work: Part, fallback: Fallback) -> Wbgt {
 pub type SensorLog {
   samples: List<Sample> = [],
   stretches: List<Stretch> = [],
-  pub readonly was_too_hot: Bool = false,  // whether the last thing heard was above the limit
+  was_too_hot: Bool = false,  // whether the last word was above the limit, for `is_copy_a_fault`
 }
 
 pub SensorLog is store.Row { stretches as "replaced" }
@@ -132,6 +108,8 @@ pub fn SensorLog.record(edit self, now: Moment, reading: Reading) {
       and every sample in old @samples { sample.minute < minute_of(now) } {
     not @ends_in_fault()
   }
+
+  claim @was_too_hot == (reading is :too_hot(_))
 
   // A fault doesn't displace the last reading.
   claim if reading is :fault { @last_reading(now) == (old @samples).last()?.wbgt }
@@ -210,6 +188,16 @@ fn SensorLog.standing_before(self, now: Moment) -> Stretch? {
   last_ms = try MsOfMinute.of(now.ms().floor_mod(minute_ms) - 1)
   unheard = Sample { minute, wbgt: none, has_reading: false, has_fault: true }
   Stretch { sample: @sample_at(minute) else unheard, minute, last_ms }
+}
+
+// The `as_fault` for a copy of the sensor's last word, which a restart with another site file may
+// have come between. The hottest that's believed goes by when the word first arrived, and the
+// coolest by the site file as it is now.
+pub fn SensorLog.is_copy_a_fault(self, sent: Measurement, fallback: Fallback) -> Bool {
+  match sent {
+    :degrees(wbgt) => @was_too_hot or wbgt < fallback.coolest_credible_wbgt
+    :too_large | :fault => true
+  }
 }
 
 // ## The heat now, which goes by the last sample

@@ -9,8 +9,9 @@ import ./exposure { Exposure }
 import ./moving_hour
 import ./planning { Plan }
 import ./protocol { Advice, Recall, RecallList, RecalledCrew, Refusal, Skip }
+import ./readings { Measurement, Reading }
 import ./recalls { Period, Recalled }
-import ./sensors { Part, Reading, SensorLog }
+import ./sensors { Part, SensorLog }
 import ./shelters { Booking, Stay, has_a_minute, is_after_short_wait, planned_stay }
 import ./signing { Mac, Role }
 import ./site { Location, Site }

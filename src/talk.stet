@@ -10,7 +10,6 @@ import ./saving { DiskTest }
 import ./signing { Keyring, Signed }
 import ./site { Site }
 import ./state { State, database }
-import ./tables { Fallback }
 
 // Returns none for a datagram that isn't from one of the site's devices. Its sender's address may
 // be forged, so a reply could be used to flood someone else.
@@ -40,7 +39,8 @@ fn answer_device(site: Site, request: Signed, sender: net.Peer) -> Reply {
 
 fn answer_sensor(site: Site, request: Signed) -> Reply {
   sent_at = protocol.parse_sent_at(request.body)
-  reading = protocol.parse_reading(request.body, site.tables.fallback)
+  measurement = protocol.parse_measurement(request.body)
+  reading = measurement.judged(site.tables.fallback)
   as_fault = database.change(rules.no_caller(), (state, tx) => {
     // A reading is filed under the sensor that signed it and the server's time, if it's fresh.
     claim before State.record_reading(_, sensor, filed, time) {
@@ -66,11 +66,7 @@ fn answer_sensor(site: Site, request: Signed) -> Reply {
         state.take_reading(site, request.name, reading, now)
         reading.is_fault()
       }
-      :repeat => {
-        // A copy goes by the limit that it first arrived under, which a restart may have changed.
-        no_limit = Fallback { ..site.tables.fallback, hottest_credible_wbgt: none }
-        state.was_too_hot(request.name) or protocol.parse_reading(request.body, no_limit).is_fault()
-      }
+      :repeat => state.is_copy_a_fault(site, request.name, measurement)
     }
   })
 

@@ -1,5 +1,5 @@
-// Proves that nothing a sensor sends makes a place, or work that was done there, count as cooler.
-// The server runs none of this.
+// Proves that nothing a sensor sends makes a place, or work that was done there, count as cooler,
+// and that a copy is taken as the first was. The server runs none of this.
 part of sensors
 
 // Whether it's in a minute that a report could name.
@@ -175,4 +175,22 @@ pub fn a_hotter_reading_is_no_cooler(
     hot.is_no_cooler_at(cool, time, now, fallback)
       and (not work.is_recent(now) or hot.heat_during(work, now, fallback) >= worked)
   )
+}
+
+// Whatever has become of the limit, a copy gets the first reply, unless the coolest that's believed
+// has changed.
+pub fn a_copy_is_taken_as_it_was(
+  edit log: SensorLog,
+  sent: Measurement,
+  now: Moment,
+  first: Fallback,
+  later: Fallback,
+) -> ProofOnly<Bool> {
+  proved require later.coolest_credible_wbgt == first.coolest_credible_wbgt
+
+  claim result
+
+  reading = sent.judged(first)
+  log.record(now, reading)
+  proof_only(log.is_copy_a_fault(sent, later) == reading.is_fault())
 }

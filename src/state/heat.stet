@@ -3,8 +3,6 @@ part of state
 
 fn State.sensor_log(self, sensor: Name) -> SensorLog { @sensor_logs.get(sensor) else SensorLog() }
 
-pub fn State.was_too_hot(self, sensor: Name) -> Bool { @sensor_log(sensor).was_too_hot }
-
 pub fn State.record_reading(edit self, sensor: Name, reading: Reading, now: Moment) {
   // It counts at once.
   claim if reading.wbgt() is some(wbgt) {
@@ -44,6 +42,10 @@ pub fn State.record_reading(edit self, sensor: Name, reading: Reading, now: Mome
   var log = @sensor_log(sensor)
   log.record(now, reading)
   @sensor_logs.put(sensor, log)
+}
+
+pub fn State.is_copy_a_fault(self, site: Site, sensor: Name, sent: Measurement) -> Bool {
+  @sensor_log(sensor).is_copy_a_fault(sent, site.tables.fallback)
 }
 
 pub fn State.has_unnoted_set_back(self, site: Site, now: Moment) -> Bool {
