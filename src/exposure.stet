@@ -4,12 +4,7 @@
 import server/store
 import ./moving_hour { Hour, Slot, Span, Strain, no_span, strain_of }
 import ./tables { Allowance }
-import ./units { Millis, Minute, hour_ms, minute_ms, minute_of }
-
-// So a report's hour may begin this many minutes before the server's present one.
-const kept_minutes = 61
-
-type MsOfMinute = Int where 0 <= it < minute_ms
+import ./units { Millis, Minute, MsOfMinute, hour_ms, max_minutes_back, minute_ms, minute_of }
 
 // The work in one minute on the clock. All of it, from first to last, counts at its hardest.
 pub data Effort { strain: Strain, first_ms: MsOfMinute, last_ms: MsOfMinute }
@@ -87,10 +82,10 @@ pub fn Exposure.keeps(self, other: Exposure, now: Moment) -> Bool {
   }
 
   claim result == every minute, effort in other.efforts {
-    minute < minute_of(now) - kept_minutes or @includes(minute, effort)
+    minute < minute_of(now) - max_minutes_back or @includes(minute, effort)
   }
 
-  first = minute_of(now) - kept_minutes
+  first = minute_of(now) - max_minutes_back
   other.efforts.all((minute, effort) => minute < first or @includes(minute, effort))
 }
 
@@ -182,7 +177,7 @@ pub fn Exposure.forget_old_work(edit self, now: Moment) {
   claim @keeps(old self, now)
   claim (old self).includes_all(self)
 
-  @efforts.retain((minute, _) => minute >= minute_of(now) - kept_minutes)
+  @efforts.retain((minute, _) => minute >= minute_of(now) - max_minutes_back)
 }
 
 // The strain of every millisecond from one instant until another, added up.

@@ -4,13 +4,13 @@ part sensors/lemmas, sensors/set_back
 import server/store
 import ./readings { Measurement, Reading }
 import ./tables { Fallback }
-import ./units { Minute, Wbgt, end_so_far, minute_ms, minute_of }
+import ./units {
+  Minute, MsOfMinute, Wbgt, end_so_far, max_minutes_ahead, max_minutes_back, minute_ms, minute_of,
+}
 
-// A sample is at least a minute after the one before, so this many reach back to the reading that
-// was in force 61 minutes ago. A slow handheld's hour may begin then.
-const max_samples = 62
-
-type MsOfMinute = Int where 0 <= it < minute_ms
+// A sample is at least a minute after the one before, so this many reach back to the one that was
+// in force in the earliest minute that a report can name.
+const max_samples = max_minutes_back + 1
 
 // Part of one minute on the clock, from its first millisecond to its last.
 pub data Part { minute: Minute, first_ms: MsOfMinute, last_ms: MsOfMinute }
@@ -123,9 +123,7 @@ pub fn SensorLog.record(edit self, now: Moment, reading: Reading) {
 
   minute = minute_of(now)
   last_wbgt = @samples.last()?.wbgt
-
-  // A handheld's clock may be a minute slow or fast.
-  @stretches.retain(it => minute - 61 <= it.minute <= minute + 1)
+  @stretches.retain(it => minute - max_minutes_back <= it.minute <= minute + max_minutes_ahead)
 
   // A minute's sample keeps its faults and its hottest reading, so only its first reading can hide
   // what stood before.

@@ -16,7 +16,7 @@ import ./shelters { Booking, Stay, has_a_minute, is_after_short_wait, planned_st
 import ./signing { Mac, Role }
 import ./site { Location, Site }
 import ./tables { Conditions }
-import ./units { Millis, Name, Wbgt, minute_ms }
+import ./units { Millis, Name, Wbgt, max_clock_error, minute_ms }
 
 // Only names in the site file get rows, so the tables need no quotas.
 pub type State {

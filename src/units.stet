@@ -24,6 +24,17 @@ pub type Millis = Int where -(1 << 60) <= it <= 1 << 60
 pub const minute_ms = 60_000
 pub const hour_ms = 60 * minute_ms
 
+// Milliseconds since a minute on the clock began.
+pub type MsOfMinute = Int where 0 <= it < minute_ms
+
+// How far a request's time may be from the server's.
+pub const max_clock_error = 60s
+
+// So a report can name the minutes from this many before the server's present one, where a slow
+// handheld's hour begins, to this many after it, where a fast one's ends.
+pub const max_minutes_back = (1h + max_clock_error).ms().ceil_div(minute_ms)
+pub const max_minutes_ahead = max_clock_error.ms().ceil_div(minute_ms)
+
 pub fn minute_of(moment: Moment) -> Minute { moment.ms().floor_div(minute_ms) }
 
 // The last millisecond of a minute on the clock, or the present if that's earlier.

@@ -24,7 +24,7 @@ pub fn SensorLog.note_set_back(edit self, now: Moment) {
   claim every it in old @stretches { it.minute < minute_of(now) - 61 or @stretches.has(it) }
 
   fault = @set_back_fault(now) else return
-  @stretches.retain(it => it.minute >= fault.minute - 61)
+  @stretches.retain(it => it.minute >= fault.minute - max_minutes_back)
   @stretches.push_unique(fault)
 }
 
@@ -32,8 +32,8 @@ pub fn SensorLog.note_set_back(edit self, now: Moment) {
 fn SensorLog.end_set_back(edit self, fault: Stretch, now: Moment) {
   @stretches.retain(it => it != fault)
 
-  // A fast handheld can still name the minute of the last sample, which is about to be dropped.
-  if @samples.last() is some(latest) and latest.minute == fault.minute + 1 {
+  // A fast handheld may still name the minute of the last sample, which is about to be dropped.
+  if @samples.last() is some(latest) and latest.minute <= fault.minute + max_minutes_ahead {
     @stretches.push(Stretch { sample: latest, minute: latest.minute, last_ms: minute_ms - 1 })
   }
 

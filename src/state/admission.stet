@@ -1,9 +1,6 @@
 // Tells a fresh request from a copy, and refuses one that's stale or out of order.
 part of state
 
-// How far a request's time may be from the server's.
-const max_clock_error = 60s
-
 // How many of a device's requests may share a `sent_at`. That's over one a second, even if its
 // clock only counts minutes.
 const max_ties = 64
