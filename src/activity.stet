@@ -3,10 +3,9 @@ import json { Json }
 import ./exposure { Exposure }
 import ./moving_hour { Strain, strain_of }
 import ./protocol { Refusal }
-import ./sensors { Part }
 import ./site { Location, Site, rest_task }
 import ./tables { Conditions, Workload }
-import ./units { Millis, Minute, Name, Wbgt, Workers, hour_ms, minute_ms }
+import ./units { Millis, Minute, Name, PartOfMinute, Wbgt, Workers, hour_ms, minute_ms }
 
 // A spell lasts until the next one begins. A rest needs no location.
 data Spell { from: Moment, task: Name, location: Name? }
@@ -68,7 +67,7 @@ pub spec fn Report.strain_in(
   index: Int,
   minute: Minute,
   site: Site,
-  heat: fn(Location, Part) -> Wbgt,
+  heat: fn(Location, PartOfMinute) -> Wbgt,
 ) -> Strain? {
   spell = try @activity.get(index)
   if spell.task == rest_task { return 0 }
@@ -83,7 +82,7 @@ pub spec fn Report.has_spell_in(
   index: Int,
   exposure: Exposure,
   site: Site,
-  heat: fn(Location, Part) -> Wbgt,
+  heat: fn(Location, PartOfMinute) -> Wbgt,
 ) -> Bool {
   every time_ms: Int {
     if @is_during(index, time_ms) {
@@ -97,7 +96,7 @@ pub spec fn Report.is_recorded_in(
   self,
   exposure: Exposure,
   site: Site,
-  heat: fn(Location, Part) -> Wbgt,
+  heat: fn(Location, PartOfMinute) -> Wbgt,
 ) -> Bool {
   every index in 0..@activity.size { @has_spell_in(index, exposure, site, heat) }
 }
@@ -115,7 +114,7 @@ fn Report.span(self, index: Size) -> (Millis, Millis) {
 }
 
 // The part of a spell that's in one of its minutes on the clock.
-fn Report.part_in(self, index: Size, minute: Minute) -> Part {
+fn Report.part_in(self, index: Size, minute: Minute) -> PartOfMinute {
   require index < @activity.size
 
   claim every time_ms: Int {
@@ -124,7 +123,7 @@ fn Report.part_in(self, index: Size, minute: Minute) -> Part {
 
   (from_ms, until_ms) = @span(index)
   last_ms = until_ms - 1
-  Part {
+  PartOfMinute {
     minute,
     first_ms: if from_ms.floor_div(minute_ms) == minute { from_ms.floor_mod(minute_ms) } else { 0 },
     last_ms: if last_ms.floor_div(minute_ms) == minute {
@@ -137,8 +136,12 @@ fn Report.part_in(self, index: Size, minute: Minute) -> Part {
 
 // Adds the work of the hour before `sent_at` to what's known. It's weighted, minute by minute, by
 // the heat where the crew was at the time.
-pub fn Report.weigh(self, known: Exposure, site: Site, heat: fn(Location, Part) -> Wbgt) -> Exposure
-    fails Refusal {
+pub fn Report.weigh(
+  self,
+  known: Exposure,
+  site: Site,
+  heat: fn(Location, PartOfMinute) -> Wbgt,
+) -> Exposure fails Refusal {
   claim if @has_known_work(site) { succeeds }
 
   // Nothing that was known is erased, and all of the reported work is added.
@@ -209,13 +212,13 @@ pub proof fn harder_includes_easier(
   site: Site,
   exposure: Exposure,
   easier: Report,
-  cool: fn(Location, Part) -> Wbgt,
+  cool: fn(Location, PartOfMinute) -> Wbgt,
   harder: Report,
-  hot: fn(Location, Part) -> Wbgt,
+  hot: fn(Location, PartOfMinute) -> Wbgt,
 ) {
   require harder.is_no_easier_than(easier, site), harder.is_recorded_in(exposure, site, hot)
   require every location: Location {
-    every work: Part { hot(location, work) >= cool(location, work) }
+    every work: PartOfMinute { hot(location, work) >= cool(location, work) }
   }
 
   claim easier.is_recorded_in(exposure, site, cool)

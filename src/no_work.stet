@@ -13,18 +13,20 @@ data DayOfYear { month: time.Month, day: time.Day }
 
 type ClockTime = time.TimeOfDay where it.second == 0 and it.ms == 0, "must be a whole minute"
 
-// The hours may run past midnight, and the season past New Year. It includes both of its days.
-data Period {
+// A stretch of no-work hours, on each day of a season. The hours may run past midnight, and the
+// season past New Year. It includes both of its days.
+data Stoppage {
   from: ClockTime,
   until: ClockTime,
   first_day: DayOfYear = DayOfYear { month: 1, day: 1 },
   last_day: DayOfYear = DayOfYear { month: 12, day: 31 },
 } where from != until, "can't end at the time that it begins"
 
-pub type NoWorkHours { utc_offset_minutes: time.Offset, periods: List<Period> }
+// `periods` is the site file's word for them.
+pub type NoWorkHours { utc_offset_minutes: time.Offset, periods: List<Stoppage> }
 pub NoWorkHours is Json
 
-fn Period.is_in_season(self, day_number: Int) -> Bool {
+fn Stoppage.is_in_season(self, day_number: Int) -> Bool {
   date = time.Date.from_day_number(day_number.floor_mod(calendar_cycle_days))
   today = (date.month, date.day)
   first = (@first_day.month, @first_day.day)
@@ -33,7 +35,7 @@ fn Period.is_in_season(self, day_number: Int) -> Bool {
 }
 
 // Hours that run past midnight belong to the day on which they began.
-fn Period.covers(self, local: Minute) -> Bool {
+fn Stoppage.covers(self, local: Minute) -> Bool {
   from = @from.hour * 60 + @from.minute
   length = (@until.hour * 60 + @until.minute - from).floor_mod(day_minutes)
   (local - from).floor_mod(day_minutes) < length
@@ -43,7 +45,7 @@ fn Period.covers(self, local: Minute) -> Bool {
 // `time_ms` is in milliseconds since 1970.
 pub fn NoWorkHours.covers(self, time_ms: Int) -> Bool {
   local = time_ms.floor_div(minute_ms) + @utc_offset_minutes
-  @periods.any(period => period.covers(local))
+  @periods.any(stoppage => stoppage.covers(local))
 }
 
 // Whether a whole minute's work can begin at this time.

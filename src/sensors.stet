@@ -5,19 +5,13 @@ import server/store
 import ./readings { Measurement, Reading }
 import ./tables { Fallback }
 import ./units {
-  Minute, MsOfMinute, Wbgt, end_so_far, max_minutes_ahead, max_minutes_back, minute_ms, minute_of,
+  Minute, MsOfMinute, PartOfMinute, Wbgt, end_so_far, max_minutes_ahead, max_minutes_back,
+  minute_ms, minute_of,
 }
 
 // A sample is at least a minute after the one before, so this many reach back to the one that was
 // in force in the earliest minute that a report can name.
 const max_samples = max_minutes_back + 1
-
-// Part of one minute on the clock, from its first millisecond to its last.
-pub data Part { minute: Minute, first_ms: MsOfMinute, last_ms: MsOfMinute }
-
-pub spec fn Part.has(self, time_ms: Int) -> Bool {
-  time_ms.floor_div(minute_ms) == @minute and @first_ms <= time_ms.floor_mod(minute_ms) <= @last_ms
-}
 
 // `wbgt` is the minute's hottest reading. If it had none, it's the last reading before its faults.
 data Sample {
@@ -50,12 +44,12 @@ fn Sample.heat(self, minute: Minute, ms: MsOfMinute, fallback: Fallback) -> Wbgt
 // a later word replaced, or the fault that came of setting the clock back.
 data Stretch { sample: Sample, minute: Minute, last_ms: MsOfMinute }
 
-fn Stretch.overlaps(self, work: Part) -> Bool {
+fn Stretch.overlaps(self, work: PartOfMinute) -> Bool {
   @minute == work.minute and work.first_ms <= @last_ms
 }
 
 // A silence only grows, so it's hottest at the last instant that they share.
-fn Stretch.heat_during(self, work: Part, fallback: Fallback) -> Wbgt {
+fn Stretch.heat_during(self, work: PartOfMinute, fallback: Fallback) -> Wbgt {
   @sample.heat(@minute, min(work.last_ms, @last_ms), fallback)
 }
 
@@ -276,7 +270,7 @@ pub fn SensorLog.last_reading(self, time: Moment) -> Wbgt? { @sample_at(minute_o
 
 // The heat that work counts at. That's how its minute ended, or what stood during it if that's
 // more.
-pub fn SensorLog.heat_during(self, work: Part, now: Moment, fallback: Fallback) -> Wbgt {
+pub fn SensorLog.heat_during(self, work: PartOfMinute, now: Moment, fallback: Fallback) -> Wbgt {
   claim every wbgt: Wbgt {
     (result >= wbgt) == @reaches_during(wbgt, work, now, fallback)
   }
@@ -311,7 +305,7 @@ pub fn SensorLog.heat_during(self, work: Part, now: Moment, fallback: Fallback) 
 spec fn SensorLog.reaches_during(
   self,
   wbgt: Wbgt,
-  work: Part,
+  work: PartOfMinute,
   now: Moment,
   fallback: Fallback,
 ) -> Bool {

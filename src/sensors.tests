@@ -37,7 +37,7 @@ const fallback: Fallback = Fallback { wbgt: 31.5, max_age_minutes: 5, coolest_cr
 
 // The heat that work counts at, from one second of a minute until another.
 fn SensorLog.heat_of(self, minute: Minute, from: Int, until: Int) -> Wbgt {
-  work = Part { minute, first_ms: 1_000 * from, last_ms: 1_000 * until - 1 }
+  work = PartOfMinute { minute, first_ms: 1_000 * from, last_ms: 1_000 * until - 1 }
   @heat_during(work, at(minute + 1), fallback)
 }
 

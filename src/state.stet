@@ -1,5 +1,5 @@
 // The saved tables, and the rules that every change must keep. Each part has one kind of change.
-part state/admission, state/advice, state/bookings, state/harder, state/heat, state/recalling
+part state/admission, state/advice, state/bookings, state/harder, state/heat, state/recalls
 
 import net
 import server/saved_state
@@ -7,16 +7,16 @@ import server/store
 import ./activity { Report }
 import ./exposure { Exposure }
 import ./moving_hour
+import ./periods { Period, Recalled }
 import ./planning { Plan }
 import ./protocol { Advice, Recall, RecallList, RecalledCrew, Refusal, Skip }
 import ./readings { Measurement, Reading }
-import ./recalls { Period, Recalled }
-import ./sensors { Part, SensorLog }
+import ./sensors { SensorLog }
 import ./shelters { Booking, Stay, has_a_minute, is_after_short_wait, planned_stay }
 import ./signing { Mac, Role }
 import ./site { Location, Site }
 import ./tables { Conditions }
-import ./units { Millis, Name, Wbgt, max_clock_error, minute_ms }
+import ./units { Millis, Name, PartOfMinute, Wbgt, max_clock_error, minute_ms }
 
 // Only names in the site file get rows, so the tables need no quotas.
 pub type State {

@@ -27,6 +27,13 @@ pub const hour_ms = 60 * minute_ms
 // Milliseconds since a minute on the clock began.
 pub type MsOfMinute = Int where 0 <= it < minute_ms
 
+// Part of one minute on the clock, from its first millisecond to its last.
+pub data PartOfMinute { minute: Minute, first_ms: MsOfMinute, last_ms: MsOfMinute }
+
+pub spec fn PartOfMinute.has(self, time_ms: Int) -> Bool {
+  time_ms.floor_div(minute_ms) == @minute and @first_ms <= time_ms.floor_mod(minute_ms) <= @last_ms
+}
+
 // How far a request's time may be from the server's.
 pub const max_clock_error = 60s
 

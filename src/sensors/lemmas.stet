@@ -3,8 +3,8 @@
 part of sensors
 
 // Whether it's in a minute that a report could name.
-fn Part.is_recent(self, now: Moment) -> Bool {
-  0 <= minute_of(now) - 61 <= @minute <= minute_of(now) + 1
+spec fn is_recent(work: PartOfMinute, now: Moment) -> Bool {
+  0 <= minute_of(now) - 61 <= work.minute <= minute_of(now) + 1
 }
 
 // Whether the samples give grounds for taking a time that's past to have been at least this hot.
@@ -63,7 +63,7 @@ proof fn SensorLog.spans_its_samples(self, count: Int) {
 // Work counts at no less than any instant of it is remembered to have been.
 pub proof fn work_is_no_cooler_than_remembered(
   log: SensorLog,
-  work: Part,
+  work: PartOfMinute,
   now: Moment,
   wbgt: Wbgt,
   time: Moment,
@@ -120,7 +120,7 @@ pub fn a_fault_is_no_cooler(
   edit log: SensorLog,
   now: Moment,
   time: Moment,
-  work: Part,
+  work: PartOfMinute,
   fallback: Fallback,
 ) -> ProofOnly<Bool> {
   proved require log.is_well_formed() and now - 61m <= time <= now
@@ -131,18 +131,18 @@ pub fn a_fault_is_no_cooler(
   log.record(now, :fault)
   end = end_so_far(work.minute, now)
   worked = before.heat_during(work, now, fallback)
-  prove if work.is_recent(now) { log.is_no_cooler_at(before, end, now, fallback) }
+  prove if is_recent(work, now) { log.is_no_cooler_at(before, end, now, fallback) }
   prove before.reaches_during(worked, work, now, fallback)
-  prove if work.is_recent(now)
+  prove if is_recent(work, now)
       and before.set_back_fault(now) is some(fault)
       and fault.overlaps(work) {
     log.reaches(fault.heat_during(work, fallback), now, fallback)
   }
 
-  prove if work.is_recent(now) { log.reaches_during(worked, work, now, fallback) }
+  prove if is_recent(work, now) { log.reaches_during(worked, work, now, fallback) }
   proof_only(
     log.is_no_cooler_at(before, time, now, fallback)
-      and (not work.is_recent(now) or log.heat_during(work, now, fallback) >= worked)
+      and (not is_recent(work, now) or log.heat_during(work, now, fallback) >= worked)
   )
 }
 
@@ -153,7 +153,7 @@ pub fn a_hotter_reading_is_no_cooler(
   hotter: Wbgt,
   now: Moment,
   time: Moment,
-  work: Part,
+  work: PartOfMinute,
   fallback: Fallback,
 ) -> ProofOnly<Bool> {
   proved require fallback.coolest_credible_wbgt <= cooler <= hotter
@@ -165,15 +165,15 @@ pub fn a_hotter_reading_is_no_cooler(
   cool.record(now, Reading.of(cooler, fallback))
   hot.record(now, Reading.of(hotter, fallback))
   end = end_so_far(work.minute, now)
-  prove if work.is_recent(now) { hot.is_no_cooler_at(cool, end, now, fallback) }
+  prove if is_recent(work, now) { hot.is_no_cooler_at(cool, end, now, fallback) }
   worked = cool.heat_during(work, now, fallback)
   prove hot.stretches == cool.stretches
   prove cool.set_back_fault(now) is none
   prove cool.reaches_during(worked, work, now, fallback)
-  prove if work.is_recent(now) { hot.reaches_during(worked, work, now, fallback) }
+  prove if is_recent(work, now) { hot.reaches_during(worked, work, now, fallback) }
   proof_only(
     hot.is_no_cooler_at(cool, time, now, fallback)
-      and (not work.is_recent(now) or hot.heat_during(work, now, fallback) >= worked)
+      and (not is_recent(work, now) or hot.heat_during(work, now, fallback) >= worked)
   )
 }
 

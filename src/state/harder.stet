@@ -7,7 +7,7 @@ spec fn State.is_no_cooler_than(self, other: State, site: Site, now: Moment) -> 
   fallback = site.tables.fallback
   every sensor: Name {
     (hot, cool) = (@sensor_log(sensor), other.sensor_log(sensor))
-    hot.is_no_cooler_than(cool, now, fallback) and every work: Part {
+    hot.is_no_cooler_than(cool, now, fallback) and every work: PartOfMinute {
       hot.heat_during(work, now, fallback) >= cool.heat_during(work, now, fallback)
     }
   }
@@ -38,7 +38,7 @@ pub fn harder_never_gets_longer(
 
   // Every place has been at least as hot.
   prove every location: Location {
-    hot.heat(site, location, now) >= cool.heat(site, location, now) and every work: Part {
+    hot.heat(site, location, now) >= cool.heat(site, location, now) and every work: PartOfMinute {
       hot.heat_during(site, location, work, now) >= cool.heat_during(site, location, work, now)
     }
   }

@@ -79,7 +79,13 @@ fn State.heat(self, site: Site, location: Location, now: Moment) -> Wbgt {
 }
 
 // The heat that work at a location counts at, which is the most that any of its sensors gives.
-fn State.heat_during(self, site: Site, location: Location, work: Part, now: Moment) -> Wbgt {
+fn State.heat_during(
+  self,
+  site: Site,
+  location: Location,
+  work: PartOfMinute,
+  now: Moment,
+) -> Wbgt {
   claim every sensor in location.sensors {
     result >= @sensor_log(sensor).heat_during(work, now, site.tables.fallback)
   }

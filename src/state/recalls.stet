@@ -1,4 +1,4 @@
-// The changes that begin a crew's period and recall it.
+// Begins each crew's period, makes the recalls that are owed, and finds those to send or list.
 part of state
 
 // With these, a request needn't look at every crew.

@@ -1,4 +1,4 @@
-// A crew's working period, and when it's called back from one.
+// One crew's working period, and whether it needs a recall. state/recalls.stet saves them.
 import ./protocol { Recall }
 import ./site { Site }
 import ./tables { Allowance, Conditions }
