@@ -96,18 +96,39 @@ fn today(clock: Str) -> Moment { example.moment("2027-07-01 {clock}") }
 
 fn set_clock(clock: Str) { move_clock(today(clock) - now()) }
 
-fn send_readings(deck: Str, basement: Str) {
-  for (sensor, wbgt) in [("deck-east", deck), ("deck-west", "20.0"), ("basement", basement)] {
-    expect outcome(send("sensor {sensor}", reading(wbgt))) == "recorded"
+// The sensors send these at just the first time, and again after each gap until the last. A sensor
+// goes by the most exact of its names that's given. It's silent if that has "", or if there's none.
+fn reads(
+  first: Str,
+  last: Str? = none,
+  all: Str = "",
+  deck: Str? = none,
+  east: Str? = none,
+  west: Str? = none,
+  basement: Str? = none,
+  gap: Duration = 1m,
+) {
+  words = [
+    ("deck-east", east else deck else all),
+    ("deck-west", west else deck else all),
+    ("basement", basement else all),
+  ]
+
+  var time = today(first)
+  while time <= today(last else first) {
+    for (sensor, wbgt) in words {
+      if wbgt.is_empty() { continue }
+      move_clock(time - now())
+      expect outcome(send("sensor {sensor}", reading(wbgt, time))) == "recorded"
+    }
+
+    time += gap
   }
 }
 
-// Keeps the deck at 31° and the basement at 24° from 09:00 for this many minutes.
-fn steady_morning(minutes: Int) {
-  for minute in 0..=minutes by 5 {
-    set_clock("09:{minute.zero_pad(2)}:00")
-    send_readings(deck: "31.0", basement: "24.0")
-  }
+// From 09:00, the deck is at 31° by the hotter of its sensors, and the basement is at 24°.
+fn steady_morning(last: Str = "09:00:00") {
+  reads("09:00:00", last, east: "31.0", west: "20.0", basement: "24.0", gap: 5m)
 }
 
 fn ask(
@@ -127,7 +148,7 @@ fn work_and_rest(reply: Str) -> (Int, Int) {
 
 test "the deck and the basement get different advice" {
   with_server(() => {
-    steady_morning(0)
+    steady_morning()
     expect work_and_rest(ask("basement", "rebar")) == (60, 0)
     expect work_and_rest(ask("deck", "rebar")) == (30, 30)
     expect work_and_rest(ask("deck", "concrete")) == (15, 45)
@@ -138,7 +159,7 @@ test "the deck and the basement get different advice" {
 
 test "exposure follows a crew to the basement, even if its handheld forgets and the power fails" {
   with_server(() => {
-    steady_morning(10)
+    steady_morning("09:10:00")
     set_clock("09:10:00")
     expect work_and_rest(ask("deck", "concrete", "06:00:00 rest, 09:00:00 concrete deck"))
       == (5, 45)
@@ -154,7 +175,7 @@ test "exposure follows a crew to the basement, even if its handheld forgets and 
 
 test "the seconds that a crew has worked count against its period" {
   with_server(() => {
-    steady_morning(25)
+    steady_morning("09:25:00")
     set_clock("09:29:59")
     expect work_and_rest(ask("deck", "rebar", "06:00:00 rest, 09:00:00 rebar deck")) == (0, 30)
   })
@@ -162,7 +183,7 @@ test "the seconds that a crew has worked count against its period" {
 
 test "a crew that keeps to its advice gets the full period again, at whatever second it began" {
   with_server(() => {
-    steady_morning(55)
+    steady_morning("09:55:00")
     set_clock("10:00:40")
     expect work_and_rest(ask("deck", "rebar", "06:00:00 rest, 09:00:40 rebar deck, 09:30:40 rest"))
       == (30, 30)
@@ -171,9 +192,8 @@ test "a crew that keeps to its advice gets the full period again, at whatever se
 
 test "past work is weighted by the heat at the time, though it has since cooled" {
   with_server(() => {
-    steady_morning(10)
-    set_clock("09:15:00")
-    send_readings(deck: "22.0", basement: "22.0")
+    steady_morning("09:10:00")
+    reads("09:15:00", east: "22.0", west: "20.0", basement: "22.0")
     expect work_and_rest(ask("deck", "concrete", "06:00:00 rest, 09:00:00 concrete deck"))
       == (0, 45)
   })
@@ -181,7 +201,7 @@ test "past work is weighted by the heat at the time, though it has since cooled"
 
 test "a sensor that reports a fault or nonsense brings the fallback" {
   with_server(() => {
-    steady_morning(0)
+    steady_morning()
     expect send("sensor basement", reading(each("null", "-40.0", `"hot"`)))
       .contains(`"as_fault":true`)
     reply = ask("basement", "rebar")
@@ -210,7 +230,7 @@ test "a sensor that goes silent brings the fallback" {
 
 test "a sensor that sends NaN is refused, and counts as silent" {
   with_server(() => {
-    steady_morning(0)
+    steady_morning()
     set_clock("09:04:00")
     expect outcome(send("sensor basement", reading("NaN"))) == "malformed"
     expect work_and_rest(ask("basement", "rebar")) == (60, 0)
@@ -221,10 +241,8 @@ test "a sensor that sends NaN is refused, and counts as silent" {
 
 test "a location whose sensor died on a hot reading stays shut until it's reopened" {
   with_server(() => {
-    set_clock("09:00:00")
-    send_readings(deck: "34.0", basement: "24.0")
-    set_clock("10:00:00")
-    expect outcome(send("sensor deck-east", reading("null"))) == "recorded"
+    reads("09:00:00", east: "34.0", west: "20.0", basement: "24.0")
+    reads("10:00:00", east: "null")
     change_site([])
     expect work_and_rest(ask("deck", "rebar")) == (0, 60)
 
@@ -241,8 +259,7 @@ test "a location whose sensor died on a hot reading stays shut until it's reopen
 
 test "the midday break applies even in the basement" {
   with_server(() => {
-    set_clock("12:59:50")
-    send_readings(deck: "24.0", basement: "24.0")
+    reads("12:59:50", east: "24.0", west: "20.0", basement: "24.0")
     expect ask("basement", "survey")
       .contains(`"work_minutes":0,"rest_minutes":121,"reason":"no_work_hours"`)
   })
@@ -266,7 +283,7 @@ test "a season with no last day ends with the year, and one with no first day be
 
 test "a report that's wrong is refused, and changes nothing" {
   with_server(() => {
-    steady_morning(0)
+    steady_morning()
     expect outcome(ask("moon", "rebar", "06:00:00 digging deck")) == "unknown_location"
     expect outcome(ask("deck", "rest", "06:00:00 digging deck")) == "unknown_task"
     expect outcome(ask("deck", "rebar", "08:30:00 digging deck")) == "bad_activity"
@@ -280,7 +297,7 @@ test "a report that's wrong is refused, and changes nothing" {
 // This runs many times, with a crash, a power loss or a bad disk at each step of the first report.
 test "whatever fails, work in a report that was answered isn't forgotten" {
   with_server(() => {
-    steady_morning(0)
+    steady_morning()
     reply =
       simulate(() => ask("deck", "rebar", "06:00:00 rest, 08:50:00 rebar deck, 09:00:00 rest"))
 
@@ -293,23 +310,16 @@ test "whatever fails, work in a report that was answered isn't forgotten" {
 
 // ## Asking again
 
-// Both deck sensors read this at the start of each minute from the first to the last.
-fn deck_reads(wbgt: Str, first: Str, last: Str) {
-  var time = today(first)
-  while time <= today(last) {
-    for sensor in ["deck-east", "deck-west"] {
-      move_clock(time - now())
-      expect outcome(send("sensor {sensor}", reading(wbgt, time))) == "recorded"
-    }
-
-    time += 1m
-  }
-}
-
-// Asks about rebar on the deck at just this time, having rested before the activity.
-fn ask_at(clock: Str, activity: Str = "", crew: Str = "steel-1", workers: Int = 8) -> Text {
+// Asks about rebar at just this time, having rested before the activity.
+fn ask_at(
+  clock: Str,
+  location: Str,
+  activity: Str = "",
+  crew: Str = "steel-1",
+  workers: Int = 8,
+) -> Text {
   set_clock(clock)
-  ask("deck", "rebar", "06:00:00 rest, {activity}", crew, workers)
+  ask(location, "rebar", "06:00:00 rest, {activity}", crew, workers)
 }
 
 // Returns a reply's work, rest and exposure, as in "19/30 at 35%".
@@ -320,40 +330,40 @@ fn period(reply: Str) -> Text {
 
 test "asking again doesn't end a working period" {
   with_server(() => {
-    deck_reads("31.0", "08:00:00", "09:00:00")
+    reads("08:00:00", "09:00:00", deck: "31.0")
     activity = "08:00:00 rebar deck, 08:30:00 rest, 09:00:00 rebar deck"
-    expect period(ask_at("09:00:00", activity)) == "30/30 at 100%"
-    deck_reads("31.0", "09:01:00", "09:10:00")
-    expect period(ask_at("09:10:30", activity)) == "19/30 at 100%"
-    deck_reads("31.0", "09:11:00", "09:20:00")
-    expect period(ask_at("09:20:45", activity)) == "9/30 at 100%"
-    deck_reads("31.0", "09:21:00", "09:29:00")
-    expect period(ask_at("09:29:30", activity)) == "0/30 at 100%"
+    expect period(ask_at("09:00:00", "deck", activity)) == "30/30 at 100%"
+    reads("09:01:00", "09:10:00", deck: "31.0")
+    expect period(ask_at("09:10:30", "deck", activity)) == "19/30 at 100%"
+    reads("09:11:00", "09:20:00", deck: "31.0")
+    expect period(ask_at("09:20:45", "deck", activity)) == "9/30 at 100%"
+    reads("09:21:00", "09:29:00", deck: "31.0")
+    expect period(ask_at("09:29:30", "deck", activity)) == "0/30 at 100%"
   })
 }
 
 test "a crew waits for just the seconds that are over the budget" {
   with_server(() => {
-    deck_reads("31.0", "08:00:00", "09:00:00")
-    expect period(ask_at("09:00:00", "08:00:30 rebar deck, 08:30:30 rest", "steel-2"))
+    reads("08:00:00", "09:00:00", deck: "31.0")
+    expect period(ask_at("09:00:00", "deck", "08:00:30 rebar deck, 08:30:30 rest", "steel-2"))
       == "0/1 at 100%"
 
     overran = "08:00:00 rebar deck, 08:30:05 rest"
-    expect period(ask_at("09:00:00", overran)) == "0/1 at 101%"
-    expect period(ask_at("09:00:05", overran)) == "30/30 at 100%"
+    expect period(ask_at("09:00:00", "deck", overran)) == "0/1 at 101%"
+    expect period(ask_at("09:00:05", "deck", overran)) == "30/30 at 100%"
   })
 }
 
 test "ten seconds of forbidden work stop a crew until they have left the moving hour" {
   with_server(() => {
-    deck_reads("31.0", "08:00:00", "08:29:00")
-    deck_reads("33.0", "08:30:00", "08:30:00")
-    deck_reads("31.0", "08:31:00", "08:40:00")
+    reads("08:00:00", "08:29:00", deck: "31.0")
+    reads("08:30:00", deck: "33.0")
+    reads("08:31:00", "08:40:00", deck: "31.0")
     activity = "08:30:00 rebar deck, 08:30:10 rest"
-    expect period(ask_at("08:40:00", activity)) == "0/51 at 101%"
-    deck_reads("31.0", "08:41:00", "09:30:00")
-    expect period(ask_at("09:30:09", activity)) == "0/1 at 101%"
-    expect period(ask_at("09:30:10", activity)) == "30/30 at 0%"
+    expect period(ask_at("08:40:00", "deck", activity)) == "0/51 at 101%"
+    reads("08:41:00", "09:30:00", deck: "31.0")
+    expect period(ask_at("09:30:09", "deck", activity)) == "0/1 at 101%"
+    expect period(ask_at("09:30:10", "deck", activity)) == "30/30 at 0%"
   })
 }
 
@@ -368,8 +378,7 @@ test "no-work hours begin and end by the server's clock" {
   with_server(() => {
     error = each(-59s, 59s)
     for (clock, minutes) in [("12:19:30", 10), ("12:30:01", 0), ("14:59:30", 0), ("15:00:01", 60)] {
-      set_clock(clock)
-      send_readings(deck: "24.0", basement: "24.0")
+      reads(clock, east: "24.0", west: "20.0", basement: "24.0")
       expect work_and_rest(ask_with_clock(error, "basement")).0 == minutes
     }
   })
@@ -389,7 +398,7 @@ test "a reading is filed, and grows old, by the server's clock" {
 
 test "setting the clock back doesn't hide a sensor's last reading or fault" {
   with_server(() => {
-    steady_morning(5)
+    steady_morning("09:05:00")
     set_clock("09:10:00")
     (last, wbgt) = each(("34.0", "34.0"), ("null", "31.5"))
     expect outcome(send("sensor basement", reading(last))) == "recorded"
@@ -402,15 +411,14 @@ test "setting the clock back doesn't hide a sensor's last reading or fault" {
     expect ask("basement", "rebar", "05:00:00 rest")
       .contains("\"wbgt\":{wbgt},\"failed_sensors\":[\"basement\"]")
 
-    set_clock("09:08:00")
-    expect outcome(send("sensor basement", reading("24.0"))) == "recorded"
+    reads("09:08:00", basement: "24.0")
     expect work_and_rest(ask("basement", "rebar")) == (60, 0)
   })
 }
 
 test "how long a crew has worked goes by its handheld's clock" {
   with_server(() => {
-    steady_morning(20)
+    steady_morning("09:20:00")
     set_clock("09:21:00")
     (error, minutes) = each((-59s, 14), (59s, 13))
     expect work_and_rest(ask_with_clock(error, "deck", "06:00:00 rest, 09:05:00 rebar deck")).0
@@ -420,9 +428,8 @@ test "how long a crew has worked goes by its handheld's clock" {
 
 test "a fast handheld doesn't make a working sensor seem to have gone silent" {
   with_server(() => {
-    steady_morning(0)
-    set_clock("09:00:55")
-    send_readings(deck: "31.0", basement: "24.0")
+    steady_morning()
+    reads("09:00:55", east: "31.0", west: "20.0", basement: "24.0")
     set_clock("09:05:50")
     expect ask_with_clock(59s, "basement", "06:00:00 rest, 09:00:01 rebar basement")
       .contains(`"exposure_percent":12`)
@@ -438,7 +445,7 @@ fn shelter(reply: Str) -> Text {
 
 test "a reply has the work, the rest and the shelter" {
   with_server(() => {
-    steady_morning(0)
+    steady_morning()
     expect ask("deck", "rebar")
       == `{"status":"advice","work_minutes":30,"rest_minutes":30,"reason":"exposure",`
         + `"shelter":{"name":"deck-cabin","minutes":30},"wbgt":31.0,"failed_sensors":[],"exposure_percent":0}`
@@ -447,7 +454,7 @@ test "a reply has the work, the rest and the shelter" {
 
 test "a crew holds one place at a time, and it outlasts a restart" {
   with_server(() => {
-    steady_morning(0)
+    steady_morning()
     for _ in 0..2 { expect shelter(ask("deck", "rebar")) == "deck-cabin" }
     power_loss()
     start([])
@@ -462,14 +469,13 @@ test "a crew holds one place at a time, and it outlasts a restart" {
 
 test "a resting crew whose break is extended keeps its place for as long as it was booked" {
   with_server(() => {
-    steady_morning(0)
+    steady_morning()
     activity = "06:00:00 rest, 08:30:00 rebar deck, 09:00:00 rest"
     expect shelter(ask("deck", "rebar", activity)) == "deck-cabin"
     expect shelter(ask("deck", "rebar", crew: "steel-2")) == "deck-cabin"
     expect shelter(ask("deck", "rebar", crew: "concrete-1", workers: 20)) == "ground-canteen"
 
-    set_clock("09:05:00")
-    send_readings(deck: "34.0", basement: "24.0")
+    reads("09:05:00", east: "34.0", west: "20.0", basement: "24.0")
     expect ask("deck", "rebar", activity)
       .contains(`"rest_minutes":60,"reason":"too_hot","shelter":{"name":"deck-cabin","minutes":25}`)
   })
@@ -490,7 +496,7 @@ fn change_site(edits: [(Str, Str)]) {
 
 test "a crew doesn't keep its place in a shelter that has since shrunk or gone" {
   with_server(() => {
-    steady_morning(0)
+    steady_morning()
     activity = "06:00:00 rest, 08:30:00 rebar deck, 09:00:00 rest"
     expect shelter(ask("deck", "rebar", activity, workers: 13)) == "ground-canteen"
 
@@ -507,8 +513,8 @@ test "a crew doesn't keep its place in a shelter that has since shrunk or gone" 
 test "a kept place is only offered for as long as the break, if its booking is longer" {
   with_server(() => {
     change_site([(`{"deck-cabin": 210, "ground-canteen": 40}`, "\{}")])
-    steady_morning(0)
-    send_readings(deck: "34.0", basement: "32.0")
+    steady_morning()
+    reads("09:00:00", east: "34.0", west: "20.0", basement: "32.0")
     expect ask("deck", "rebar").contains(`"shelter":{"name":"deck-cabin","minutes":60}`)
 
     // The basement has no shelter of its own, and this break ends 20 minutes before the booking.
@@ -521,7 +527,7 @@ test "a kept place is only offered for as long as the break, if its booking is l
 
 test "two crews don't overlap in a full shelter, even for a second" {
   with_server(() => {
-    steady_morning(0)
+    steady_morning()
     set_clock("09:00:00")
     expect shelter(ask("deck", "rebar", workers: 12)) == "deck-cabin"
 
@@ -533,7 +539,7 @@ test "two crews don't overlap in a full shelter, even for a second" {
 
 test "a delayed request's place is held from when the crew will stop" {
   with_server(() => {
-    steady_morning(0)
+    steady_morning()
     set_clock("09:00:10")
     resting = ask("deck", "rebar", "06:00:00 rest, 08:30:10 rebar deck", workers: 12)
     expect work_and_rest(resting) == (0, 30) and shelter(resting) == "deck-cabin"
@@ -551,7 +557,7 @@ test "a delayed request's place is held from when the crew will stop" {
 
 test "a delayed request isn't kept out by a crew that has already left" {
   with_server(() => {
-    steady_morning(0)
+    steady_morning()
     set_clock("09:00:10")
     expect shelter(ask("deck", "rebar", "06:00:00 rest, 08:30:10 rebar deck", workers: 12))
       == "deck-cabin"
@@ -564,14 +570,13 @@ test "a delayed request isn't kept out by a crew that has already left" {
 
 test "a place isn't kept for less than a minute" {
   with_server(() => {
-    steady_morning(0)
+    steady_morning()
     activity = "06:00:00 rest, 08:30:10 rebar deck, 09:00:10 rest"
     set_clock("09:00:10")
     expect shelter(ask("deck", "rebar", activity, workers: 20)) == "ground-canteen"
     expect shelter(ask("deck", "rebar", crew: "steel-2", workers: 20)) == "ground-canteen"
 
-    set_clock("09:28:00")
-    send_readings(deck: "34.0", basement: "24.0")
+    reads("09:28:00", east: "34.0", west: "20.0", basement: "24.0")
     set_clock("09:29:09")
     expect ask("deck", "rebar", activity, workers: 20).contains(`"ground-canteen","minutes":1}`)
     set_clock("09:29:11")
@@ -581,7 +586,7 @@ test "a place isn't kept for less than a minute" {
 
 test "crews that ask at once don't overfill a shelter" {
   with_server(() => {
-    steady_morning(0)
+    steady_morning()
     places = simulate(only: [], () => {
       tasks.map(
         ["steel-1", "steel-2", "concrete-1"],
@@ -603,27 +608,27 @@ fn place(reply: Str) -> Text {
 
 // At 09:00, steel-2 takes the cabin until 09:30.
 fn first_turn() {
-  deck_reads("31.0", "08:30:00", "09:00:00")
-  reply = ask_at("09:00:00", "08:30:00 rebar deck", "steel-2")
+  reads("08:30:00", "09:00:00", deck: "31.0")
+  reply = ask_at("09:00:00", "deck", "08:30:00 rebar deck", "steel-2")
   expect work_and_rest(reply) == (0, 30) and place(reply) == `{"name":"deck-cabin","minutes":30}`
 }
 
 // And steel-1 books it from then until 10:00.
 fn both_turns() {
   first_turn()
-  reply = ask_at("09:00:00")
+  reply = ask_at("09:00:00", "deck")
   expect work_and_rest(reply) == (30, 30) and place(reply) == `{"name":"deck-cabin","minutes":30}`
 }
 
 test "a crew that asks again waits a few seconds for its place" {
   with_server(() => {
     both_turns()
-    deck_reads("31.0", "09:01:00", "09:10:00")
-    reply = ask_at("09:10:30", "09:00:00 rebar deck")
+    reads("09:01:00", "09:10:00", deck: "31.0")
+    reply = ask_at("09:10:30", "deck", "09:00:00 rebar deck")
     expect period(reply) == "19/30 at 35%"
     expect place(reply) == `{"name":"deck-cabin","wait_seconds":30,"minutes":29}`
 
-    other = ask_at("09:10:31", crew: "concrete-1")
+    other = ask_at("09:10:31", "deck", crew: "concrete-1")
     expect work_and_rest(other) == (30, 30)
     expect place(other) == `{"name":"ground-canteen","minutes":30}`
   })
@@ -632,13 +637,13 @@ test "a crew that asks again waits a few seconds for its place" {
 test "a crew waits for a nearer shelter for 60 seconds at most" {
   with_server(() => {
     both_turns()
-    deck_reads("31.0", "09:01:00", "09:10:00")
+    reads("09:01:00", "09:10:00", deck: "31.0")
     (clock, work, expected) = each(
       ("09:10:00", 19, `{"name":"deck-cabin","wait_seconds":60,"minutes":29}`),
       ("09:10:59", 18, `{"name":"ground-canteen","minutes":30}`),
       ("09:10:59.999", 18, `{"name":"ground-canteen","minutes":30}`),
     )
-    reply = ask_at(clock, "08:59:00 rebar deck")
+    reply = ask_at(clock, "deck", "08:59:00 rebar deck")
     expect work_and_rest(reply) == (work, 30) and place(reply) == expected
   })
 }
@@ -646,8 +651,8 @@ test "a crew waits for a nearer shelter for 60 seconds at most" {
 test "a crew that holds no place can wait for one" {
   with_server(() => {
     first_turn()
-    deck_reads("31.0", "09:01:00", "09:29:00")
-    reply = ask_at("09:29:40", "08:59:40 rebar deck")
+    reads("09:01:00", "09:29:00", deck: "31.0")
+    reply = ask_at("09:29:40", "deck", "08:59:40 rebar deck")
     expect work_and_rest(reply) == (0, 30)
     expect place(reply) == `{"name":"deck-cabin","wait_seconds":20,"minutes":29}`
   })
@@ -656,20 +661,20 @@ test "a crew that holds no place can wait for one" {
 test "a wait is rounded up to a whole second" {
   with_server(() => {
     first_turn()
-    deck_reads("31.0", "09:01:00", "09:29:00")
+    reads("09:01:00", "09:29:00", deck: "31.0")
     (clock, began, expected) = each(
       ("09:29:59.999", "08:59:59.999", `{"name":"deck-cabin","wait_seconds":1,"minutes":29}`),
       ("09:30:00", "09:00:00", `{"name":"deck-cabin","minutes":30}`),
     )
-    expect place(ask_at(clock, "{began} rebar deck")) == expected
+    expect place(ask_at(clock, "deck", "{began} rebar deck")) == expected
   })
 }
 
 test "a crew doesn't wait for less than a minute in a shelter" {
   with_server(() => {
     first_turn()
-    deck_reads("31.0", "09:01:00", "09:29:00")
-    reply = ask_at("09:29:40", "08:30:00 rebar deck, 09:00:00 rest")
+    reads("09:01:00", "09:29:00", deck: "31.0")
+    reply = ask_at("09:29:40", "deck", "08:30:00 rebar deck, 09:00:00 rest")
     expect work_and_rest(reply) == (0, 1)
     expect place(reply) == `{"name":"ground-canteen","minutes":1}`
   })
@@ -679,11 +684,11 @@ test "if nowhere has room, a crew keeps a place that begins later in its break" 
   with_server(() => {
     change_site([(`"ground-canteen": 20}`, `"ground-canteen": 0}`)])
     both_turns()
-    deck_reads("31.0", "09:01:00", "09:19:00")
-    deck_reads("33.0", "09:20:00", "09:20:00")
+    reads("09:01:00", "09:19:00", deck: "31.0")
+    reads("09:20:00", deck: "33.0")
     (workers, expected) =
       each((8, `{"name":"deck-cabin","wait_seconds":600,"minutes":30}`), (9, "none"))
-    reply = ask_at("09:20:00", "09:00:00 rebar deck", workers: workers)
+    reply = ask_at("09:20:00", "deck", "09:00:00 rebar deck", workers: workers)
     expect reply.contains(`"work_minutes":0,"rest_minutes":60,"reason":"too_hot"`)
     expect place(reply) == expected
   })
@@ -691,13 +696,13 @@ test "if nowhere has room, a crew keeps a place that begins later in its break" 
 
 test "a crew that's renamed holds its old booking until that ends" {
   with_server(() => {
-    reads_at("09:00:00", "basement", "33.0")
+    reads("09:00:00", basement: "33.0")
     shut = "0/60 too_hot at 33.0, failed: none"
     set_clock("09:00:00")
     expect gist(ask("basement", "rebar", workers: 15)) == "{shut}, to ground-canteen"
 
     change_site([("steel-1", "steel-9")])
-    reads_at("09:58:00", "basement", "33.0")
+    reads("09:58:00", basement: "33.0")
     set_clock("09:58:59")
     expect gist(ask("basement", "rebar", crew: "steel-9", workers: 15)) == "{shut}, to none"
     set_clock("09:59:00")
@@ -709,34 +714,13 @@ test "a crew that's renamed holds its old booking until that ends" {
 
 // ## Recalls
 
-// Every sensor reads this at the start of each minute from the first to the last, unless it's
-// listed with a reading of its own, or with "" for silence.
-fn site_reads(wbgt: Str, first: Str, last: Str, except: [(Str, Str)] = []) {
-  var time = today(first)
-  while time <= today(last) {
-    for sensor in ["deck-east", "deck-west", "basement"] {
-      value = except.first_where(it => it.0 == sensor)?.1 else wbgt
-      if value.is_empty() { continue }
-      move_clock(time - now())
-      expect outcome(send("sensor {sensor}", reading(value, time))) == "recorded"
-    }
-
-    time += 1m
-  }
-}
-
-fn reads_at(clock: Str, sensor: Str, wbgt: Str) {
-  set_clock(clock)
-  expect outcome(send("sensor {sensor}", reading(wbgt))) == "recorded"
-}
-
 fn first_report(location: Str = "deck", task: Str = "rebar") -> Text {
   example.report(today("09:00:00"), location, task, "06:00:00 rest")
 }
 
-// Each of the ticket's cases begins with steel-1 asking about rebar on the deck at 09:00:00.
+// At 09:00:00 every sensor reads this, and steel-1 sends its first report, about rebar on the deck.
 fn start_work(wbgt: Str = "27.5", expected: (Int, Int) = (60, 0)) {
-  site_reads(wbgt, "09:00:00", "09:00:00")
+  reads("09:00:00", all: wbgt)
   set_clock("09:00:00")
   expect work_and_rest(send("crew steel-1", first_report())) == expected
 }
@@ -757,13 +741,13 @@ fn saved_recall(crew: Str) -> Text? {
 test "a copy of a recalled report gets the recall, with the values from when it was made" {
   with_server(() => {
     start_work()
-    reads_at("09:00:10", "deck-east", "28.0")
-    reads_at("09:00:11", "basement", "33.0")
+    reads("09:00:10", east: "28.0")
+    reads("09:00:11", basement: "33.0")
     expect work_and_rest(send("crew steel-1", first_report())) == (60, 0)
 
     (wbgt, expected) = each(("33.0", recall("33.0")), ("null", recall("31.5", `"deck-east"`)))
-    reads_at("09:00:20", "deck-east", wbgt)
-    reads_at("09:00:21", "deck-west", "34.0")
+    reads("09:00:20", east: wbgt)
+    reads("09:00:21", west: "34.0")
 
     // At the first address, a repeat of the recall could pass for the reply.
     expect send("crew steel-1", first_report(), from: "c") == expected
@@ -776,7 +760,7 @@ test "a copy of a recalled report gets the recall, with the values from when it 
 test "a new report ends a recall, so a copy of it gets its advice" {
   with_server(() => {
     start_work()
-    reads_at("09:00:20", "deck-east", each("29.0", "33.0"))
+    reads("09:00:20", east: each("29.0", "33.0"))
     report = example.report(now(), "deck", "rebar", "06:00:00 rest")
     advice = send("crew steel-1", report)
     expect outcome(advice) == "advice" and send("crew steel-1", report) == advice
@@ -818,19 +802,19 @@ test "only the crews that the tables allow less are recalled" {
     set_clock("09:00:00")
     expect work_and_rest(ask("deck", "survey", crew: "steel-2")) == (60, 0)
     expect work_and_rest(ask("basement", "concrete", crew: "concrete-1")) == (45, 15)
-    site_reads("27.5", "09:01:00", "09:09:00")
-    site_reads("27.5", "09:10:00", "09:10:00", except: [("deck-east", "29.0")])
+    reads("09:01:00", "09:09:00", all: "27.5")
+    reads("09:10:00", all: "27.5", east: "29.0")
     expect check_in_at("09:10:01") == recall("29.0")
     for crew in ["steel-2", "concrete-1"] { expect check_in_at("09:10:01", crew) == no_recall }
-    expect work_and_rest(ask_at("09:10:02", "09:00:00 rebar deck")) == (37, 15)
+    expect work_and_rest(ask_at("09:10:02", "deck", "09:00:00 rebar deck")) == (37, 15)
 
-    site_reads("27.5", "09:11:00", "09:14:00", except: [("deck-east", "29.0")])
-    site_reads("27.5", "09:15:00", "09:19:00", except: [("deck-east", "30.0")])
+    reads("09:11:00", "09:14:00", all: "27.5", east: "29.0")
+    reads("09:15:00", "09:19:00", all: "27.5", east: "30.0")
     for crew in ["steel-1", "steel-2", "concrete-1"] {
       expect check_in_at("09:19:30", crew) == no_recall
     }
 
-    site_reads("27.5", "09:20:00", "09:20:00", except: [("deck-east", "30.1")])
+    reads("09:20:00", all: "27.5", east: "30.1")
     for crew in ["steel-1", "steel-2"] { expect check_in_at("09:20:01", crew) == recall("30.1") }
     expect check_in_at("09:20:01", "concrete-1") == no_recall
   })
@@ -839,23 +823,23 @@ test "only the crews that the tables allow less are recalled" {
 test "a crew is only recalled during its period, and keeps its place in the shelter" {
   with_server(() => {
     start_work("31.0", (30, 30))
-    site_reads("31.0", "09:01:00", "09:29:00")
+    reads("09:01:00", "09:29:00", all: "31.0")
     (clock, expected) = each(("09:29:59", recall("33.0")), ("09:30:00", no_recall))
     rows = stored_rows("exposures") + stored_rows("bookings")
-    reads_at(clock, "deck-east", "33.0")
-    site_reads("31.0", "09:30:00", "09:30:00")
+    reads(clock, east: "33.0")
+    reads("09:30:00", all: "31.0")
     expect check_in_at("09:30:05") == expected
     expect stored_rows("exposures") + stored_rows("bookings") == rows
     if expected == no_recall { return }
 
-    other = ask_at("09:30:10", "09:00:10 rebar deck, 09:28:10 rest", "steel-2")
+    other = ask_at("09:30:10", "deck", "09:00:10 rebar deck, 09:28:10 rest", "steel-2")
     expect work_and_rest(other) == (2, 30) and shelter(other) == "ground-canteen"
   })
 }
 
 test "a period counts from when its report first arrived, whatever the handheld's clock says" {
   with_server(() => {
-    site_reads("31.0", "09:00:00", "09:00:00")
+    reads("09:00:00", all: "31.0")
     set_clock("09:00:00")
     report = example.report(now() + each(-30s, 30s), "deck", "rebar", "06:00:00 rest")
     for clock in ["09:00:00", "09:00:20"] {
@@ -863,9 +847,9 @@ test "a period counts from when its report first arrived, whatever the handheld'
       expect work_and_rest(send("crew steel-1", report)) == (30, 30)
     }
 
-    site_reads("31.0", "09:01:00", "09:29:00")
+    reads("09:01:00", "09:29:00", all: "31.0")
     (clock, expected) = each(("09:29:59", recall("33.0")), ("09:30:01", no_recall))
-    reads_at(clock, "deck-east", "33.0")
+    reads(clock, east: "33.0")
     expect check_in_at("09:30:05") == expected
   })
 }
@@ -875,7 +859,7 @@ test "a copy of a check-in is answered as things now stand" {
     start_work()
     body = check_in()
     expect send("crew steel-1", body) == no_recall
-    reads_at("09:00:20", "deck-east", "33.0")
+    reads("09:00:20", east: "33.0")
     saved = stored_rows()
     expect send("crew steel-1", body) == recall("33.0") and stored_rows() == saved
   })
@@ -908,7 +892,7 @@ test "a check-in keeps to the rules on clocks and order, and has no other fields
 
 test "a crew that asks as the heat rises is either advised for that heat or recalled" {
   with_server(() => {
-    site_reads("27.5", "09:00:00", "09:00:00")
+    reads("09:00:00", all: "27.5")
     crews: List<Text> = ["steel-1", "steel-2"]
     (replies, _) = simulate(
       only: [],
@@ -937,8 +921,8 @@ test "a crew that asks as the heat rises is either advised for that heat or reca
 // deck-west's last reading is at 09:02:00, and no device sends anything after 09:06:00.
 fn west_goes_silent() {
   start_work()
-  site_reads("27.5", "09:01:00", "09:02:00")
-  site_reads("27.5", "09:03:00", "09:06:00", except: [("deck-west", "")])
+  reads("09:01:00", "09:02:00", all: "27.5")
+  reads("09:03:00", "09:06:00", all: "27.5", west: "")
 }
 
 fn wait_until(clock: Str) { wait(today(clock) - now()) }
@@ -956,7 +940,7 @@ test "a sensor's silence recalls a crew within a second" {
 test "a late reading doesn't hide the silence before it" {
   with_server(() => {
     west_goes_silent()
-    reads_at("09:07:00.100", "deck-west", "27.5")
+    reads("09:07:00.100", west: "27.5")
     expect check_in_at("09:07:02") == recall("31.5", `"deck-west"`)
   })
 }
@@ -964,11 +948,11 @@ test "a late reading doesn't hide the silence before it" {
 test "a silence recalls a crew in the last instants of its period, and not after it" {
   with_server(() => {
     start_work("29.0", (45, 15))
-    site_reads("29.0", "09:01:00", "09:39:00")
+    reads("09:01:00", "09:39:00", all: "29.0")
     (last, expected) =
       each(("09:39:59.950", recall("31.5", `"deck-west"`)), ("09:40:00.050", no_recall))
-    reads_at(last, "deck-west", "29.0")
-    site_reads("29.0", "09:41:00", "09:44:00", except: [("deck-west", "")])
+    reads(last, west: "29.0")
+    reads("09:41:00", "09:44:00", all: "29.0", west: "")
     wait_until("09:45:05")
     expect send("crew steel-1", check_in()) == expected
   })
@@ -977,7 +961,7 @@ test "a silence recalls a crew in the last instants of its period, and not after
 test "a restart with a changed site file recalls a crew that it allows less" {
   with_server(() => {
     start_work()
-    site_reads("27.5", "09:01:00", "09:02:00")
+    reads("09:01:00", "09:02:00", all: "27.5")
     set_clock("09:02:30")
     (original, edited, expected) = each(
       (`"rebar": "moderate"`, `"rebar": "heavy"`, recall("27.5")),
@@ -1079,13 +1063,13 @@ fn recalls_at(address: Str, until: Str, expected: Str = recall("33.0")) -> Text 
 test "a recall is sent at once and every 5 seconds, until the crew reports again" {
   with_server(() => {
     start_work()
-    site_reads("27.5", "09:01:00", "09:02:00")
-    site_reads("27.5", "09:03:00", "09:04:00", except: [("deck-east", "28.0")])
+    reads("09:01:00", "09:02:00", all: "27.5")
+    reads("09:03:00", "09:04:00", all: "27.5", east: "28.0")
     expect recalls_at(address_a, "09:05:00") == ""
-    site_reads("27.5", "09:05:00", "09:05:00", except: [("deck-east", "33.0")])
+    reads("09:05:00", all: "27.5", east: "33.0")
     expect recalls_at(address_a, "09:05:12") == "09:05:00 09:05:05 09:05:10"
 
-    reply = ask_at("09:05:12", "09:00:00 rebar deck")
+    reply = ask_at("09:05:12", "deck", "09:00:00 rebar deck")
     expect reply.contains(`"work_minutes":0,"rest_minutes":60,"reason":"too_hot"`)
     expect shelter(reply) == "deck-cabin"
     expect recalls_at(address_a, "09:06:00") == ""
@@ -1103,8 +1087,8 @@ test "a recall for a silent sensor is sent, though no device is sending anything
 test "a recall for a fault is sent at once" {
   with_server(() => {
     start_work()
-    site_reads("27.5", "09:01:00", "09:02:00")
-    reads_at("09:03:00", "deck-west", "null")
+    reads("09:01:00", "09:02:00", all: "27.5")
+    reads("09:03:00", west: "null")
     expect recalls_at(address_a, "09:03:00.300", recall("31.5", `"deck-west"`)) == "09:03:00"
   })
 }
@@ -1117,7 +1101,7 @@ test "a recall follows a check-in to its address, and not a copy of one" {
     expect send("crew steel-1", body, from: "b") == no_recall
     set_clock("09:00:15")
     expect send("crew steel-1", body, from: "c") == no_recall
-    reads_at("09:00:20", "deck-east", "33.0")
+    reads("09:00:20", east: "33.0")
     expect recalls_at("b", "09:00:26") == "09:00:20 09:00:25"
     expect recalls_at(address_a, "09:00:27") == "" and recalls_at("c", "09:00:28") == ""
 
@@ -1130,7 +1114,7 @@ test "a recall follows a check-in to its address, and not a copy of one" {
 test "a recall doesn't follow a copy of the report, or a request that's refused" {
   with_server(() => {
     start_work()
-    reads_at("09:00:20", "deck-east", "33.0")
+    reads("09:00:20", east: "33.0")
     expect recalls_at(address_a, "09:00:32") == "09:00:20 09:00:25 09:00:30"
     expect send("crew steel-1", first_report(), from: "c") == recall("33.0")
     welding = example.report(now(), "deck", "welding", "06:00:00 rest")
@@ -1143,11 +1127,11 @@ test "a recall doesn't follow a copy of the report, or a request that's refused"
 test "after a restart, sending waits for the crew's next accepted request" {
   with_server(() => {
     start_work()
-    site_reads("27.5", "09:01:00", "09:02:00")
+    reads("09:01:00", "09:02:00", all: "27.5")
     set_clock("09:02:30")
     change_site([])
-    site_reads("27.5", "09:03:00", "09:04:00")
-    site_reads("27.5", "09:05:00", "09:05:00", except: [("deck-east", "33.0")])
+    reads("09:03:00", "09:04:00", all: "27.5")
+    reads("09:05:00", all: "27.5", east: "33.0")
     expect recalls_at(address_a, "09:05:20") == ""
     body = check_in()
     expect send("crew steel-1", body, from: "b") == recall("33.0")
@@ -1163,10 +1147,10 @@ test "after a restart, sending waits for the crew's next accepted request" {
 test "repeats keep time until the period ends, however it has cooled" {
   with_server(() => {
     start_work()
-    site_reads("27.5", "09:01:00", "09:58:00")
-    reads_at("09:58:55", "deck-east", "33.0")
+    reads("09:01:00", "09:58:00", all: "27.5")
+    reads("09:58:55", east: "33.0")
     expect recalls_at(address_a, "09:59:01") == "09:58:55 09:59:00"
-    reads_at("09:59:01", "deck-east", "27.5")
+    reads("09:59:01", east: "27.5")
     expect recalls_at(address_a, "10:00:30")
       == List.filled_by(11, i => "09:59:{(5 * i + 5).zero_pad(2)}").join(" ")
   })
@@ -1175,7 +1159,7 @@ test "repeats keep time until the period ends, however it has cooled" {
 test "setting the clock back doesn't stop the repeats" {
   with_server(() => {
     start_work()
-    reads_at("09:00:20", "deck-east", "33.0")
+    reads("09:00:20", east: "33.0")
     expect recalls_at(address_a, "09:00:21") == "09:00:20"
     move_clock(-1h)
     expect recalls_at(address_a, "08:00:31") == "08:00:25 08:00:30"
@@ -1205,9 +1189,9 @@ test "a recall that isn't answered stands until an hour after its period" {
   with_server(() => {
     change_site([with_officer])
     start_work()
-    site_reads("27.5", "09:01:00", "09:04:00")
-    reads_at("09:05:00", "deck-east", "33.0")
-    site_reads("27.5", "09:05:00", "09:19:00")
+    reads("09:01:00", "09:04:00", all: "27.5")
+    reads("09:05:00", east: "33.0")
+    reads("09:05:00", "09:19:00", all: "27.5")
     welding = example.report(now(), "deck", "welding", "06:00:00 rest")
     expect outcome(send("crew steel-1", welding)) == "unknown_task"
     expect check_in_at("09:20:00") == recall("33.0")
@@ -1228,11 +1212,11 @@ test "the officer sees a recall through restarts, until the crew reports again" 
   with_server(() => {
     change_site([with_officer])
     start_work()
-    site_reads("27.5", "09:01:00", "09:04:00")
+    reads("09:01:00", "09:04:00", all: "27.5")
     set_clock("09:04:59")
     body = inquiry()
     expect send("officer safety-1", body) == no_recalls
-    reads_at("09:05:00", "deck-east", "33.0")
+    reads("09:05:00", east: "33.0")
     set_clock("09:05:02")
     expect listed(send("officer safety-1", body)) == "1: steel-1 2"
 
@@ -1242,7 +1226,7 @@ test "the officer sees a recall through restarts, until the crew reports again" 
     expect listed(officer_asks("09:06:00")) == "1: steel-1 60"
     expect listed(officer_asks("09:00:00")) == "1: steel-1 0"
 
-    expect work_and_rest(ask_at("09:06:10", "09:00:00 rebar deck")).0 == 0
+    expect work_and_rest(ask_at("09:06:10", "deck", "09:00:00 rebar deck")).0 == 0
     expect officer_asks("09:06:11") == no_recalls
   })
 }
@@ -1251,15 +1235,15 @@ test "the officer gets the oldest recalls first, eight at a time" {
   with_server(() => {
     crews = List.filled_by(10, i => "c{(10 - i).zero_pad(2)}")
     change_site([with_officer, (`["steel-1", "steel-2", "concrete-1"]`, json.encode(crews))])
-    site_reads("27.5", "09:00:00", "09:00:00")
+    reads("09:00:00", all: "27.5")
     for crew in crews {
       location = if crew == "c10" { "basement" } else { "deck" }
       expect work_and_rest(ask(location, "rebar", crew: crew)) == (60, 0)
     }
 
-    site_reads("27.5", "09:01:00", "09:03:00")
-    site_reads("27.5", "09:04:00", "09:04:00", except: [("basement", "33.0")])
-    site_reads("33.0", "09:05:00", "09:05:00", except: [("deck-west", "27.5")])
+    reads("09:01:00", "09:03:00", all: "27.5")
+    reads("09:04:00", all: "27.5", basement: "33.0")
+    reads("09:05:00", all: "33.0", west: "27.5")
     expect listed(officer_asks("09:06:00.500"))
       == "10: c10 120, c01 60, c02 60, c03 60, c04 60, c05 60, c06 60, c07 60"
     expect listed(officer_asks("09:06:00.600", `,"skip":8`)) == "10: c08 60, c09 60"
@@ -1299,11 +1283,6 @@ fn is_taken_as_fault(clock: Str, wbgt: Str) -> Bool {
   json.parse(send("sensor deck-east", reading(wbgt))).at("as_fault").bool()
 }
 
-// deck-east reads this at 09:00:00, and the others read 27.5.
-fn east_reads(wbgt: Str) {
-  site_reads("27.5", "09:00:00", "09:00:00", except: [("deck-east", wbgt)])
-}
-
 // Returns the gist of some advice, as in "0/60 too_hot at 45.0, failed: deck-east, to deck-cabin".
 fn gist(reply: Str) -> Text {
   fields = json.parse(reply)
@@ -1325,7 +1304,7 @@ test "a reading is a fault if it's above the limit once it's rounded" {
 
 test "a reading at the limit is believed" {
   with_server(() => {
-    east_reads("45.0")
+    reads("09:00:00", all: "27.5", east: "45.0")
     expect gist(ask("deck", "rebar")) == "0/60 too_hot at 45.0, failed: none, to deck-cabin"
   })
 }
@@ -1333,7 +1312,7 @@ test "a reading at the limit is believed" {
 // The fallback alone would allow 30 minutes of rebar, and 45 of surveying.
 test "a sensor that reads above the limit has failed, and allows no more work than at the limit" {
   with_server(() => {
-    east_reads(each("45.1", "85.0", "1e99", "1e999"))
+    reads("09:00:00", all: "27.5", east: each("45.1", "85.0", "1e99", "1e999"))
     expect gist(ask("deck", each("digging", "rebar", "survey"))) == shut_by_east
     expect gist(ask("basement", "concrete", crew: "concrete-1"))
       == "45/15 exposure at 27.5, failed: none, to ground-canteen"
@@ -1342,28 +1321,29 @@ test "a sensor that reads above the limit has failed, and allows no more work th
 
 test "a sensor that read above the limit has failed until a good reading in a later minute" {
   with_server(() => {
-    east_reads("85.0")
+    reads("09:00:00", all: "27.5", east: "85.0")
     expect not is_taken_as_fault("09:00:30", "27.5")
     set_clock("09:00:40")
     expect gist(ask("deck", "digging")) == shut_by_east
-    site_reads("27.5", "09:01:00", "09:01:00")
+    reads("09:01:00", all: "27.5")
     expect gist(ask("deck", "rebar")) == "60/0 no_break_due at 27.5, failed: none, to none"
   })
 }
 
 test "silence or another fault doesn't reopen a location after a reading above the limit" {
   with_server(() => {
-    east_reads("85.0")
-    site_reads("27.5", "09:01:00", "09:10:00", except: [("deck-east", each("", "null", "4.9"))])
+    reads("09:00:00", all: "27.5", east: "85.0")
+    reads("09:01:00", "09:10:00", all: "27.5", east: each("", "null", "4.9"))
     expect gist(ask("deck", "rebar")) == shut_by_east
   })
 }
 
 test "work during a reading above the limit weighs as much as it would at the limit" {
   with_server(() => {
-    east_reads(each("45.0", "85.0"))
-    site_reads("27.5", "09:01:00", "09:01:00")
-    expect period(ask_at("09:01:01", "09:00:00 rebar deck, 09:00:10 rest")) == "0/60 at 101%"
+    reads("09:00:00", all: "27.5", east: each("45.0", "85.0"))
+    reads("09:01:00", all: "27.5")
+    expect period(ask_at("09:01:01", "deck", "09:00:00 rebar deck, 09:00:10 rest"))
+      == "0/60 at 101%"
   })
 }
 
@@ -1371,8 +1351,8 @@ test "a reading above the limit recalls the crews near it at once" {
   with_server(() => {
     start_work()
     expect work_and_rest(ask("basement", "concrete", crew: "concrete-1")) == (45, 15)
-    site_reads("27.5", "09:01:00", "09:04:00")
-    site_reads("27.5", "09:05:00", "09:05:00", except: [("deck-east", "85.0")])
+    reads("09:01:00", "09:04:00", all: "27.5")
+    reads("09:05:00", all: "27.5", east: "85.0")
     expect recalls_at(address_a, "09:05:00.300", recall("45.0", `"deck-east"`)) == "09:05:00"
     expect check_in_at("09:05:01", "concrete-1") == no_recall
   })
@@ -1381,27 +1361,24 @@ test "a reading above the limit recalls the crews near it at once" {
 test "a reading above the limit recalls a crew that's already working to the fallback" {
   with_server(() => {
     start_work("31.5", (30, 30))
-    reads_at("09:00:20", "deck-east", "85.0")
+    reads("09:00:20", east: "85.0")
     expect check_in_at("09:00:21") == recall("45.0", `"deck-east"`)
   })
 }
 
 test "a reading above the limit is still a fault after a restart" {
   with_server(() => {
-    site_reads("27.5", "09:00:00", "09:00:00", except: [
-      ("deck-east", "85.0"),
-      ("deck-west", "33.0"),
-    ])
+    reads("09:00:00", all: "27.5", east: "85.0", west: "33.0")
     set_clock("09:00:20")
     change_site([])
-    expect gist(ask_at("09:00:30")) == shut_by_east
+    expect gist(ask_at("09:00:30", "deck")) == shut_by_east
   })
 }
 
 test "with no limit, an impossibly hot reading is believed" {
   with_server(() => {
     change_site([no_limit])
-    east_reads("27.5")
+    reads("09:00:00", all: "27.5", east: "27.5")
     expect not is_taken_as_fault("09:00:00", "85.0")
     expect gist(ask("deck", "rebar")) == "0/60 too_hot at 85.0, failed: none, to deck-cabin"
   })
@@ -1409,20 +1386,20 @@ test "with no limit, an impossibly hot reading is believed" {
 
 test "changing or removing the limit doesn't change an earlier reading" {
   with_server(() => {
-    east_reads("85.0")
+    reads("09:00:00", all: "27.5", east: "85.0")
     change_site([each(no_limit, ("45.0", "90.0"), ("45.0", "40.0"))])
-    expect gist(ask_at("09:00:30")) == shut_by_east
+    expect gist(ask_at("09:00:30", "deck")) == shut_by_east
   })
 }
 
 test "adding a limit affects only later readings" {
   with_server(() => {
     change_site([no_limit])
-    east_reads("85.0")
+    reads("09:00:00", all: "27.5", east: "85.0")
     change_site([])
-    expect gist(ask_at("09:00:30")) == "0/60 too_hot at 85.0, failed: none, to deck-cabin"
+    expect gist(ask_at("09:00:30", "deck")) == "0/60 too_hot at 85.0, failed: none, to deck-cabin"
     expect is_taken_as_fault("09:01:00", "85.0")
-    expect gist(ask_at("09:01:01")) == shut_by_east
+    expect gist(ask_at("09:01:01", "deck")) == shut_by_east
   })
 }
 
@@ -1430,7 +1407,7 @@ test "a copy of a reading gets the first reply, whatever has become of the limit
   with_server(() => {
     limits: List<(Str, Str)> = [no_limit, ("45.0", "45.0"), ("45.0", "90.0")]
     change_site([limits[each(0..3)]])
-    reads_at("09:00:00", "deck-east", "99.0")
+    reads("09:00:00", east: "99.0")
     body = reading(each("27.5", "85.0", "4.9", "1e99"))
     receipt = send("sensor deck-east", body)
     expect outcome(receipt) == "recorded"
@@ -1450,81 +1427,76 @@ test "a copy of a reading is judged by the present coolest_credible_wbgt, but ch
     change_site([(`"coolest_credible_wbgt": 5.0`, `"coolest_credible_wbgt": 4.0`)])
     set_clock("09:00:20")
     expect send("sensor basement", body) == `{"status":"recorded","as_fault":false}`
-    expect gist(ask_below_at("09:00:30"))
+    expect gist(ask_at("09:00:30", "basement"))
       == "30/30 exposure at 31.5, failed: basement, to ground-canteen"
   })
 }
 
 // ## Work that's reported late
 
-fn basement_reads(readings: [(Str, Str)]) {
-  for (clock, wbgt) in readings { reads_at(clock, "basement", wbgt) }
-}
-
-// Asks about rebar in the basement at just this time, having rested before the activity.
-fn ask_below_at(clock: Str, activity: Str = "", crew: Str = "steel-1") -> Text {
-  set_clock(clock)
-  ask("basement", "rebar", "06:00:00 rest, {activity}", crew)
-}
-
 test "work counts at the reading or fault that stood, though a cooler one came in the same minute" {
   with_server(() => {
     forbidden = "0/60 at 101%"
     (wbgt, expected) =
       each(("40.0", forbidden), ("85.0", forbidden), ("31.0", "58/1 at 3%"), ("null", "58/1 at 3%"))
-    basement_reads([("08:59:58", "24.0"), ("09:00:58", wbgt), ("09:01:58", "24.0")])
+    reads("08:59:58", basement: "24.0")
+    reads("09:00:58", basement: wbgt)
+    reads("09:01:58", basement: "24.0")
     if each(false, true) {
       set_clock("09:02:00")
       change_site([])
     }
 
-    reply = ask_below_at("09:02:01", "09:01:01 rebar basement, 09:01:55 rest")
+    reply = ask_at("09:02:01", "basement", "09:01:01 rebar basement, 09:01:55 rest")
     expect period(reply) == expected
     expect reply.contains(`"reason":"exposure"`) and reply.contains(`"wbgt":24.0`)
-    expect period(ask_below_at("09:02:01", "09:01:59 rebar basement", "steel-2")) == "60/0 at 1%"
+    expect period(ask_at("09:02:01", "basement", "09:01:59 rebar basement", "steel-2"))
+      == "60/0 at 1%"
   })
 }
 
 test "work during a silence counts at the fallback, and work on either side of it doesn't" {
   with_server(() => {
-    basement_reads([("09:00:20", "24.0"), ("09:05:50", "24.0")])
-    reply = ask_below_at("09:06:00", "09:05:25 digging basement, 09:05:45 rest")
+    reads("09:00:20", basement: "24.0")
+    reads("09:05:50", basement: "24.0")
+    reply = ask_at("09:06:00", "basement", "09:05:25 digging basement, 09:05:45 rest")
     expect period(reply) == "0/60 at 101%"
     expect reply.contains(`"reason":"exposure"`) and reply.contains(`"failed_sensors":[]`)
 
     around = "09:05:00 digging basement, 09:05:20 rest, 09:05:51 digging basement"
-    expect period(ask_below_at("09:06:00", around, "steel-2")).ends_with(" at 3%")
+    expect period(ask_at("09:06:00", "basement", around, "steel-2")).ends_with(" at 3%")
   })
 }
 
 test "work before a sensor's first ever reading counts at the fallback" {
   with_server(() => {
-    reads_at("09:00:30", "basement", "24.0")
-    reply = ask_below_at("09:01:00", "09:00:00 digging basement, 09:00:30 rest")
+    reads("09:00:30", basement: "24.0")
+    reply = ask_at("09:01:00", "basement", "09:00:00 digging basement, 09:00:30 rest")
     expect period(reply) == "0/60 at 101%"
     expect gist(reply) == "0/60 exposure at 24.0, failed: none, to ground-canteen"
-    expect period(ask_below_at("09:01:00", "09:00:30 rebar basement", "steel-2")) == "60/0 at 1%"
+    expect period(ask_at("09:01:00", "basement", "09:00:30 rebar basement", "steel-2"))
+      == "60/0 at 1%"
   })
 }
 
 test "a lower fallback cools work that hasn't been reported, and not work that has" {
   with_server(() => {
     activity = "09:00:00 rebar basement, 09:30:00 rest"
-    expect period(ask_below_at("09:30:00", activity, "steel-2")) == "0/30 at 100%"
+    expect period(ask_at("09:30:00", "basement", activity, "steel-2")) == "0/30 at 100%"
 
     change_site([(`"wbgt": 31.5`, `"wbgt": 28.0`)])
-    expect period(ask_below_at("09:30:20", activity)) == "60/0 at 50%"
-    expect period(ask_below_at("09:30:20", activity, "steel-2")) == "0/30 at 100%"
+    expect period(ask_at("09:30:20", "basement", activity)) == "60/0 at 50%"
+    expect period(ask_at("09:30:20", "basement", activity, "steel-2")) == "0/30 at 100%"
   })
 }
 
 test "work at a location that the site file has lost is refused until it has left the hour" {
   with_server(() => {
     change_site([(`"deck": {`, `"roof": {`)])
-    reads_at("10:09:00", "basement", "24.0")
+    reads("10:09:00", basement: "24.0")
     activity = "09:00:00 rebar deck, 09:10:00 rest"
-    expect outcome(ask_below_at("10:09:59", activity)) == "unknown_location"
-    expect period(ask_below_at("10:10:00", activity)) == "60/0 at 0%"
+    expect outcome(ask_at("10:09:59", "basement", activity)) == "unknown_location"
+    expect period(ask_at("10:10:00", "basement", activity)) == "60/0 at 0%"
   })
 }
 
@@ -1542,11 +1514,11 @@ test "with no limit, a number that's too large to hold is a fault that allows no
     shut = "0/60 too_hot at 922337203685477580.7, failed: basement, to ground-canteen"
     expect gist(ask("basement", "rebar")) == shut
     change_site([no_limit])
-    expect gist(ask_below_at("09:00:30")) == shut
+    expect gist(ask_at("09:00:30", "basement")) == shut
 
-    reads_at("09:00:40", "basement", "24.0")
+    reads("09:00:40", basement: "24.0")
     expect gist(ask("basement", "rebar")) == shut
-    reads_at("09:01:00", "basement", "24.0")
+    reads("09:01:00", basement: "24.0")
     expect work_and_rest(ask("basement", "rebar")) == (60, 0)
   })
 }
@@ -1554,7 +1526,7 @@ test "with no limit, a number that's too large to hold is a fault that allows no
 test "with no limit, a number that's too far below zero to hold brings the fallback" {
   with_server(() => {
     change_site([no_limit])
-    reads_at("09:00:00", "basement", "-1e400")
+    reads("09:00:00", basement: "-1e400")
     expect gist(ask("basement", "rebar"))
       == "30/30 exposure at 31.5, failed: basement, to ground-canteen"
   })
@@ -1564,16 +1536,16 @@ test "with no limit, a number that's too far below zero to hold brings the fallb
 
 test "no-work hours go by a clock that's set back into them" {
   with_server(() => {
-    site_reads("27.5", "15:00:05", "15:00:05")
-    reply = ask_at("14:59:15")
+    reads("15:00:05", all: "27.5")
+    reply = ask_at("14:59:15", "deck")
     expect work_and_rest(reply).0 == 0 and reply.contains(`"reason":"no_work_hours"`)
   })
 }
 
 test "a reading that's on time by a clock that was set back recalls the crews near it" {
   with_server(() => {
-    reads_at("09:00:00", "basement", "24.0")
-    expect work_and_rest(ask_below_at("09:02:00")) == (60, 0)
+    reads("09:00:00", basement: "24.0")
+    expect work_and_rest(ask_at("09:02:00", "basement")) == (60, 0)
     set_clock("09:01:10")
     expect outcome(send("sensor basement", reading("40.0", today("09:00:55")))) == "recorded"
     expect write_bytes(address_a, [], 300ms).bytes().ends_with(recall("40.0"))
@@ -1583,7 +1555,8 @@ test "a reading that's on time by a clock that was set back recalls the crews ne
 
 test "work after a small step back counts at the reading that stood, however late it's reported" {
   with_server(() => {
-    basement_reads([("09:00:00", "24.0"), ("09:02:00", "40.0")])
+    reads("09:00:00", basement: "24.0")
+    reads("09:02:00", basement: "40.0")
     set_clock("09:01:10")
     expect gist(ask("basement", "rebar", crew: "steel-2")).starts_with("0/60 too_hot at 40.0")
     wait_until("09:01:40")
@@ -1591,10 +1564,10 @@ test "work after a small step back counts at the reading that stood, however lat
       each(("09:01:40", "09:01:45"), ("09:01:40", "09:04:00"), ("09:03:00", "09:04:00"))
     set_clock(next_heard)
     expect outcome(send("sensor basement", reading("24.0", now() + 50s))) == "recorded"
-    expect period(ask_below_at(asked, "09:01:15 rebar basement, 09:01:35 rest"))
+    expect period(ask_at(asked, "basement", "09:01:15 rebar basement, 09:01:35 rest"))
       .ends_with(" at 101%")
     if next_heard == "09:01:40" {
-      expect period(ask_below_at(asked, "09:01:41 rebar basement, 09:01:44 rest", "steel-2"))
+      expect period(ask_at(asked, "basement", "09:01:41 rebar basement, 09:01:44 rest", "steel-2"))
         == "60/0 at 1%"
     }
   })
@@ -1609,8 +1582,8 @@ test "after any steps back, no-work hours and every role's 60 seconds go by the 
 ) {
   with_server(() => {
     change_site([with_officer])
-    site_reads("27.5", "15:00:00", "15:00:00", except: [("basement", "")])
-    expect work_and_rest(ask_at("15:00:00.100")) == (60, 0)
+    reads("15:00:00", all: "27.5", basement: "")
+    expect work_and_rest(ask_at("15:00:00.100", "deck")) == (60, 0)
     for seconds in steps { move_clock(-1s * seconds) }
     wait(600ms)
     expect saved_recall("steel-1") is not none
@@ -1641,7 +1614,7 @@ test "after any steps back, no-work hours and every role's 60 seconds go by the 
 // it.
 test "requests that cross a minute together don't look like a clock that was set back" {
   with_server(() => {
-    site_reads("24.0", "09:00:00", "09:00:00")
+    reads("09:00:00", all: "24.0")
     set_clock("09:00:59.{each("990", "999")}")
     crews: List<Text> = ["steel-1", "steel-2", "concrete-1"]
     sensors: List<Text> = ["deck-east", "deck-west"]
@@ -1686,13 +1659,13 @@ test "a datagram that its device didn't sign gets no reply, and changes nothing"
 
 test "a report whose signature was put in upper case doesn't cost a crew its recall" {
   with_server(() => {
-    site_reads("27.5", "09:00:00", "09:00:00")
+    reads("09:00:00", all: "27.5")
     datagram = signed("crew steel-1", first_report())
     letter = datagram.bytes.find_where(c => c.is_letter()) else panic("it has one")
     end = each(letter + 1, 64)
     expect exchange("stranger", "{datagram[..end].upper_ascii()}{datagram[end..]}") == ""
     expect work_and_rest(send("crew steel-1", first_report())) == (60, 0)
-    reads_at("09:00:20", "deck-east", "33.0")
+    reads("09:00:20", east: "33.0")
     expect recalls_at(address_a, "09:00:20.300") == "09:00:20"
   })
 }
@@ -1800,7 +1773,7 @@ test "a request can be repeated until a later one arrives" {
 
 test "a repeated report doesn't give away the place that the crew was told of" {
   with_server(() => {
-    steady_morning(0)
+    steady_morning()
     expect shelter(ask("deck", "rebar", workers: 12)) == "deck-cabin"
     report = example.report(now(), "deck", "rebar", "06:00:00 rest", workers: 12)
     expect shelter(send("crew steel-2", report)) == "ground-canteen"
@@ -1910,7 +1883,7 @@ test "up to 64 of a device's requests may share a time" {
 // Two copies arrive together, so one may be answered while the other is still being saved.
 test "whatever fails, the advice for a copy of a report isn't forgotten" {
   with_server(() => {
-    steady_morning(0)
+    steady_morning()
     datagram = signed("crew steel-1", example.report(now(), "deck", "rebar", "06:00:00 rest"))
     replies = simulate(() => tasks.map(["first", "second"], route => exchange(route, datagram)))
     advice = replies.filter(reply => reply.contains(`"advice"`))
