@@ -1,75 +1,19 @@
 // These tests run the real main on a simulated network, disk and clock.
-import codec
 import json
-import sha256
-import ./example { site_file }
+import tasks
 import server/scenarios {
   checkpoint, move_clock, power_loss, send_sigterm, set_disk_fault, start, stored_rows,
-  udp_connect_to, wait, write_bytes, write_file,
+  udp_connect_to, wait, write_bytes,
+}
+import ./example
+import ./scenes/helpers {
+  address_a, ask, ask_at, change_site, check_in, check_in_at, exchange, first_report, gist, hmac,
+  inquiry, no_recall, now, outcome, period, place, reading, reads, recall, recalls_at, reply_to,
+  saved_recall, send, set_clock, shelter, signed, site_key, start_work, steady_morning, today,
+  wait_until, west_goes_silent, with_officer, with_server, work_and_rest,
 }
 
 with scenarios
-
-const site_key = "0123456789abcdef0123456789abcdef"
-
-fn with_server(scenario: fn()) {
-  scenarios.run(
-    main,
-    settings: [
-      "SITE_KEY={site_key}",
-      "--listen",
-      "127.0.0.1:8090",
-      "--site",
-      "site.json",
-      "--data",
-      "data",
-    ],
-    files: [("site.json", site_file)],
-    scenario,
-  )
-}
-
-// ## Playing a device
-
-fn hmac(key: Str, text: Str) -> Text { codec.hex(sha256.hmac(key, text).to_send()) }
-
-fn signed(device: Str, body: Str, key: Str = site_key) -> Text {
-  "{hmac(hmac(key, device), "{device} {body}")} {device} {body}"
-}
-
-// Sends a datagram, and returns the reply, which is empty if there wasn't one.
-fn exchange(device: Str, datagram: [u8]) -> Text {
-  udp_connect_to(device, 8090)
-  write_bytes(device, datagram, 2s).bytes().utf8_lossy()
-}
-
-// Returns the JSON of the reply that's signed for this request, or "" if there's none. Like a real
-// device, it passes over any other, such as a late reply to an earlier request.
-fn reply_to(device: Str, request: Str, address: Str, key: Str = site_key) -> Text {
-  var datagram = exchange(address, request)
-  loop {
-    (signature, some(reply)) = datagram.cut(' ') else return ""
-    if signature == hmac(hmac(key, device), "{request[..64]} {reply}") { return reply }
-    datagram = write_bytes(address, [], 2s).bytes().utf8_lossy()
-  }
-}
-
-// Each device has an address of its own, unless it's given another.
-fn send(device: Str, body: Str, key: Str = site_key, from: Str? = none) -> Text {
-  reply_to(device, signed(device, body, key), from else device, key)
-}
-
-fn now() -> Moment { Moment.from_ms(checkpoint().at) }
-
-// Returns a refusal's code, or any other reply's status.
-fn outcome(reply: Str) -> Text {
-  fields = json.parse(reply)
-  fields.at("error").opt_text() else fields.at("status").text()
-}
-
-fn reading(wbgt: Str, sent_at: Moment? = none) -> Text {
-  "\{\"sent_at\":\"{sent_at else now()}\",\"wbgt\":{wbgt}}"
-}
 
 // ## Sensors
 
@@ -90,61 +34,6 @@ test "a reading that can't be saved isn't confirmed" {
 }
 
 // ## Crews
-
-// This time on a summer's day.
-fn today(clock: Str) -> Moment { example.moment("2027-07-01 {clock}") }
-
-fn set_clock(clock: Str) { move_clock(today(clock) - now()) }
-
-// The sensors send these at just the first time, and again after each gap until the last. A sensor
-// goes by the most exact of its names that's given. It's silent if that has "", or if there's none.
-fn reads(
-  first: Str,
-  last: Str? = none,
-  all: Str = "",
-  deck: Str? = none,
-  east: Str? = none,
-  west: Str? = none,
-  basement: Str? = none,
-  gap: Duration = 1m,
-) {
-  words = [
-    ("deck-east", east else deck else all),
-    ("deck-west", west else deck else all),
-    ("basement", basement else all),
-  ]
-
-  var time = today(first)
-  while time <= today(last else first) {
-    for (sensor, wbgt) in words {
-      if wbgt.is_empty() { continue }
-      move_clock(time - now())
-      expect outcome(send("sensor {sensor}", reading(wbgt, time))) == "recorded"
-    }
-
-    time += gap
-  }
-}
-
-// From 09:00, the deck is at 31° by the hotter of its sensors, and the basement is at 24°.
-fn steady_morning(last: Str = "09:00:00") {
-  reads("09:00:00", last, east: "31.0", west: "20.0", basement: "24.0", gap: 5m)
-}
-
-fn ask(
-  location: Str,
-  task: Str,
-  activity: Str = "06:00:00 rest",
-  crew: Str = "steel-1",
-  workers: Int = 8,
-) -> Text {
-  send("crew {crew}", example.report(now(), location, task, activity, workers))
-}
-
-fn work_and_rest(reply: Str) -> (Int, Int) {
-  fields = json.parse(reply)
-  (fields.at("work_minutes").int(), fields.at("rest_minutes").int())
-}
 
 test "the deck and the basement get different advice" {
   with_server(() => {
@@ -310,24 +199,6 @@ test "whatever fails, work in a report that was answered isn't forgotten" {
 
 // ## Asking again
 
-// Asks about rebar at just this time, having rested before the activity.
-fn ask_at(
-  clock: Str,
-  location: Str,
-  activity: Str = "",
-  crew: Str = "steel-1",
-  workers: Int = 8,
-) -> Text {
-  set_clock(clock)
-  ask(location, "rebar", "06:00:00 rest, {activity}", crew, workers)
-}
-
-// Returns a reply's work, rest and exposure, as in "19/30 at 35%".
-fn period(reply: Str) -> Text {
-  (work, rest) = work_and_rest(reply)
-  "{work}/{rest} at {json.parse(reply).at("exposure_percent").int()}%"
-}
-
 test "asking again doesn't end a working period" {
   with_server(() => {
     reads("08:00:00", "09:00:00", deck: "31.0")
@@ -438,11 +309,6 @@ test "a fast handheld doesn't make a working sensor seem to have gone silent" {
 
 // ## Shelters
 
-fn shelter(reply: Str) -> Text {
-  expect outcome(reply) == "advice"
-  json.parse(reply).at("shelter").at("name").opt_text() else "none"
-}
-
 test "a reply has the work, the rest and the shelter" {
   with_server(() => {
     steady_morning()
@@ -479,19 +345,6 @@ test "a resting crew whose break is extended keeps its place for as long as it w
     expect ask("deck", "rebar", activity)
       .contains(`"rest_minutes":60,"reason":"too_hot","shelter":{"name":"deck-cabin","minutes":25}`)
   })
-}
-
-// Restarts the server with an edited site file.
-fn change_site(edits: [(Str, Str)]) {
-  var text = site_file.utf8_lossy()
-  for (original, edited) in edits {
-    expect text.contains(original)
-    text = text.replace(original, edited)
-  }
-
-  send_sigterm()
-  write_file("site.json", text)
-  start([])
 }
 
 test "a crew doesn't keep its place in a shelter that has since shrunk or gone" {
@@ -599,12 +452,6 @@ test "crews that ask at once don't overfill a shelter" {
 }
 
 // ## Taking turns in a shelter
-
-// Returns the JSON of a reply's shelter, or "none".
-fn place(reply: Str) -> Text {
-  (_, some(rest)) = reply.cut_text(`"shelter":`) else return "none"
-  "{rest.cut('}').0}}"
-}
 
 // At 09:00, steel-2 takes the cabin until 09:30.
 fn first_turn() {
@@ -714,30 +561,6 @@ test "a crew that's renamed holds its old booking until that ends" {
 
 // ## Recalls
 
-fn first_report(location: Str = "deck", task: Str = "rebar") -> Text {
-  example.report(today("09:00:00"), location, task, "06:00:00 rest")
-}
-
-// At 09:00:00 every sensor reads this, and steel-1 sends its first report, about rebar on the deck.
-fn start_work(wbgt: Str = "27.5", expected: (Int, Int) = (60, 0)) {
-  reads("09:00:00", all: wbgt)
-  set_clock("09:00:00")
-  expect work_and_rest(send("crew steel-1", first_report())) == expected
-}
-
-fn recall(wbgt: Str, failed: Str = "") -> Text {
-  "\{\"status\":\"recall\",\"wbgt\":{wbgt},\"failed_sensors\":[{failed}]}"
-}
-
-// Returns the recall that's on disk for this crew, as it would be sent.
-fn saved_recall(crew: Str) -> Text? {
-  period = json.parse((try stored_rows("periods").first_where(row => row.key == crew)).value)
-  message = period.at("recalled").at("message")
-  wbgt = try message.at("wbgt").opt_float()
-  failed = message.at("failed_sensors").json()
-  recall(wbgt.to_fixed(1), failed.trim_prefix("[").trim_suffix("]"))
-}
-
 test "a copy of a recalled report gets the recall, with the values from when it was made" {
   with_server(() => {
     start_work()
@@ -786,15 +609,6 @@ test "whatever fails, a hot reading is never saved without its recall" {
 }
 
 // ## Checking in
-
-const no_recall = `{"status":"no_recall"}`
-
-fn check_in() -> Text { "\{\"sent_at\":\"{now()}\",\"check_in\":true}" }
-
-fn check_in_at(clock: Str, crew: Str = "steel-1") -> Text {
-  set_clock(clock)
-  send("crew {crew}", check_in())
-}
 
 test "only the crews that the tables allow less are recalled" {
   with_server(() => {
@@ -918,15 +732,6 @@ test "a crew that asks as the heat rises is either advised for that heat or reca
 
 // ## Recalls that no reading sets off
 
-// deck-west's last reading is at 09:02:00, and no device sends anything after 09:06:00.
-fn west_goes_silent() {
-  start_work()
-  reads("09:01:00", "09:02:00", all: "27.5")
-  reads("09:03:00", "09:06:00", all: "27.5", west: "")
-}
-
-fn wait_until(clock: Str) { wait(today(clock) - now()) }
-
 test "a sensor's silence recalls a crew within a second" {
   with_server(() => {
     west_goes_silent()
@@ -1042,24 +847,6 @@ test "a new check-in is refused for just as long as the server can't save" {
 
 // ## Recalls that are sent unasked
 
-const address_a = "crew steel-1"
-
-// Listens at an address until this time, and returns the second at which each datagram came. Each
-// has to be this recall, signed as a reply to steel-1's first report.
-fn recalls_at(address: Str, until: Str, expected: Str = recall("33.0")) -> Text {
-  report_signature = signed("crew steel-1", first_report())[..64]
-  signature = hmac(hmac(site_key, "crew steel-1"), "{report_signature} {expected}")
-  var times = List<Text>()
-  while now() < today(until) {
-    datagram = write_bytes(address, [], today(until) - now()).bytes().utf8_lossy()
-    if datagram.is_empty() { continue }
-    expect datagram == "{signature} {expected}"
-    times.push("{now() + 4h}"[11..19])
-  }
-
-  times.join(" ")
-}
-
 test "a recall is sent at once and every 5 seconds, until the crew reports again" {
   with_server(() => {
     start_work()
@@ -1168,10 +955,7 @@ test "setting the clock back doesn't stop the repeats" {
 
 // ## The safety officer
 
-const with_officer: (Str, Str) = (`"crews":`, `"officers": ["safety-1"], "crews":`)
 const no_recalls = `{"status":"recalls","total":0,"crews":[]}`
-
-fn inquiry(fields: Str = "") -> Text { "\{\"sent_at\":\"{now()}\"{fields}}" }
 
 fn officer_asks(clock: Str, fields: Str = "") -> Text {
   set_clock(clock)
@@ -1281,15 +1065,6 @@ const no_limit: (Str, Str) = (",\n      \"hottest_credible_wbgt\": 45.0", "")
 fn is_taken_as_fault(clock: Str, wbgt: Str) -> Bool {
   set_clock(clock)
   json.parse(send("sensor deck-east", reading(wbgt))).at("as_fault").bool()
-}
-
-// Returns the gist of some advice, as in "0/60 too_hot at 45.0, failed: deck-east, to deck-cabin".
-fn gist(reply: Str) -> Text {
-  fields = json.parse(reply)
-  (work, rest) = work_and_rest(reply)
-  failed = fields.at("failed_sensors").items().map(it => it.text()).join(" ")
-  "{work}/{rest} {fields.at("reason").text()} at {fields.at("wbgt").json()}, "
-    + "failed: {if failed.is_empty() { "none" } else { failed }}, to {shelter(reply)}"
 }
 
 const shut_by_east = "0/60 too_hot at 45.0, failed: deck-east, to deck-cabin"
