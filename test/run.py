@@ -139,33 +139,32 @@ RESTED = {"task": "rebar", "workers": 8, "days_in_heat": 30, "activity": [spell(
 RECALL = {"status": "recall", "wbgt": 33.0, "failed_sensors": []}
 
 
-def check_waiting_device():
-    """The sample device waits for a recall, as README.md shows."""
-    command = [sys.executable, PROJECT / "device.py", "--wait", f"127.0.0.1:{PORT}", "crew", "steel-1"]
-    report = json.dumps({**RESTED, "location": "basement"})
-    environment = {**os.environ, "DEVICE_KEY": device.sign(SITE_KEY, "crew steel-1")}
-    with started(example_site(), "waiting"):
-        handheld = subprocess.Popen([*command, report], env=environment, stdout=subprocess.PIPE)
-        try:
-            assert json.loads(handheld.stdout.readline())["work_minutes"] == 30
-            send("sensor basement", {"wbgt": 33})
-            assert handheld.wait(20) == 0 and json.loads(handheld.stdout.read()) == RECALL
-        finally:
-            handheld.kill()
-
-
 @contextmanager
-def waiting_handheld(port=PORT):
-    """Runs the sample device as steel-1, with check-ins that are a fifth of a second apart."""
-    script = "import device, sys; device.CHECK_IN_SECONDS = 0.2; device.main(*sys.argv[1:], True)"
-    key, report = device.sign(SITE_KEY, "crew steel-1"), json.dumps({**RESTED, "location": "basement"})
-    command = [sys.executable, "-B", "-c", script, key, f"127.0.0.1:{port}", "crew", "steel-1", report]
-    handheld = subprocess.Popen(command, cwd=PROJECT, stdout=subprocess.PIPE, bufsize=0)
+def waiting_handheld(port=PORT, check_in_seconds=0.2):
+    """Runs `device.py --wait` as steel-1 in the basement, with this long between its check-ins."""
+    setting, script = "CHECK_IN_SECONDS = 30", (PROJECT / "device.py").read_text()
+    assert setting in script
+    script = script.replace(setting, f"CHECK_IN_SECONDS = {check_in_seconds}")
+    report = json.dumps({**RESTED, "location": "basement"})
+    handheld = subprocess.Popen(
+        [sys.executable, "-c", script, "--wait", f"127.0.0.1:{port}", "crew", "steel-1", report],
+        env={**os.environ, "DEVICE_KEY": device.sign(SITE_KEY, "crew steel-1")},
+        stdout=subprocess.PIPE,
+        bufsize=0,
+    )
     try:
         yield handheld
     finally:
         handheld.kill()
         handheld.wait()
+
+
+def check_waiting_device():
+    """The sample device gets a recall before its first check-in, as README.md shows."""
+    with started(example_site(), "waiting"), waiting_handheld(check_in_seconds=30) as handheld:
+        assert json.loads(handheld.stdout.readline())["work_minutes"] == 30
+        send("sensor basement", {"wbgt": 33})
+        assert handheld.wait(20) == 0 and json.loads(handheld.stdout.read()) == RECALL
 
 
 def leave_room(server, data, room):
