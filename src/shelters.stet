@@ -102,9 +102,10 @@ pub fn choose(
     result is not none
   }
 
-  // A shelter that has room after any wait has it after the longest.
   latest = Stay { ..stay, from: min(stay.from + max_wait_ms, stay.until - minute_ms) }
   nearby = within_reach(site, location)
+
+  // A shelter that has room after any wait has it after the longest.
   prove every shelter in nearby {
     every from in stay.from..=latest.from {
       if has_room(site, shelter.name, others, Stay { ..stay, from }) {

@@ -91,7 +91,6 @@ pub fn no_word_cools_the_past(
 
   spec before = log
   log.record(now, reading)
-  prove minute_of(now) - 61 <= minute_of(time) <= minute_of(now)
   prove if minute_of(time) < minute_of(now) and before.reached(wbgt, time, fallback) {
     log.reached(wbgt, time, fallback)
   }
@@ -169,7 +168,6 @@ pub fn a_hotter_reading_is_no_cooler(
   worked = cool.heat_during(work, now, fallback)
   prove hot.stretches == cool.stretches
   prove cool.set_back_fault(now) is none
-  prove cool.reaches_during(worked, work, now, fallback)
   prove if is_recent(work, now) { hot.reaches_during(worked, work, now, fallback) }
   proof_only(
     hot.is_no_cooler_at(cool, time, now, fallback)
