@@ -1,5 +1,5 @@
 // Plays generated days, to the second, and compares each whole answer with a slow model. The model
-// is written from README.md and NOTES.md, remembers everything, and shares no rule with the server.
+// is written from the project's pages, remembers everything, and shares no rule with the server.
 import json
 import ./activity
 import ./example

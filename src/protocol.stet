@@ -1,4 +1,4 @@
-// The JSON that devices send and receive. README.md describes it.
+// The JSON that devices send and receive. PROTOCOL.md describes it.
 import json { Json }
 import ./moving_hour { Minutes }
 import ./planning { Reason, RestMinutes }
